@@ -1,12 +1,13 @@
 // Exact geometry, in whole millimeters. The rules about rock and sharp edges rest on it, so nothing
 // here rounds.
+import json { Json }
 
 // This leaves a wide margin round the sketch, and keeps every product below within an Int.
 pub type Coordinate = Int where -5_000 <= it <= 25_000
 pub type Distance = Int where 0 <= it <= 5_000
 
 // `x` runs out from the cliff, and `y` up from the ground.
-pub data Point { x: Coordinate, y: Coordinate }
+pub data Point is Json { x: Coordinate, y: Coordinate }
 pub data Segment { from: Point, to: Point }
 
 pub fn squared_distance(a: Point, b: Point) -> Int {
