@@ -1,6 +1,6 @@
 // The cliff's side profile. The rock is on the left, and its face runs from the foot to the anchor.
 import json { Json }
-import ./geometry { Point, Segment, are_apart, segments }
+import ./geometry { Point, Segment, are_apart, segments, squared_distance }
 
 pub const max_corners = 40
 
@@ -78,7 +78,7 @@ pub fn Cliff.with_corner_at(self, index: Size, to: Point) -> Cliff? {
   claim if result is some(cliff) { cliff.corners.size == @corners.size }
 
   if index >= @corners.size { return none }
-  var corners = @corners
+  var corners = copy @corners
   lowest = if index == corners.size - 1 { lowest_anchor } else { 0 }
   y = if index == 0 { 0 } else { to.y.clamp(lowest, max_y) }
   corners[index].at = Point { x: to.x.clamp(min_x, max_x), y }
@@ -89,7 +89,7 @@ pub fn Cliff.with_sharpness(self, index: Size, is_sharp: Bool) -> Cliff? {
   claim if result is some(cliff) { cliff.corners.size == @corners.size }
 
   if index >= @corners.size { return none }
-  var corners = @corners
+  var corners = copy @corners
   corners[index].is_sharp = is_sharp
   Cliff.of(corners)
 }
@@ -98,7 +98,7 @@ pub fn Cliff.with_sharpness(self, index: Size, is_sharp: Bool) -> Cliff? {
 pub fn Cliff.with_corner_after(self, index: Size) -> Cliff? {
   if index + 1 >= @corners.size { return none }
   (low, high) = (@corners[index].at, @corners[index + 1].at)
-  var corners = @corners
+  var corners = copy @corners
   corners.insert(index + 1, Corner {
     at: Point { x: (low.x + high.x) / 2, y: (low.y + high.y) / 2 },
   })
@@ -109,7 +109,7 @@ pub fn Cliff.with_corner_after(self, index: Size) -> Cliff? {
 // The foot and the anchor can't be removed.
 pub fn Cliff.without_corner(self, index: Size) -> Cliff? {
   if index == 0 or index + 1 >= @corners.size { return none }
-  var corners = @corners
+  var corners = copy @corners
   _ = corners.remove(index)
   Cliff.of(corners)
 }
@@ -121,3 +121,8 @@ pub type Station = Int where 0 <= it <= max_corners * stations_per_side
 pub const stations_per_side = 1_000
 
 pub fn Cliff.anchor(self) -> Station { (@corners.size - 1) * stations_per_side }
+
+// The distance from this corner to the next, rounded down to a millimeter.
+pub fn Cliff.side_length(self, index: Size) -> Int {
+  squared_distance(@corners[index].at, @corners[index + 1].at).isqrt()
+}

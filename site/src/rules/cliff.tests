@@ -1,9 +1,7 @@
-pub fn cliff_through(points: [(Int, Int)]) -> Cliff? {
-  Cliff.of(points.map(((x, y)) => Corner { at: Point { x, y } }))
-}
+import ./fixtures { cliff_through }
 
 fn roof() -> Cliff {
-  cliff_through([(2000, 0), (2000, 4000), (5000, 4000), (5000, 8000)]) else panic("unsound")
+  cliff_through(fixtures.roof) else panic("the cliff isn't sound")
 }
 
 test "the outline has the ground, the face and the top" {
