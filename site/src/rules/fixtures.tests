@@ -3,6 +3,7 @@ import ./cliff { Cliff, Corner }
 import ./geometry { Point }
 import ./kit { Kit, Sling }
 import ./plan { Plan }
+import ./vector { Vector, distance }
 
 pub fn cliff_through(points: [(Int, Int)]) -> Cliff? {
   Cliff.of(points.map(((x, y)) => Corner { at: Point { x, y } }))
@@ -25,3 +26,7 @@ pub const wall: List<(Int, Int)> = [(2000, 0), (2000, 10_000)]
 
 // A 4 m wall, a flat roof that sticks out 3 m, and another 4 m wall. Corner 2 is the roof's lip.
 pub const roof: List<(Int, Int)> = [(2000, 0), (2000, 4000), (5000, 4000), (5000, 8000)]
+
+pub fn is_at(found: Vector, x: Int, y: Int, within: F64 = 1.5) -> Bool {
+  distance(found, Vector { x: F64(x), y: F64(y) }) <= within
+}

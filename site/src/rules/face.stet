@@ -1,0 +1,114 @@
+// Where things are on the cliff: its bolts, the climber and the belayer.
+import ./cliff { Cliff, Station, stations_per_side }
+import ./geometry { Point, Segment, are_apart, segments }
+import ./vector { Vector, between, distance, nearest_share }
+
+// The middle of the rope stays this far off each corner, and a bolt's eye about as far off the
+// face. That leaves room to round them to whole millimeters.
+pub const standoff = 20.0
+
+const harness_standoff = 350.0
+const hand_height = 1_100
+
+// The direction that leads straight out of the rock at each point of an outline.
+pub fn outward_directions(outline: [Vector]) -> List<Vector> {
+  List.filled_by(outline.size, i => {
+    arriving = (outline[i] - outline[max(i - 1, 0)]).unit()
+    leaving = (outline[min(i + 1, outline.size - 1)] - outline[i]).unit()
+    (arriving + leaving).unit().turned_right()
+  })
+}
+
+pub type Face {
+  // These are the cliff's corners, each moved out by `standoff`.
+  pub readonly corners: List<Vector>,
+  pub readonly outward: List<Vector>,
+  rock: List<Segment>,
+}
+
+pub fn Face.new(cliff: Cliff) -> Face {
+  outline = cliff.outline()
+  outward = outward_directions(outline.map(Vector.of))[1..=cliff.corners.size]
+  corners =
+    List.filled_by(outward.size, i => Vector.of(cliff.corners[i].at) + outward[i] * standoff)
+  Face { corners, outward, rock: segments(outline) }
+}
+
+// The side that a station is on, and what share of the way along that it is.
+fn Face.locate(self, station: Station) -> (Size, F64) {
+  side = min(station / stations_per_side, @corners.size - 2)
+  (side, min(F64(station - side * stations_per_side) / F64(stations_per_side), 1.0))
+}
+
+fn station_at(side: Size, share: F64) -> Station {
+  side * stations_per_side
+    + (share * F64(stations_per_side)).round().to_int_clamped(0, stations_per_side)
+}
+
+fn Face.side_length(self, side: Size) -> F64 { distance(@corners[side], @corners[side + 1]) }
+
+pub fn Face.point_at(self, station: Station) -> Vector {
+  (side, share) = @locate(station)
+  between(@corners[side], @corners[side + 1], share)
+}
+
+// The direction out of the rock. It turns gradually over the last half meter before a corner.
+pub fn Face.outward_at(self, station: Station) -> Vector {
+  (side, share) = @locate(station)
+  square = (@corners[side + 1] - @corners[side]).unit().turned_right()
+  (corner, share_away) = if share < 0.5 { (side, share) } else { (side + 1, 1.0 - share) }
+  turning_share = min(500.0 / @side_length(side), 0.5)
+  between(@outward[corner], square, min(share_away / turning_share, 1.0)).unit()
+}
+
+pub fn Face.nearest_station(self, target: Vector) -> Station {
+  nearest_on_each_side = List.filled_by(@corners.size - 1, side => {
+    station_at(side, nearest_share(@corners[side], @corners[side + 1], target))
+  })
+
+  nearest_on_each_side.min_by(station => distance(@point_at(station), target)) else 0
+}
+
+// How far it is from the foot to a station, following the face.
+pub fn Face.distance_to(self, station: Station) -> F64 {
+  (side, share) = @locate(station)
+  vector.path_length(@corners[..=side]) + @side_length(side) * share
+}
+
+// The station that's this far from the foot, or the nearer end if there's none.
+pub fn Face.station_after(self, length: F64) -> Station {
+  var left = length, side = 0
+  while side < @corners.size - 2 and left > @side_length(side) {
+    left -= @side_length(side)
+    side += 1
+  }
+
+  station_at(side, left / @side_length(side))
+}
+
+// Where the rope is tied to a climber at this station. They pull in closer where there's no room.
+pub fn Face.harness_at(self, station: Station) -> Vector {
+  (hold, outward) = (@point_at(station), @outward_at(station))
+  for share in [1.0, 0.5, 0.25, 0.125] {
+    reach = outward * (harness_standoff * share)
+    if @is_clear(hold.rounded(), (hold + reach * 1.2).rounded()) { return hold + reach }
+  }
+
+  hold
+}
+
+// Where the rope leaves the belayer, who steps back from `wanted_x` until there's room to stand.
+pub fn Face.belay_point(self, wanted_x: Int) -> Vector {
+  var x = max(wanted_x, @rock[0].to.x + 500)
+  while not [x - 300, x].all(
+    edge => @is_clear(Point { x: edge, y: 1 }, Point { x: edge, y: 1_800 })
+  ) {
+    x += 100
+  }
+
+  Vector { x: F64(x), y: F64(hand_height) }
+}
+
+fn Face.is_clear(self, from: Point, to: Point) -> Bool {
+  @rock.all(side => are_apart(side, Segment { from, to }))
+}
