@@ -1,5 +1,5 @@
-// Exact geometry, in whole millimeters. The rules about rock and sharp edges rest on it, so nothing
-// here rounds.
+// Exact geometry, in whole millimeters. The rules about rock and sharp edges rest on it, so its
+// tests never round.
 import json { Json }
 
 // This leaves a wide margin round the sketch, and keeps every product below within an Int.
@@ -21,6 +21,9 @@ pub fn segments(points: [Point]) -> List<Segment> {
 
   List.filled_by(max(points.size - 1, 0), i => Segment { from: points[i], to: points[i + 1] })
 }
+
+// It's rounded down to a millimeter.
+pub fn Segment.length(self) -> Int { squared_distance(@from, @to).isqrt() }
 
 // This is positive if the point is to the left of the segment's line, and negative to its right.
 pub fn Segment.side(self, point: Point) -> Int {
