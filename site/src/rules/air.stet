@@ -1,7 +1,10 @@
 // Finds the shortest way through the air between two places, going round the rock.
 import ./cliff { Cliff }
-import ./face { outward_directions, standoff }
+import ./face { outward_directions }
 import ./vector { Vector, distance }
+
+// The middle of the rope stays this many millimeters off each corner.
+const standoff = 20.0
 
 // A corner that juts out, where a path can turn. `arriving` and `leaving` are the directions of the
 // rock on either side.

@@ -3,9 +3,9 @@ import ./cliff { Cliff, Station, stations_per_side }
 import ./geometry { Point, Segment, are_apart, segments }
 import ./vector { Vector, between, distance, nearest_share }
 
-// The middle of the rope stays this far off each corner, and a bolt's eye about as far off the
-// face. That leaves room to round them to whole millimeters.
-pub const standoff = 20.0
+// A bolt's eye is up to this far off the rock. That's further than the rope has to stay, so an eye
+// is still in the air once it has been rounded to a whole millimeter.
+const standoff = 30.0
 
 const harness_standoff = 350.0
 const hand_height = 1_100

@@ -4,31 +4,31 @@ fn face_of(points: [(Int, Int)]) -> Face { Face(plan_of(points, []).cliff) }
 
 test "a station is just off the rock, part of the way along its side" {
   face = face_of(roof)
-  expect is_at(face.point_at(500), 2014, 2000)
-  expect is_at(face.point_at(1500), 3514, 3986)
-  expect is_at(face.point_at(3000), 5020, 8000)
+  expect is_at(face.point_at(500), 2021, 2000)
+  expect is_at(face.point_at(1500), 3521, 3979)
+  expect is_at(face.point_at(3000), 5030, 8000)
 }
 
 test "a point in the air or in the rock leads to the nearest station" {
   face = face_of(roof)
-  expect face.nearest_station(Vector { x: 3514.0, y: 3500.0 }) == 1500
+  expect face.nearest_station(Vector { x: 3521.0, y: 3500.0 }) == 1500
   expect face.nearest_station(Vector { x: 1000.0, y: 2000.0 }) == 500
   expect face.nearest_station(Vector { x: 9000.0, y: 15_000.0 }) == 3000
 }
 
 test "distances follow the face" {
   face = face_of(roof)
-  expect face.distance_to(2500).is_near(8979.0, 1.0)
-  expect face.station_after(8979.0) == 2500
+  expect face.distance_to(2500).is_near(8968.0, 1.0)
+  expect face.station_after(8968.0) == 2500
   expect face.station_after(-5.0) == 0 and face.station_after(99_000.0) == 3000
 }
 
 test "the climber hangs 35 cm off the face, or closer in a crack" {
-  expect is_at(face_of(roof).harness_at(500), 2364, 2000)
-  expect is_at(face_of(roof).harness_at(1500), 3514, 3636)
+  expect is_at(face_of(roof).harness_at(500), 2371, 2000)
+  expect is_at(face_of(roof).harness_at(1500), 3521, 3629)
 
   crack = face_of([(4000, 0), (4000, 3000), (2000, 3000), (2000, 3300), (4000, 3300), (4000, 6000)])
-  expect is_at(crack.harness_at(1500), 3014, 3189)
+  expect is_at(crack.harness_at(1500), 3021, 3196)
 }
 
 test "the belayer never stands in the rock" {

@@ -1,0 +1,154 @@
+// Pulls a rope taut: finds the shortest line from the belayer to the climber that stays in the air
+// and comes within reach of each sling. It only proposes that line, and `Rope.checked` decides.
+import ./air { Air }
+import ./geometry { Point }
+import ./rope { Clip, Rigging, Rope }
+import ./vector { Vector, along, between, distance, nearest_share, path_length }
+
+const max_sweeps = 60
+
+// Two carabiners that meet can take turns to go slack for ever. So after this many sweeps, one that
+// has been taut is still treated as part of the rope's shape.
+const releasing_sweeps = 8
+
+// The rope has settled once no carabiner moves further than this, in millimeters.
+const tolerance = 1.0
+
+// Slings are taken to be this much shorter than they are, so that rounding never stretches one.
+const allowance = 6.0
+
+// `pin` is where the carabiner is while its sling is taut. It's none while the sling is slack.
+data Tether { eye: Vector, reach: F64, pin: Vector? = none }
+
+// The shortest way from a bolt to a path. It meets the path on the piece after `path[piece]`.
+data Tie { way: List<Vector>, piece: Size }
+
+pub fn pull_taut(air: Air, take rigging: Rigging) -> Rope? {
+  claim if result is some(rope) { rope.rigging == old rigging }
+
+  (belayer, climber) = (Vector.of(rigging.belayer), Vector.of(rigging.climber))
+  var tethers = rigging.hangers.map(hanger => {
+    Tether { eye: Vector.of(hanger.eye), reach: F64(hanger.sling.reach()) - allowance }
+  })
+
+  for round in 0..max_sweeps {
+    moved = try sweep(air, belayer, edit tethers, climber, round < releasing_sweeps)
+    if moved <= tolerance { break }
+  }
+
+  (points, clips) = try thread(air, belayer, tethers, climber)
+  Rope.checked(rigging, points, clips)
+}
+
+// Lets each carabiner in turn find its place while the others hold still. Returns the furthest that
+// any of them moved.
+fn sweep(
+  air: Air,
+  belayer: Vector,
+  edit tethers: List<Tether>,
+  climber: Vector,
+  may_release: Bool,
+) -> F64? {
+  var below = belayer, furthest = 0.0
+  for i in 0..tethers.size {
+    free_line = try air.path(below, next_pin(tethers[i + 1..], climber))
+    settled = try settle(air, tethers[i], free_line, may_release)
+    furthest = max(furthest, match (tethers[i].pin, settled.pin) {
+      (some(was), some(now)) => distance(was, now)
+      (none, none) => 0.0
+      else => F64.infinity()
+    })
+
+    tethers[i] = settled
+    below = settled.pin else below
+  }
+
+  furthest
+}
+
+fn next_pin(tethers: [Tether], climber: Vector) -> Vector {
+  tethers.first_where(tether => tether.pin is not none)?.pin else climber
+}
+
+// `free_line` is how the rope would run without this sling. If that's out of its reach, the sling
+// goes taut and drags the rope aside.
+fn settle(air: Air, tether: Tether, free_line: [Vector], may_release: Bool) -> Tether? {
+  way = (try shortest_tie(air, tether.eye, free_line)).way
+  if path_length(way) > tether.reach {
+    return Tether { ..tether, pin: try balanced_pin(air, tether, free_line) }
+  }
+
+  Tether { ..tether, pin: if may_release or tether.pin is none { none } else { way.last() } }
+}
+
+// A carabiner slides along the rope until its sling splits the bend in half. This aims the sling at
+// one place after another on the free line, and closes in on the one where that's so.
+fn balanced_pin(air: Air, tether: Tether, free_line: [Vector]) -> Vector? {
+  (start, end) = (free_line[0], free_line[free_line.size - 1])
+  var low = 0.0, high = path_length(free_line)
+  loop {
+    middle = (low + high) / 2.0
+    way = try air.path(tether.eye, along(free_line, middle))
+    pin = along(way, tether.reach)
+    if high - low <= tolerance { return pin }
+
+    down = ((try air.path(pin, start))[1] - pin).unit()
+    up = ((try air.path(pin, end))[1] - pin).unit()
+    aim = pin - along(way, tether.reach - 1.0)
+    if aim.dot(up) > aim.dot(down) { high = middle } else { low = middle }
+  }
+}
+
+fn shortest_tie(air: Air, eye: Vector, path: [Vector]) -> Tie? {
+  var ties = List<Tie>()
+  for piece in 0..path.size - 1 {
+    (from, to) = (path[piece], path[piece + 1])
+    var way = try air.path(eye, between(from, to, nearest_share(from, to, eye)))
+
+    // A sling that lies over an edge swings from that edge, and not from its bolt.
+    if way.size > 2 {
+      way = try air.path(eye, between(from, to, nearest_share(from, to, way[way.size - 2])))
+    }
+
+    ties.push(Tie { way, piece })
+  }
+
+  ties.min_by(tie => path_length(tie.way))
+}
+
+// Lays the rope from pin to pin, and hangs each slack sling on it where it passes closest.
+fn thread(
+  air: Air,
+  belayer: Vector,
+  tethers: [Tether],
+  climber: Vector,
+) -> (List<Point>, List<Clip>)? {
+  var laid: List<Vector> = [belayer], clips = List<Clip>()
+  var ahead = try air.path(belayer, next_pin(tethers, climber))
+  for i, tether in tethers {
+    var sling = List<Vector>()
+    if tether.pin is some(pin) {
+      sling = try air.path(tether.eye, pin)
+      laid.extend(ahead[1..])
+      ahead = try air.path(pin, next_pin(tethers[i + 1..], climber))
+    } else {
+      Tie { way, piece } = try shortest_tie(air, tether.eye, ahead)
+      carabiner = way[way.size - 1]
+      laid.extend(ahead[1..=piece])
+      laid.push(carabiner)
+      ahead.remove_range(0, piece)
+      (ahead[0], sling) = (carabiner, way)
+    }
+
+    clips.push(Clip {
+      point: laid.size - 1,
+      sling: rounded(sling),
+      is_taut: tether.pin is not none,
+    })
+  }
+
+  laid.extend(ahead[1..])
+  (rounded(laid), clips)
+}
+
+fn rounded(path: [Vector]) -> List<Point> { path.map(place => place.rounded()) }
