@@ -90,8 +90,9 @@ pub fn Face.station_after(self, length: F64) -> Station {
 pub fn Face.harness_at(self, station: Station) -> Vector {
   (hold, outward) = (@point_at(station), @outward_at(station))
   for share in [1.0, 0.5, 0.25, 0.125] {
-    reach = outward * (harness_standoff * share)
-    if @is_clear(hold.rounded(), (hold + reach * 1.2).rounded()) { return hold + reach }
+    harness = hold + outward * (harness_standoff * share)
+    has_room = not @rock.any(side => side.comes_within(40, harness.rounded()))
+    if has_room and @is_clear(hold.rounded(), harness.rounded()) { return harness }
   }
 
   hold

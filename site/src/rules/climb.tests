@@ -1,0 +1,70 @@
+import ./fixtures { plan_of, random_plan, roof, wall }
+
+fn climb_of(plan: Plan) -> Climb { Climb.of(Crag(plan)) else panic("a rope couldn't be laid") }
+
+fn sharpened(take plan: Plan, corner: Size) -> Plan {
+  plan.set_sharp(corner, true)
+  plan
+}
+
+// The leader is at 3, 6 and 10 m, so they lift 1.9, 4.9 and 8.9 m of rope.
+test "with slack slings, each stage drags by the weight of the rope" {
+  climb = climb_of(plan_of(wall, [(300, :cm120), (600, :cm120)]))
+  expect climb.stages.map(stage => stage.grams) == [615, 794, 1034]
+  expect climb.stages.map(stage => climb.poses[stage.pose].rope.clips.size) == [0, 1, 2]
+  expect climb.worst_stage() == 2 and climb.worst_grams() == 1034
+}
+
+test "a route with no bolts is one stage" { expect climb_of(plan_of(wall, [])).stages.size == 1 }
+
+test "a sharp lip is reported for the stages in which the rope is on it" {
+  plan = plan_of(roof, [(900, :cm18), (1500, :cm18), (2700, :cm18)])
+  expect climb_of(plan).sharp_edges.is_empty()
+
+  climb = climb_of(sharpened(plan, 2))
+  expect climb.sharp_edges == [2]
+  expect climb.stages.map(stage => stage.sharp_edges.has(2)) == [false, false, true, true]
+}
+
+test "a sharp corner that the rope stays away from isn't reported" {
+  expect climb_of(sharpened(plan_of(roof, [(900, :cm60)]), 1)).sharp_edges.is_empty()
+}
+
+test "an edge is reported even if the rope has come off it by the end of the stage" {
+  ledge = [(4000, 0), (4000, 3000), (2500, 3000), (2500, 6000), (5000, 9000)]
+  climb = climb_of(sharpened(plan_of(ledge, [], belay_x: 5000), 1))
+  expect climb.poses[climb.stages[0].pose].sharp_edges.is_empty()
+  expect climb.stages[0].sharp_edges == [1]
+}
+
+test "a sling that lies on a sharp edge is reported, though the rope is clear of it" {
+  ledge = [(4000, 0), (4000, 3000), (3000, 3000), (3000, 4000), (9000, 5000)]
+  (plan, anchor) = (sharpened(plan_of(ledge, [(1020, :cm120)], belay_x: 7000), 1), 4000)
+  pose = Pose.at(Crag(plan), anchor) else panic("no rope")
+  expect pose.rope.points.all(point => point.x > 5000) and pose.sharp_edges == [1]
+}
+
+fn misses_no_edge(plan: Plan, stride: Int) -> Bool {
+  (crag, reported) = (Crag(plan), climb_of(plan).sharp_edges)
+  for station in 0..plan.cliff.anchor() by stride {
+    pose = Pose.at(crag, station) else return false
+    is_missed = pose.drag.bends.any(bend => {
+      bend.cause is :edge(index) and plan.cliff.corners[index].is_sharp and not reported.has(index)
+    })
+
+    if is_missed { return false }
+  }
+
+  true
+}
+
+test "the rope wraps no sharp edge between the steps that isn't reported" (seed: u16) {
+  set_time_limit(120s)
+  expect misses_no_edge(random_plan(seed, most_bolts: 4), 131)
+}
+
+// In the first two, the leader squeezes into a crack. In the others, the contact is brief.
+test "awkward routes are followed all the way" {
+  set_time_limit(120s)
+  expect misses_no_edge(random_plan(each(1116, 1535, 1860, 2357)), 6)
+}
