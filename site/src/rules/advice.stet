@@ -1,0 +1,126 @@
+// Suggests longer slings, one change after another. A quick estimate ranks the changes, and then
+// the whole climb is worked out again before one is suggested.
+import ./climb { Climb }
+import ./crag { Crag }
+import ./friction { Drag }
+import ./kit { Sling }
+import ./plan { Plan }
+
+// A smaller gain than this wouldn't show in figures that are given to a tenth of a kilogram.
+pub const least_gain_grams = 100
+
+// The bolt at `position` gets this sling. It's a spare one, or else it comes from the `donor` bolt,
+// which gets the other's in exchange.
+pub data Change { position: Size, sling: Sling, donor: Size? = none }
+
+// `after` is the climb once this change and all the earlier ones have been made.
+pub data Suggestion { change: Change, after: Climb }
+
+pub type Advice { pub readonly start: Climb, pub readonly suggestions: List<Suggestion> }
+  claim every i, suggestion in @suggestions {
+    follows_from(suggestion, if i == 0 { @start } else { @suggestions[i - 1].after })
+  }
+
+spec fn follows_from(suggestion: Suggestion, before: Climb) -> Bool {
+  after = suggestion.after
+  is_carried_out(suggestion.change, before.plan, after.plan)
+    // It moves no bolt and no rock, and takes no more of any length than the kit has.
+    and after.plan.is_same_route(before.plan)
+    and every sling in Sling.all { after.plan.in_use(sling) <= before.plan.kit.count(sling) }
+    // It lowers the worst drag by at least 0.1 kg.
+    and after.worst_grams() + 100 <= before.worst_grams()
+    // It doesn't bring the rope or a sling onto a sharp edge that they were clear of.
+    and every edge in after.sharp_edges { before.sharp_edges.has(edge) }
+}
+
+// Whether the slings have changed just as the change says.
+spec fn is_carried_out(change: Change, before: Plan, after: Plan) -> Bool {
+  change.position < before.bolts.size
+    and before.bolts.size == after.bolts.size
+    and every i, bolt in after.bolts {
+      if i == change.position {
+        bolt.sling == change.sling
+      } else {
+        bolt.sling == before.bolts[if change.donor == i { change.position } else { i }].sling
+      }
+    }
+}
+
+pub fn Advice.new(take start: Climb) -> Advice { Advice { start, suggestions: [] } }
+
+// The climb once this many of the suggestions have been followed.
+pub fn Advice.climb_after(self, count: Size) -> read Climb {
+  if count == 0 { @start } else { @suggestions[count - 1].after }
+}
+
+// Adds the next suggestion. Returns false if no change helps any more.
+pub fn Advice.add_suggestion(edit self) -> Bool {
+  suggestion = best_suggestion(@climb_after(@suggestions.size)) else return false
+  @suggestions.push(suggestion)
+  true
+}
+
+fn best_suggestion(before: Climb) -> Suggestion? {
+  claim if result is some(suggestion) { follows_from(suggestion, before) }
+
+  for change in promising_changes(before) {
+    plan = changed(before.plan, change) else continue
+    after = Climb.of(Crag(plan)) else continue
+    is_lighter = after.worst_grams() + least_gain_grams <= before.worst_grams()
+    if is_lighter and after.sharp_edges.all(edge => before.sharp_edges.has(edge)) {
+      return Suggestion { change, after }
+    }
+  }
+
+  none
+}
+
+fn changed(before: Plan, change: Change) -> Plan? {
+  claim if result is some(after) {
+    after.is_same_route(before) and is_carried_out(change, before, after)
+  }
+
+  var plan = copy before
+  if change.donor is some(donor) {
+    if plan.bolts.get(donor)?.sling != change.sling { return none }
+    plan.swap_slings(change.position, donor) catch _ { return none }
+  } else {
+    plan.set_sling(change.position, change.sling) catch _ { return none }
+  }
+
+  plan
+}
+
+// The changes that help at the worst stage, with the best first. Of two that help about as much,
+// the one with the shorter sling comes first, since a longer one also lengthens a fall.
+fn promising_changes(climb: Climb) -> List<Change> {
+  worst = climb.poses[climb.stages[climb.worst_stage()].pose]
+  var ranked = List<(Int, Change)>()
+  for position, clip in worst.rope.clips {
+    if not clip.is_taut { continue }
+    for change in longer_slings(climb.plan, position) {
+      plan = changed(climb.plan, change) else continue
+      grams = Drag.of(Crag(plan).rope_at(worst.station) else continue).grams
+      if grams + least_gain_grams <= worst.drag.grams { ranked.push((grams, change)) }
+    }
+  }
+
+  ranked.sort_by(((grams, change)) => (grams / least_gain_grams, change.sling.centimeters, grams))
+  ranked.map(((_, change)) => change)
+}
+
+fn longer_slings(plan: Plan, position: Size) -> List<Change> {
+  var changes = List<Change>()
+  for sling in Sling.all {
+    if sling.reach() <= plan.bolts[position].sling.reach() { continue }
+    if plan.spare(sling) > 0 {
+      changes.push(Change { position, sling })
+    } else {
+      for donor, bolt in plan.bolts {
+        if bolt.sling == sling { changes.push(Change { position, sling, donor }) }
+      }
+    }
+  }
+
+  changes
+}

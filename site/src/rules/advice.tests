@@ -1,0 +1,68 @@
+import ./fixtures { plan_of, random_plan, roof, wall }
+
+fn climb_of(plan: Plan) -> Climb { Climb.of(Crag(plan)) else panic("a rope couldn't be laid") }
+
+fn advice_for(plan: Plan) -> Advice {
+  var advice = Advice(climb_of(plan))
+  while advice.add_suggestion() {}
+  advice
+}
+
+fn changes_for(plan: Plan) -> List<Change> { advice_for(plan).suggestions.map(it => it.change) }
+
+// The kit has what's on the bolts, and these besides.
+fn with_spares(take plan: Plan, spares: [Sling]) -> Plan {
+  for sling in Sling.all {
+    plan.set_kit_count(sling, plan.in_use(sling) + spares.count(it => it == sling))
+  }
+
+  plan
+}
+
+// The second bolt is tucked into the back of the roof.
+fn tucked() -> Plan {
+  plan_of(roof, [(300, :cm18), (950, :cm18), (2500, :cm18)], belay_x: 2500)
+}
+
+test "the only long sling goes on the bolt at the back of the roof" {
+  expect changes_for(with_spares(tucked(), [:cm120])) == [Change { position: 1, sling: :cm120 }]
+}
+
+test "nothing is suggested from an empty kit, or for a rope that runs straight" {
+  expect changes_for(with_spares(tucked(), [])) == []
+  expect changes_for(plan_of(wall, [(300, :cm18), (600, :cm18)], belay_x: 2500)) == []
+}
+
+test "a long sling that's wasted is swapped to where it helps" {
+  plan = with_spares(plan_of(roof, [(950, :cm18), (2500, :cm120)], belay_x: 2500), [])
+  expect changes_for(plan) == [Change { position: 0, sling: :cm120, donor: 1 }]
+}
+
+// With the longer sling, the rope would come into contact with the bulge above the ledge.
+test "a sling that would put the rope on a sharp edge isn't suggested" {
+  cave = [(5000, 0), (5000, 5000), (10_486, 10_613), (4122, 11_101), (5000, 12_500), (4054, 15_500)]
+  var plan = with_spares(plan_of(cave, [(3557, :cm120)], belay_x: 12_158), [:cm180])
+  expect changes_for(plan) == [Change { position: 0, sling: :cm180 }]
+  plan.set_sharp(4, true)
+  expect changes_for(plan) == []
+}
+
+fn is_better(plan: Plan, than: Climb) -> Bool {
+  climb = climb_of(plan)
+  climb.worst_grams() <= than.worst_grams() - 100
+    and climb.sharp_edges.all(edge => than.sharp_edges.has(edge))
+}
+
+test "once the advice is followed, no spare longer sling helps" (seed: u16) {
+  set_time_limit(120s)
+  advice = advice_for(random_plan(seed, most_bolts: 3))
+  last = advice.climb_after(advice.suggestions.size)
+  for position, bolt in last.plan.bolts {
+    for sling in Sling.all {
+      if sling.centimeters <= bolt.sling.centimeters or last.plan.spare(sling) == 0 { continue }
+      var other = copy last.plan
+      other.set_sling(position, sling)
+      expect not is_better(other, last)
+    }
+  }
+}
