@@ -1,0 +1,76 @@
+// Made-up routes to start from.
+import ./rules/cliff { Cliff, Corner }
+import ./rules/geometry { Point }
+import ./rules/kit { Kit }
+import ./rules/plan { Plan }
+
+pub table Example | title: Str {
+  tufa_roof       | "Tufa roof"
+  ledges          | "Ledges"
+  cave            | "Stalactite cave"
+  blank_wall      | "Blank wall"
+}
+
+const usual_kit = Kit { counts: [12, 2, 3, 2, 1] }
+
+// Corners are in centimeters here, and `sharp` has the positions of those that are marked.
+data Sketch { corners: List<(Int, Int)>, sharp: List<Size>, bolts: List<Int>, belay_x: Int }
+
+pub fn Example.plan(self) -> Plan {
+  plan_from(sketch_of(self)) catch _ { panic("an example breaks a rule") }
+}
+
+fn plan_from(sketch: Sketch) -> Plan {
+  corners = List.filled_by(sketch.corners.size, i => {
+    (x, y) = sketch.corners[i]
+    Corner { at: Point { x: x * 10, y: y * 10 }, is_sharp: sketch.sharp.has(i) }
+  })
+
+  var plan = Plan(
+    Cliff.of(corners) else panic("an example's cliff isn't sound"),
+    usual_kit,
+    sketch.belay_x * 10,
+  )
+  for station in sketch.bolts { _ = plan.add_bolt(station) }
+  plan
+}
+
+fn sketch_of(example: Example) -> Sketch {
+  match example {
+    :tufa_roof => Sketch {
+      corners: [
+        (400, 0), (370, 160), (420, 310), (450, 400), (330, 450), (300, 610), (350, 760),
+        (500, 840), (560, 770), (600, 890), (760, 930), (800, 1030), (740, 1170), (800, 1310),
+        (890, 1390), (870, 1540),
+      ],
+      sharp: [3, 8],
+      bolts: [1700, 4600, 6250, 9700, 11_700, 13_400],
+      belay_x: 560,
+    }
+    :ledges => Sketch {
+      corners: [
+        (820, 0), (790, 220), (830, 390), (620, 430), (570, 620), (660, 790), (640, 860),
+        (410, 900), (370, 1080), (470, 1200), (450, 1290), (300, 1330), (320, 1530),
+      ],
+      sharp: [6],
+      bolts: [1300, 3400, 4700, 7400, 8700, 11_250],
+      belay_x: 960,
+    }
+    :cave => Sketch {
+      corners: [
+        (230, 0), (170, 210), (210, 450), (330, 640), (450, 730), (510, 540), (570, 790),
+        (720, 870), (770, 740), (820, 910), (930, 950), (990, 800), (1040, 1000), (1160, 1080),
+        (1130, 1270), (1190, 1480),
+      ],
+      sharp: [5, 11],
+      bolts: [1400, 2700, 3800, 6400, 9500, 12_600, 13_800],
+      belay_x: 420,
+    }
+    :blank_wall => Sketch {
+      corners: [(500, 0), (500, 300), (500, 600), (500, 900), (500, 1200), (500, 1500)],
+      sharp: [],
+      bolts: [],
+      belay_x: 650,
+    }
+  }
+}

@@ -1,0 +1,37 @@
+// The rope and its slings.
+import ./paper
+import ../rules/friction { Drag }
+import ../rules/rope { Clip, Rope }
+import ../rules/vector { Vector }
+
+// The rope is green up to the first pull, and red from the second. Both are in grams.
+const easy_pull = 1_000.0
+const hard_pull = 8_000.0
+
+fn strain(grams: F64) -> F64 {
+  ((grams - easy_pull) / (hard_pull - easy_pull)).clamp(0.0, 1.0)
+}
+
+pub fn hue(grams: F64) -> Int { (155.0 * (1.0 - strain(grams)).powi(2)).to_int_clamped() }
+
+pub view LeadRope(rope: Rope, drag: Drag) {
+  for i, clip in rope.clips key i {
+    <polyline
+      class="sling {rope.rigging.hangers[i].sling.name}"
+      class.slack={not clip.is_taut}
+      points={paper.exact_line(clip.sling)}
+    />
+  }
+  <polyline class="rope" points={paper.exact_line(rope.points)}/>
+  for i, stretch in drag.stretches key i {
+    <polyline
+      class="stretch"
+      points={paper.exact_line([stretch.from, stretch.to])}
+      stroke="hsl({hue(stretch.grams)} 85% 40%)"
+      stroke-width={(6.0 + 4.0 * strain(stretch.grams)).round_to(1)}
+    />
+  }
+  for i, clip in rope.clips key i {
+    <circle class="carabiner" r="7" transform={paper.move_to(Vector.of(rope.points[clip.point]))}/>
+  }
+}
