@@ -1,8 +1,11 @@
 // The picture of the route.
 import ./lead_rope { LeadRope }
 import ./paper
+import ./people { Belayer, Leader }
 import ./rock { Rock }
 import ./scenery { Ground, Ruler, Valley }
+import ../leader
+import ../rules/vector { Vector }
 import ../session
 
 pub view Sketch() {
@@ -16,6 +19,14 @@ pub view Sketch() {
     <Ruler/>
     <Rock cliff={session.plan.cliff}/>
     <Ground/>
-    if session.climb?.poses.last() is some(pose) { <LeadRope rope={pose.rope} drag={pose.drag}/> }
+    <Belayer at={session.crag.face.belay_point(session.plan.belay_x)}/>
+    if leader.pose is some(pose) {
+      <Leader
+        face={session.crag.face}
+        station={pose.station}
+        harness={Vector.of(pose.rope.rigging.climber)}
+      />
+      <LeadRope rope={pose.rope} drag={pose.drag}/>
+    }
   </svg>
 }

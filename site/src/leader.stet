@@ -1,0 +1,40 @@
+// How far up the route the leader is shown.
+import ./rules/cliff { Station }
+import ./rules/climb { Climb }
+import ./session
+
+// While this is none, the leader is at the anchor, wherever that's moved to.
+var wanted: Station? = none
+
+pub live pose_index = if session.climb is some(climb) { nearest_pose(climb, @wanted) } else { 0 }
+pub live pose = session.climb?.poses.get(@pose_index)
+
+// The stage that the leader is on, or has just finished.
+pub live stage = session.climb?.stages.find_where(stage => stage.pose >= @pose_index) else 0
+
+fn nearest_pose(climb: Climb, station: Station?) -> Size {
+  last = climb.poses.size - 1
+  climb.poses.find_where(it => it.station >= (station else climb.poses[last].station)) else last
+}
+
+pub fn go_to(index: Int) {
+  play.stop()
+  show(index)
+}
+
+fn show(index: Int) {
+  poses = session.climb?.poses else return
+  @wanted = if index >= poses.size - 1 { none } else { poses[max(index, 0)].station }
+}
+
+// Climbs on from here, or from the ground if the leader is at the top, and pauses at each clip.
+pub action play() {
+  skip if running
+
+  if @wanted is none { show(0) }
+  while @wanted is not none {
+    is_clipping = session.climb?.stages.any(stage => stage.pose == @pose_index) else return
+    await sleep(if is_clipping { 450ms } else { 55ms })
+    show(@pose_index + 1)
+  }
+}

@@ -1,0 +1,37 @@
+import test_tabs { BrowserTab, css, open_tab, wait }
+
+with test_tabs
+
+fn place(tab: BrowserTab) -> List<Text> { tab.texts(css(".now span")) }
+
+test "the slider takes the leader down, and the rope is then only in the slings below them" {
+  tab = open_tab("/")
+  expect place(tab) == ["At the anchor"]
+  tab.type("Leader's progress", "0")
+  expect place(tab) == ["Climbing to bolt 1"] and tab.count(css(".sling")) == 0
+  tab.type("Leader's progress", "20")
+  expect place(tab) == ["Climbing to bolt 2"] and tab.count(css(".sling")) == 1
+}
+
+test "Climb starts from the ground, can be paused, and stops at the anchor" {
+  tab = open_tab("/")
+  tab.click("Climb")
+  expect place(tab) == ["Climbing to bolt 1"]
+  wait(2s)
+  tab.click("Pause")
+  paused_at = tab.value("Leader's progress")
+  wait(2s)
+  expect tab.value("Leader's progress") == paused_at and place(tab) == ["Climbing to bolt 2"]
+
+  tab.click("Climb")
+  wait(20s)
+  expect place(tab) == ["At the anchor"] and tab.is_visible("Climb")
+}
+
+test "moving the slider stops the climb" {
+  tab = open_tab("/")
+  tab.click("Climb")
+  tab.type("Leader's progress", "20")
+  wait(2s)
+  expect tab.value("Leader's progress") == "20" and tab.is_visible("Climb")
+}

@@ -1,0 +1,32 @@
+// How figures and places are written, wherever they show.
+import ./rules/cliff { Cliff }
+import ./rules/friction { Bend }
+import ./rules/plan { Plan }
+
+// This rounds in whole numbers, so two drags that are 100 g apart never read the same.
+pub fn kilograms(grams: Int) -> Text {
+  tenths = (grams + 50) / 100
+  "{(tenths / 10).with_commas()}.{tenths % 10} kg"
+}
+
+pub fn meters(millimeters: F64) -> Text { "{(millimeters / 1000.0).to_fixed(1)} m" }
+
+pub fn degrees(angle: F64) -> Text { "{angle.to_fixed(0)}°" }
+
+// What a bend adds to the pull.
+pub fn increase(bend: Bend) -> Text { "+{((bend.factor - 1.0) * 100.0).to_fixed(0)}%" }
+
+pub fn corner_height(cliff: Cliff, index: Size) -> Text { meters(F64(cliff.corners[index].at.y)) }
+
+// Where a stage ends.
+pub fn goal(plan: Plan, stage: Size) -> Text {
+  if stage < plan.bolts.size { "Bolt {stage + 1}" } else { "Anchor" }
+}
+
+// The same, for the middle of a sentence.
+pub fn the_goal(plan: Plan, stage: Size) -> Text {
+  if stage < plan.bolts.size { "bolt {stage + 1}" } else { "the anchor" }
+}
+
+expect [kilograms(0), kilograms(1049), kilograms(1050), kilograms(9950)]
+  == ["0.0 kg", "1.0 kg", "1.1 kg", "10.0 kg"]
