@@ -17,3 +17,14 @@ pub fn line(places: [Vector]) -> Text { places.map(pair).join(" ") }
 pub fn exact_line(points: [Point]) -> Text { line(points.map(Vector.of)) }
 
 pub fn move_to(place: Vector) -> Text { "translate({x(place)} {y(place)})" }
+
+// A transform for something that keeps its size on the screen. `pixel` is how many millimeters of
+// cliff one pixel covers.
+pub fn pin_to(place: Vector, pixel: F64) -> Text {
+  "{move_to(place)} scale({(pixel / 10.0).round_to(3)})"
+}
+
+// How many millimeters one pixel covers when the whole picture is fitted into this box.
+pub fn pixel_in(box_width: F64, box_height: F64) -> F64 {
+  10.0 * max(width / max(box_width, 1.0), height / max(box_height, 1.0))
+}

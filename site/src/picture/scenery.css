@@ -10,6 +10,5 @@
 
 .height {
   fill: light-dark(#3d5a5f, #a9bac2);
-  font-size: calc(26px * var(--marker-scale));
   text-anchor: end;
 }

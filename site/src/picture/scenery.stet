@@ -47,9 +47,9 @@ pub view Ground() {
 }
 
 // Heights in meters, up the right-hand edge.
-pub view Ruler() {
+pub view Ruler(pixel: F64) {
   for meters in 2..=16 by 2 {
     <line class="level" x1="-3000" x2="4000" y1={-100 * meters} y2={-100 * meters}/>
-    <text class="height" x="1465" y={-100 * meters - 10}>"{meters} m"</text>
+    <text class="height" x="1465" y={-100 * meters - 10} font-size={1.1 * pixel}>"{meters} m"</text>
   }
 }

@@ -1,7 +1,7 @@
 // Follows a leader up the route, and works out the drag and the sharp edges all the way.
 import ./cliff { Station, max_corners, stations_per_side }
 import ./crag { Crag }
-import ./friction { Drag }
+import ./friction { Bend, Drag }
 import ./plan { Plan }
 import ./rope { Rope }
 import ./sharp { is_on_sharp_edge, sharp_edges }
@@ -124,4 +124,14 @@ pub fn Climb.worst_stage(self) -> Size {
   }
 
   worst
+}
+
+pub type Surface = carabiner | rock | sharp_rock
+
+// What the rope runs over at one of this pose's bends.
+pub fn Pose.surface(self, bend: Bend) -> Surface {
+  match bend.cause {
+    :clip(_) => :carabiner
+    :edge(index) => if @sharp_edges.has(index) { :sharp_rock } else { :rock }
+  }
 }

@@ -1,0 +1,65 @@
+// What's marked on the picture: the bends, and the edges that rub or are sharp.
+import ./labels { place_labels }
+import ./paper
+import ../rules/climb { Climb, Pose }
+import ../rules/crag { Crag }
+import ../rules/vector { Vector }
+import ../words
+
+pub view BendLabels(crag: Crag, pose: Pose, pixel: F64) {
+  for i, label in place_labels(crag, pose.drag.bends, pixel) key i {
+    <g class="bend-label {pose.surface(label.bend).name}">
+      <polyline
+        points={paper.line([Vector.of(label.bend.at), label.center])}
+        stroke-width={pixel / 10.0}
+      />
+      <g transform={paper.pin_to(label.center, pixel)}>
+        <rect
+          x={-labels.width / 2.0}
+          y={-labels.height / 2.0}
+          width={labels.width}
+          height={labels.height}
+          rx="9.5"
+        />
+        <text y="4">
+          "{words.degrees(label.bend.degrees)} " <tspan>{words.increase(label.bend)}</tspan>
+        </text>
+      </g>
+    </g>
+  }
+}
+
+// A ring goes round each edge that the rope bends over now, and round each sharp one that it
+// touches at any time in the climb.
+pub view EdgeRings(climb: Climb, pose: Pose, pixel: F64) {
+  for index, corner in climb.plan.cliff.corners key index {
+    place = paper.pin_to(Vector.of(corner.at), pixel)
+    if climb.sharp_edges.has(index) {
+      <circle
+        class="ring sharp"
+        class.touching={pose.sharp_edges.has(index)}
+        r="13"
+        transform={place}
+      />
+    } else if pose.drag.bends.any(bend => bend.cause == :edge(index)) {
+      <circle class="ring rubbing" r="10" transform={place}/>
+    }
+  }
+}
+
+// Each corner that's marked sharp has a warning sign, just inside the rock.
+pub view SharpSigns(crag: Crag, pixel: F64) {
+  for index, corner in crag.plan.cliff.corners key index {
+    if not corner.is_sharp { continue }
+    <g
+      class="sharp-sign"
+      transform={paper.pin_to(
+        Vector.of(corner.at) - crag.face.outward[index] * (22.0 * pixel),
+        pixel,
+      )}
+    >
+      <polygon points="0,-8 8,6 -8,6"/>
+      <text y="5">"!"</text>
+    </g>
+  }
+}
