@@ -15,6 +15,18 @@
 .cm180 { --sling: light-dark(#d62b8f, #ff85c8); }
 
 .app { display: grid; grid-template-rows: auto minmax(0, 1fr); height: 100dvh; }
-.app > main { display: grid; grid-template-rows: minmax(0, 1fr) auto; }
+
+main {
+  display: grid;
+  grid-template: "inputs picture results" minmax(0, 1fr) / 19rem minmax(0, 1fr) 26rem;
+}
+
+.picture { display: grid; grid-area: picture; grid-template: minmax(0, 1fr) auto / minmax(0, 1fr); }
 .frame { position: relative; overflow: hidden; }
 .sketch { display: block; width: 100%; height: 100%; overflow: visible; user-select: none; }
+
+.panel { position: relative; display: flex; flex-direction: column; gap: 1.4rem; padding: 1rem; overflow-y: auto; }
+.inputs { grid-area: inputs; border-inline-end: 1px solid var(--border); }
+.results { grid-area: results; border-inline-start: 1px solid var(--border); }
+.panel section { display: grid; grid-template-columns: minmax(0, 1fr); gap: 0.6rem; }
+.panel h2 { margin: 0; font-size: 0.95rem; }

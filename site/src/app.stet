@@ -1,16 +1,29 @@
+import widgets/toasts
+import widgets/tooltips
 import ./leader
+import ./panels/bolt_list { BoltList }
+import ./panels/kit_list { KitList }
 import ./panels/scrubber { Scrubber }
+import ./panels/top_bar { TopBar }
 import ./picture/sketch { Sketch }
 import ./session
 
 view Page() {
   <div class="app">
-    <header><h1>"Climbing Rope Drag"</h1></header>
+    <TopBar/>
     <main>
-      <Sketch/>
-      if session.climb is some(climb) and leader.pose is some(pose) {
-        <Scrubber climb={climb} pose={pose}/>
-      }
+      <div class="picture">
+        <Sketch/>
+        if session.climb is some(climb) and leader.pose is some(pose) {
+          <Scrubber climb={climb} pose={pose}/>
+        }
+      </div>
+      <div class="panel inputs">
+        <section><BoltList plan={session.plan}/></section>
+        <KitList plan={session.plan}/>
+      </div>
     </main>
+    <toasts.ToastList/>
+    <tooltips.Tooltips/>
   </div>
 }

@@ -1,8 +1,61 @@
-// The plan that's being worked on, and all that follows from it.
+// The plan that's being worked on, its history, and all that follows from it.
+import storage
+import extra/undo { History }
+import widgets/toasts
 import ./examples { Example }
 import ./rules/climb { Climb }
 import ./rules/crag { Crag }
+import ./rules/plan { Plan, Refusal }
+import ./words
 
-pub var plan = Example.tufa_roof.plan()
+live saved = storage.slot("plan", Example.tufa_roof.plan(), on.outside_change: forget_history())
+var history = History<Plan>.new(200)
+
+// While something is being dragged, the page shows a draft. It becomes one step when it's let go,
+// and any other change drops it.
+var draft: Plan? = none
+
+pub live plan = @draft else @saved.value
+pub live is_drafting = @draft is not none
+pub live can_undo = @history.can_undo()
+pub live can_redo = @history.can_redo()
+
 pub live crag = Crag(@plan)
 pub live climb = Climb.of(@crag)
+
+// Undoing past another tab's change would erase it.
+fn forget_history() {
+  @history.clear()
+  @draft = none
+}
+
+pub fn set_draft(take next: Plan?) { @draft = next }
+
+pub fn replace_plan(next: Plan) {
+  @draft = none
+  if next == @saved.value { return }
+  @history.record(@saved.value)
+  @saved.set(next)
+}
+
+// Makes a change as one step, or says why it was refused.
+pub fn change(make_change: fn(edit Plan) fails Refusal) {
+  var next = copy @saved.value
+  make_change(edit next) catch refusal { return explain(refusal) }
+  replace_plan(next)
+}
+
+pub fn explain(refusal: Refusal) { toasts.show(words.reason(refusal)) }
+
+// In the middle of a drag, this takes back just the drag.
+pub fn undo() {
+  if @draft.take() is not none { return }
+  var earlier = copy @saved.value
+  if @history.undo(edit earlier) { @saved.set(earlier) }
+}
+
+pub fn redo() {
+  @draft = none
+  var later = copy @saved.value
+  if @history.redo(edit later) { @saved.set(later) }
+}

@@ -1,7 +1,7 @@
 // How figures and places are written, wherever they show.
 import ./rules/cliff { Cliff }
 import ./rules/friction { Bend }
-import ./rules/plan { Plan }
+import ./rules/plan { Plan, Refusal }
 
 // This rounds in whole numbers, so two drags that are 100 g apart never read the same.
 pub fn kilograms(grams: Int) -> Text {
@@ -26,6 +26,15 @@ pub fn goal(plan: Plan, stage: Size) -> Text {
 // The same, for the middle of a sentence.
 pub fn the_goal(plan: Plan, stage: Size) -> Text {
   if stage < plan.bolts.size { "bolt {stage + 1}" } else { "the anchor" }
+}
+
+pub table reason(refusal: Refusal) -> Str {
+  :unsound_rock     => "The rock would cross itself there, or be too thin."
+  :too_many_corners => "The cliff has as many corners as the sketch can hold."
+  :too_many_bolts   => "The route has as many bolts as the sketch can hold."
+  :none_spare       => "There's no spare sling for that. Add one to the kit, or free one from a bolt."
+  :sling_in_use     => "Those slings are all on bolts. Take one off first."
+  :no_such_bolt     => "That bolt has gone."
 }
 
 expect [kilograms(0), kilograms(1049), kilograms(1050), kilograms(9950)]

@@ -1,6 +1,6 @@
 // Everything that a person chooses: the rock, the bolts, their slings and where the belayer stands.
 import json { Json }
-import ./cliff { Cliff, Station, stations_per_side }
+import ./cliff { Cliff, Station, max_corners, stations_per_side }
 import ./geometry { Point }
 import ./kit { Count, Kit, Sling }
 
@@ -13,7 +13,13 @@ pub type BelayX = Int where 0 <= it <= max_belay_x
 // A bolt keeps its id when it's dragged past another. The number that people see is its position.
 pub data Bolt is Json { key id: BoltId, station: Station, sling: Sling }
 
-pub type Refusal = unsound_rock | too_many_bolts | none_spare | sling_in_use | no_such_bolt
+pub type Refusal =
+  | unsound_rock
+  | too_many_corners
+  | too_many_bolts
+  | none_spare
+  | sling_in_use
+  | no_such_bolt
 
 pub type Plan {
   pub readonly cliff: Cliff,
@@ -113,6 +119,7 @@ pub fn Plan.set_sharp(edit self, index: Size, is_sharp: Bool) {
 
 // Adds a corner in the middle of a side. The bolts stay where they are.
 pub fn Plan.split_side(edit self, side: Size) {
+  if @cliff.corners.size == max_corners { fail Refusal.too_many_corners }
   cliff = @cliff.with_corner_after(side) else fail Refusal.unsound_rock
   start = side * stations_per_side
   @reshape(cliff, station => station + (station - start).clamp(0, stations_per_side))

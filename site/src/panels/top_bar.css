@@ -1,0 +1,19 @@
+header {
+  display: flex;
+  flex-wrap: wrap;
+  align-items: center;
+  justify-content: space-between;
+  gap: 0.25rem 1rem;
+  padding: 0.5rem 1rem;
+  border-bottom: 1px solid var(--border);
+}
+
+hgroup { display: flex; align-items: center; gap: 0.9rem; }
+h1 { display: flex; align-items: center; gap: 0.5rem; margin: 0; font-size: 1.15rem; white-space: nowrap; }
+h1 :global(svg) { color: var(--primary-text); }
+p { margin: 0; color: var(--muted-foreground); font-size: 0.875rem; }
+.row { --gap: 0.25rem; }
+
+@media (width < 62rem) {
+  p { display: none; }
+}

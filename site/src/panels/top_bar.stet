@@ -1,0 +1,48 @@
+// The page's title, and the buttons that act on the whole plan.
+import icons { Icon }
+import widgets/menus
+import widgets/toasts
+import ../examples { Example }
+import ../session
+
+fn start_from(example: Example) {
+  session.replace_plan(example.plan())
+  toasts.show("Opened “{example.title}”. Undo brings back what you had.")
+}
+
+pub view TopBar() {
+  <header>
+    <hgroup>
+      <h1><Icon name={icons.mountain}/>"Climbing Rope Drag"</h1>
+      <p>"See where the rope fights you, before anyone drills."</p>
+    </hgroup>
+    <div class="row">
+      <button
+        type="button"
+        class="icon ghost"
+        aria-label="Undo"
+        data-tip="Undo"
+        disabled={not session.can_undo}
+        on.click={session.undo()}
+      >
+        <Icon name={icons.undo_2}/>
+      </button>
+      <button
+        type="button"
+        class="icon ghost"
+        aria-label="Redo"
+        data-tip="Redo"
+        disabled={not session.can_redo}
+        on.click={session.redo()}
+      >
+        <Icon name={icons.redo_2}/>
+      </button>
+      <menus.Menu class="ghost">
+        view label() { "Start from" <Icon name={icons.chevron_down}/> }
+        for example in Example.all {
+          <menus.MenuItem on.click={start_from(example)}>{example.title}</menus.MenuItem>
+        }
+      </menus.Menu>
+    </div>
+  </header>
+}

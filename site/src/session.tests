@@ -1,0 +1,81 @@
+import test_tabs { css, open_tab }
+import ./pages { open_with, sharp_roof, slings }
+
+with test_tabs
+
+test "a sling is taken from the kit, and goes back when its bolt is removed" {
+  tab = open_with(sharp_roof())
+  tab.click("120 cm on bolt 1")
+  expect slings(tab) == ["120", "18"]
+  expect tab.texts(css(".kit small")) == ["1 spare", "0 spare", "0 spare", "0 spare", "0 spare"]
+
+  tab.click("Remove bolt 1")
+  expect slings(tab) == ["18"]
+  expect tab.texts(css(".kit small")) == ["1 spare", "0 spare", "0 spare", "1 spare", "0 spare"]
+  expect tab.texts(css(".kit .count")) == ["2", "0", "0", "1", "0"]
+}
+
+test "a sling that isn't in the kit is refused until it's added" {
+  tab = open_with(sharp_roof())
+  tab.click("60 cm on bolt 2")
+  expect slings(tab) == ["18", "18"] and tab.has_text(css(".toast"), "There's no spare sling")
+  expect tab.is_disabled("Undo")
+
+  tab.click("One more 60 cm sling")
+  tab.click("60 cm on bolt 2")
+  expect slings(tab) == ["18", "60"]
+}
+
+test "a sling that's on a bolt can't be taken out of the kit" {
+  tab = open_with(sharp_roof())
+  tab.click("One fewer 18 cm sling")
+  tab.click("One fewer 120 cm sling")
+  expect tab.texts(css(".kit .count")) == ["2", "0", "0", "0", "0"]
+  expect tab.has_text(css(".toast"), "Those slings are all on bolts.")
+}
+
+test "changes can be undone and redone, and choosing the same sling again isn't one" {
+  tab = open_with(sharp_roof())
+  tab.click("120 cm on bolt 1")
+  tab.click("120 cm on bolt 1")
+  tab.click("Start from")
+  tab.click("Blank wall")
+  expect slings(tab).is_empty() and tab.is_visible("There are no bolts yet.")
+
+  tab.click("Undo")
+  expect slings(tab) == ["120", "18"]
+  tab.click("Undo")
+  expect slings(tab) == ["18", "18"] and tab.is_disabled("Undo")
+  tab.click("Redo")
+  expect slings(tab) == ["120", "18"]
+}
+
+test "the plan outlasts a reload" {
+  tab = open_with(sharp_roof())
+  tab.click("120 cm on bolt 2")
+  tab.reload()
+  expect slings(tab) == ["18", "120"]
+}
+
+test "two tabs share the plan, and neither can undo the other's work" {
+  first = open_with(sharp_roof())
+  second = open_tab("/")
+  first.click("120 cm on bolt 1")
+  second.click("Remove bolt 2")
+  expect slings(first) == ["120"] and first.is_disabled("Undo")
+}
+
+test "a saved plan that's damaged gives way to the first example" {
+  tab = open_tab("/")
+  tab.store(:local, "plan", `{"cliff": 3}`)
+  tab.reload()
+  expect slings(tab).size == 6
+}
+
+test "the page goes on working when nothing can be saved" {
+  tab = open_with(sharp_roof())
+  tab.set_storage_full(true)
+  tab.click("120 cm on bolt 1")
+  tab.click("Remove bolt 2")
+  expect slings(tab) == ["120"]
+}
