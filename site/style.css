@@ -23,10 +23,15 @@ main {
 
 .picture { display: grid; grid-area: picture; grid-template: minmax(0, 1fr) auto / minmax(0, 1fr); }
 .frame { position: relative; overflow: hidden; }
-.sketch { display: block; width: 100%; height: 100%; overflow: visible; user-select: none; }
+.sketch { display: block; width: 100%; height: 100%; overflow: visible; user-select: none; touch-action: none; }
+.sketch.can-grab { cursor: grab; }
+.sketch.can-add { cursor: copy; }
+.sketch.dragging { cursor: grabbing; }
 
 .panel { position: relative; display: flex; flex-direction: column; gap: 1.4rem; padding: 1rem; overflow-y: auto; }
 .inputs { grid-area: inputs; border-inline-end: 1px solid var(--border); }
 .results { grid-area: results; border-inline-start: 1px solid var(--border); }
 .panel section { display: grid; grid-template-columns: minmax(0, 1fr); gap: 0.6rem; }
 .panel h2 { margin: 0; font-size: 0.95rem; }
+.panel [role="tabpanel"] { --gap: 0.7rem; padding: 0; }
+.hint { margin: 0; color: var(--muted-foreground); font-size: 0.82rem; }

@@ -1,9 +1,9 @@
 import widgets/toasts
 import widgets/tooltips
 import ./leader
-import ./panels/bolt_list { BoltList }
 import ./panels/kit_list { KitList }
 import ./panels/scrubber { Scrubber }
+import ./panels/tools { Tools }
 import ./panels/top_bar { TopBar }
 import ./picture/sketch { Sketch }
 import ./session
@@ -19,7 +19,7 @@ view Page() {
         }
       </div>
       <div class="panel inputs">
-        <section><BoltList plan={session.plan}/></section>
+        <Tools plan={session.plan}/>
         <KitList plan={session.plan}/>
       </div>
     </main>

@@ -32,3 +32,29 @@ pub fn sharp_roof() -> Plan {
 
   plan
 }
+
+// The picture's coordinates are in centimeters, and its y runs down from the ground.
+pub fn on_paper(x: Int, y: Int) -> (F64, F64) { (F64(x) / 10.0, F64(-y) / 10.0) }
+
+pub fn point_at(tab: BrowserTab, x: Int, y: Int) {
+  (across, down) = on_paper(x, y)
+  tab.point_at(css(".sketch"), across, down)
+}
+
+// Presses at the first place and moves through the rest, without letting go.
+pub fn hold_and_move(tab: BrowserTab, places: [(Int, Int)]) {
+  for i, (x, y) in places {
+    point_at(tab, x, y)
+    if i == 0 { tab.pointer_down() }
+  }
+}
+
+pub fn drag(tab: BrowserTab, places: [(Int, Int)]) {
+  hold_and_move(tab, places)
+  tab.pointer_up()
+}
+
+// What the picture's bolts or corners are called, such as "Bolt 1, 3.0 m up".
+pub fn shows_handle(tab: BrowserTab, label: Str) -> Bool {
+  tab.count(css(".handle[aria-label=\"{label}\"]")) == 1
+}

@@ -3,6 +3,7 @@
 
 .bolts { display: grid; gap: 0.1rem; margin: 0 -0.35rem; padding: 0; list-style: none; outline: none; }
 li { display: flex; align-items: center; gap: 0.45rem; margin: 0; padding: 0.2rem 0.1rem 0.2rem 0.35rem; border-radius: var(--radius); }
+li.selected { background: #14b8a62e; }
 
 .number-disc {
   flex: none;

@@ -1,5 +1,6 @@
 // The bolts from the top down, as in the picture, each with its choice of sling.
 import icons { Icon }
+import ../editing
 import ../rules/kit { Sling }
 import ../rules/plan { Bolt, Plan }
 import ../session
@@ -18,7 +19,10 @@ pub view BoltList(plan: Plan) {
 }
 
 view BoltRow(plan: Plan, bolt: Bolt, position: Size) {
-  <li>
+  <li
+    class.selected={editing.selected == :bolt(bolt.id)}
+    on.focusin={editing.select(:bolt(bolt.id))}
+  >
     <span class="number-disc">{position + 1}</span>
     <div class="slings" role="group" aria-label="Sling on bolt {position + 1}">
       for sling in Sling.all {

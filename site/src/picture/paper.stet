@@ -28,3 +28,10 @@ pub fn pin_to(place: Vector, pixel: F64) -> Text {
 pub fn pixel_in(box_width: F64, box_height: F64) -> F64 {
   10.0 * max(width / max(box_width, 1.0), height / max(box_height, 1.0))
 }
+
+// The place on the cliff that a pointer event on the picture is at.
+pub fn place_of(event: PointerEvent) -> Vector {
+  pixel = pixel_in(event.width, event.height)
+  middle = Vector { x: left + width / 2.0, y: -top - height / 2.0 } * 10.0
+  middle + Vector { x: event.x - event.width / 2.0, y: event.height / 2.0 - event.y } * pixel
+}

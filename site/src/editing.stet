@@ -1,0 +1,62 @@
+// The tool that's in use, the piece that's selected, and the drag that's under way.
+import ./rules/vector { Vector, distance }
+import ./session
+import ./targets { Piece, Target, Tool }
+
+// `offset` leads from the pointer to the piece, so that the piece doesn't jump when it's picked up.
+data Grip { piece: Piece, pointer: Int, start: Vector, offset: Vector, has_moved: Bool = false }
+
+pub var tool = Tool.bolts
+var chosen: Piece? = none
+var last_grip: Grip? = none
+
+// Undo, or another tab, can take away what was selected or held.
+pub live selected = if @chosen is some(piece) and targets.exists(session.plan, piece) {
+  piece
+} else {
+  none
+}
+
+live grip = if session.is_drafting { @last_grip } else { none }
+pub live is_dragging = @grip is not none
+
+pub fn use_tool(next: Tool) {
+  if next == @tool { return }
+  cancel_drag()
+  (@tool, @chosen) = (next, none)
+}
+
+pub fn select(piece: Piece?) { @chosen = piece }
+
+pub fn start_drag(target: Target, pointer: Int, place: Vector) {
+  if @is_dragging { return }
+  var plan = copy session.plan
+  piece = targets.pick_up(edit plan, target) catch refusal { return session.explain(refusal) }
+  session.set_draft(plan)
+  @chosen = piece
+  @last_grip = Grip {
+    piece,
+    pointer,
+    start: place,
+    offset: targets.position(session.crag, piece) - place,
+  }
+}
+
+// A press that wobbles by less than `slop` millimeters is only a click.
+pub fn drag_to(pointer: Int, place: Vector, slop: F64) {
+  held = @grip else return
+  if held.pointer != pointer or (not held.has_moved and distance(held.start, place) < slop) {
+    return
+  }
+
+  @last_grip = Grip { ..held, has_moved: true }
+
+  // Where the rock would be unsound, the corner waits at the last place where it wasn't.
+  session.set_draft(targets.moved(session.crag, held.piece, place + held.offset) catch _ { return })
+}
+
+pub fn finish_drag(pointer: Int) {
+  if @grip?.pointer == pointer { session.replace_plan(copy session.plan) }
+}
+
+pub fn cancel_drag() { session.set_draft(none) }

@@ -1,0 +1,89 @@
+// The parts of the picture that can be dragged.
+import ./paper
+import ../editing
+import ../rules/crag { Crag }
+import ../rules/vector { Vector }
+import ../targets { Piece, Target }
+import ../words
+
+pub view Bolts(crag: Crag, pixel: F64) {
+  for position, bolt in crag.plan.bolts {
+    (eye, handle) =
+      (crag.face.point_at(bolt.station), targets.bolt_handle(crag, bolt.station, pixel))
+    <g class="bolt" class.idle={editing.tool != :bolts}>
+      <polyline class="stem" points={paper.line([eye, handle])} stroke-width={pixel / 5.0}/>
+      <circle class="eye" r="3.2" transform={paper.pin_to(eye, pixel)}/>
+      <Handle
+        piece={:bolt(bolt.id)}
+        label="Bolt {position + 1}, {words.meters(eye.y)} up"
+        at={handle}
+        pixel={pixel}
+      >
+        <circle class="disc" r="10.5"/>
+        <text y="4.2">{position + 1}</text>
+      </Handle>
+    </g>
+  }
+}
+
+pub view Corners(crag: Crag, pixel: F64) {
+  for side in targets.roomy_sides(crag, pixel) {
+    <g class="midpoint" transform={paper.pin_to(targets.middle_of(crag, side), pixel)}>
+      <circle r="5"/>
+      <path d="M-3,0H3M0,-3V3"/>
+    </g>
+  }
+  for index, corner in crag.plan.cliff.corners key index {
+    <Handle
+      piece={:corner(index)}
+      label="Corner {index + 1}, {words.corner_height(crag.plan.cliff, index)} up"
+      at={Vector.of(corner.at)}
+      pixel={pixel}
+    >
+      <rect
+        class="corner"
+        class.sharp={corner.is_sharp}
+        x="-6"
+        y="-6"
+        width="12"
+        height="12"
+        rx="3"
+      />
+    </Handle>
+  }
+}
+
+view Handle(piece: Piece, label: Str, at: Vector, pixel: F64, children: view()) {
+  <g
+    class="handle"
+    class.selected={editing.selected == piece}
+    role="img"
+    aria-label={label}
+    transform={paper.pin_to(at, pixel)}
+  >
+    <circle class="halo" r="16"/>
+    children()
+  </g>
+}
+
+// Shows what a press would add.
+pub view Ghost(crag: Crag, target: Target, pixel: F64) {
+  place = match target {
+    :new_bolt(station) => crag.face.point_at(station)
+    :new_corner(side) => targets.middle_of(crag, side)
+    :piece(_) => return
+  }
+
+  <g class="ghost-handle" transform={paper.pin_to(place, pixel)}>
+    <circle r="9"/>
+    <path d="M-5,0H5M0,-5V5"/>
+  </g>
+}
+
+// The lowering rings at the top of the route.
+pub view Anchor(at: Vector) {
+  <g class="anchor" transform={paper.move_to(at)}>
+    <path d="M-34,-34 L-18,0 L-6,-34"/>
+    <circle cx="-18" cy="8" r="8"/>
+  </g>
+}

@@ -1,0 +1,117 @@
+// What can be picked up in the picture, and what dragging it does to the plan.
+import ./rules/cliff { Station, stations_per_side }
+import ./rules/crag { Crag }
+import ./rules/plan { BoltId, Plan, Refusal }
+import ./rules/vector { Vector, distance }
+
+pub table Tool | title: Str {
+  bolts        | "Place bolts"
+  rock         | "Shape the rock"
+}
+
+pub type Piece = bolt(BoltId) | corner(Size) | belayer
+
+// A press picks up a piece, or makes a new one and picks that up.
+pub type Target = piece(Piece) | new_bolt(Station) | new_corner(side: Size)
+
+// A bolt's numbered handle is this many pixels into the rock, where it hides no sling.
+const handle_depth = 21.0
+
+// `pixel` is how many millimeters one pixel covers.
+pub fn bolt_handle(crag: Crag, station: Station, pixel: F64) -> Vector {
+  crag.face.point_at(station) - crag.face.outward_at(station) * (handle_depth * pixel)
+}
+
+pub fn middle_of(crag: Crag, side: Size) -> Vector {
+  crag.face.point_at(side * stations_per_side + stations_per_side / 2)
+}
+
+// The sides that are long enough on the screen to have a handle for a new corner.
+pub fn roomy_sides(crag: Crag, pixel: F64) -> List<Size> {
+  cliff = crag.plan.cliff
+  var sides = List<Size>()
+  for side in 0..cliff.corners.size - 1 {
+    if F64(cliff.side_length(side)) >= 36.0 * pixel { sides.push(side) }
+  }
+
+  sides
+}
+
+// What a press at this place would get, if it may miss by `reach` pixels.
+pub fn target_at(crag: Crag, tool: Tool, place: Vector, pixel: F64, reach: F64) -> Target? {
+  nearest = handles(crag, tool, pixel).min_by(((_, at)) => distance(at, place))
+  if nearest is some((target, at)) and distance(at, place) <= reach * pixel { return target }
+
+  station = crag.face.nearest_station(place)
+  is_on_face = distance(crag.face.point_at(station), place) <= reach * pixel
+  if tool == :bolts and is_on_face { return :new_bolt(station) }
+
+  from_hands = place - position(crag, :belayer)
+  is_on_belayer = -200.0 < from_hands.x < 650.0 and -1100.0 < from_hands.y < 800.0
+  if is_on_belayer { :piece(:belayer) } else { none }
+}
+
+fn handles(crag: Crag, tool: Tool, pixel: F64) -> List<(Target, Vector)> {
+  var found = List<(Target, Vector)>()
+  match tool {
+    :bolts => for bolt in crag.plan.bolts {
+      found.push((:piece(:bolt(bolt.id)), bolt_handle(crag, bolt.station, pixel)))
+      found.push((:piece(:bolt(bolt.id)), crag.face.point_at(bolt.station)))
+    }
+    :rock => {
+      for index, corner in crag.plan.cliff.corners {
+        found.push((:piece(:corner(index)), Vector.of(corner.at)))
+      }
+
+      for side in roomy_sides(crag, pixel) {
+        found.push((:new_corner(side), middle_of(crag, side)))
+      }
+    }
+  }
+
+  found
+}
+
+// Returns the piece that the target stands for, after adding it to the plan if it's new.
+pub fn pick_up(edit plan: Plan, target: Target) -> Piece fails Refusal {
+  match target {
+    :piece(piece) => piece
+    :new_bolt(station) => :bolt(plan.add_bolt(station))
+    :new_corner(side) => {
+      plan.split_side(side)
+      :corner(side + 1)
+    }
+  }
+}
+
+pub fn exists(plan: Plan, piece: Piece) -> Bool {
+  match piece {
+    :bolt(id) => plan.position_of(id) is not none
+    :corner(index) => index < plan.cliff.corners.size
+    :belayer => true
+  }
+}
+
+pub fn position(crag: Crag, piece: Piece) -> Vector {
+  match piece {
+    :bolt(id) => crag.face.point_at(station_of(crag.plan, id))
+    :corner(index) => Vector.of(crag.plan.cliff.corners[index].at)
+    :belayer => crag.face.belay_point(crag.plan.belay_x)
+  }
+}
+
+pub fn station_of(plan: Plan, id: BoltId) -> Station {
+  plan.bolts[plan.position_of(id) else panic("there's no such bolt")].station
+}
+
+// The plan with this piece as near to `to` as it can go.
+pub fn moved(crag: Crag, piece: Piece, to: Vector) -> Plan fails Refusal {
+  var plan = copy crag.plan
+  match piece {
+    :bolt(id) => plan.move_bolt(id, crag.face.nearest_station(to))
+    :corner(index) => plan.move_corner(index, to.rounded())
+    :belayer => plan.move_belayer(to.rounded().x)
+  }
+
+  plan
+}
