@@ -35,3 +35,4 @@ main {
 .panel h2 { margin: 0; font-size: 0.95rem; }
 .panel [role="tabpanel"] { --gap: 0.7rem; padding: 0; }
 .hint { margin: 0; color: var(--muted-foreground); font-size: 0.82rem; }
+.corner-card { --gap: 0.7rem; padding: 0.8rem; }

@@ -1,5 +1,6 @@
 import widgets/toasts
 import widgets/tooltips
+import ./keys
 import ./leader
 import ./panels/kit_list { KitList }
 import ./panels/scrubber { Scrubber }
@@ -9,7 +10,7 @@ import ./picture/sketch { Sketch }
 import ./session
 
 view Page() {
-  <div class="app">
+  <div class="app" on.keydown={keys.press(event)}>
     <TopBar/>
     <main>
       <div class="picture">

@@ -56,7 +56,50 @@ pub fn drag_to(pointer: Int, place: Vector, slop: F64) {
 }
 
 pub fn finish_drag(pointer: Int) {
-  if @grip?.pointer == pointer { session.replace_plan(copy session.plan) }
+  held = @grip else return
+  if held.pointer != pointer { return }
+  session.replace_plan(copy session.plan)
+  focus(held.piece)
 }
 
 pub fn cancel_drag() { session.set_draft(none) }
+
+fn focus(piece: Piece) {
+  @chosen = piece
+  Window.focus(targets.handle_id(piece))
+}
+
+pub fn add(target: Target) {
+  cancel_drag()
+  var plan = copy session.plan
+  piece = targets.pick_up(edit plan, target) catch refusal { return session.explain(refusal) }
+  session.replace_plan(plan)
+  focus(piece)
+}
+
+pub fn nudge(piece: Piece, step: Vector) {
+  if @is_dragging { return }
+  session.replace_plan(targets.nudged(session.crag, piece, step) catch _ { return })
+
+  // A bolt that passes another is drawn afresh, which would lose the focus.
+  focus(piece)
+}
+
+pub fn remove_selected() {
+  if @is_dragging { return }
+  before = copy session.plan
+  match @selected {
+    some(:bolt(id)) => session.change(it => it.remove_bolt(id))
+    some(:corner(index)) if session.plan.cliff.can_lose(index) =>
+      session.change(it => it.remove_corner(index))
+    else => return
+  }
+
+  if session.plan != before { @chosen = none }
+}
+
+pub fn toggle_sharp() {
+  if @is_dragging { return }
+  some(:corner(index)) = @selected else return
+  session.change(it => it.set_sharp(index, not it.cliff.corners[index].is_sharp))
+}

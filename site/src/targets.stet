@@ -11,6 +11,13 @@ pub table Tool | title: Str {
 
 pub type Piece = bolt(BoltId) | corner(Size) | belayer
 
+pub table is_for(piece: Piece, tool: Tool) -> Bool {
+  :bolt(_)   | :bolts => true
+  :corner(_) | :rock  => true
+  :belayer   | _      => true
+  _          | _      => false
+}
+
 // A press picks up a piece, or makes a new one and picks that up.
 pub type Target = piece(Piece) | new_bolt(Station) | new_corner(side: Size)
 
@@ -114,4 +121,34 @@ pub fn moved(crag: Crag, piece: Piece, to: Vector) -> Plan fails Refusal {
   }
 
   plan
+}
+
+// The plan after one press of an arrow key. Up and right both take a bolt further along the route.
+pub fn nudged(crag: Crag, piece: Piece, step: Vector) -> Plan fails Refusal {
+  :bolt(id) = piece else return moved(crag, piece, position(crag, piece) + step)
+  var plan = copy crag.plan
+  plan.move_bolt(
+    id,
+    crag.face.station_after(crag.face.distance_to(station_of(plan, id)) + step.x + step.y),
+  )
+  plan
+}
+
+// The middle of the longest stretch of face that has no bolt.
+pub fn widest_gap(crag: Crag) -> Station {
+  var marks = crag.plan.bolts.map(bolt => crag.face.distance_to(bolt.station))
+  marks.insert(0, 0.0)
+  marks.push(crag.face.distance_to(crag.plan.cliff.anchor()))
+  gaps = List.filled_by(marks.size - 1, i => (marks[i], marks[i + 1]))
+  (low, high) = gaps.max_by(((from, to)) => to - from) else panic("a face has at least one gap")
+  crag.face.station_after((low + high) / 2.0)
+}
+
+// The id of the piece's handle in the picture.
+pub fn handle_id(piece: Piece) -> HtmlName {
+  match piece {
+    :bolt(id) => "bolt-{id}"
+    :corner(index) => "corner-{index}"
+    :belayer => "belayer"
+  }
 }

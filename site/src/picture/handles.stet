@@ -53,13 +53,44 @@ pub view Corners(crag: Crag, pixel: F64) {
   }
 }
 
+// The belayer is their own handle, so this only shows once they're selected.
+pub view BelayerHandle(crag: Crag, pixel: F64) {
+  live hands = targets.position(crag, :belayer)
+  live from_foot = @hands.x - F64(crag.plan.cliff.corners[0].at.x)
+
+  <Handle
+    piece={:belayer}
+    label="Belayer, {words.meters(@from_foot)} from the foot"
+    at={@hands + Vector { x: 300.0 }}
+    pixel={pixel}
+  />
+}
+
 view Handle(piece: Piece, label: Str, at: Vector, pixel: F64, children: view()) {
+  fn move_by_key(event: KeyEvent) {
+    direction = match event.key {
+      "ArrowUp" => Vector { y: 1.0 }
+      "ArrowDown" => Vector { y: -1.0 }
+      "ArrowLeft" => Vector { x: -1.0 }
+      "ArrowRight" => Vector { x: 1.0 }
+      else => return
+    }
+
+    event.prevent_default()
+    event.stop_propagation()
+    editing.nudge(piece, direction * if event.shift { 500.0 } else { 100.0 })
+  }
+
   <g
+    id={targets.handle_id(piece)}
     class="handle"
     class.selected={editing.selected == piece}
-    role="img"
+    role="button"
+    tabindex={if targets.is_for(piece, editing.tool) { 0 } else { none }}
     aria-label={label}
     transform={paper.pin_to(at, pixel)}
+    on.focus={editing.select(piece)}
+    on.keydown={move_by_key(event)}
   >
     <circle class="halo" r="16"/>
     children()

@@ -1,7 +1,7 @@
 // The picture of the route, in a frame where it can be zoomed.
 import page
 import extra/zoomable { Zoom, Zoomable }
-import ./handles { Anchor, Bolts, Corners, Ghost }
+import ./handles { Anchor, BelayerHandle, Bolts, Corners, Ghost }
 import ./lead_rope { LeadRope }
 import ./marks { BendLabels, EdgeRings, SharpSigns }
 import ./paper
@@ -84,6 +84,7 @@ view Canvas(pixel: F64) {
     <Belayer at={session.crag.face.belay_point(session.plan.belay_x)}/>
     <Ascent pixel={pixel}/>
     <SharpSigns crag={session.crag} pixel={pixel}/>
+    <BelayerHandle crag={session.crag} pixel={pixel}/>
     <Bolts crag={session.crag} pixel={pixel}/>
     if editing.tool == :rock { <Corners crag={session.crag} pixel={pixel}/> }
     if @hovered is some(target) {

@@ -107,8 +107,10 @@ pub fn Cliff.with_corner_after(self, index: Size) -> Cliff? {
 }
 
 // The foot and the anchor can't be removed.
+pub fn Cliff.can_lose(self, index: Size) -> Bool { 0 < index < @corners.size - 1 }
+
 pub fn Cliff.without_corner(self, index: Size) -> Cliff? {
-  if index == 0 or index + 1 >= @corners.size { return none }
+  if not @can_lose(index) { return none }
   var corners = copy @corners
   _ = corners.remove(index)
   Cliff.of(corners)
