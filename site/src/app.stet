@@ -4,6 +4,8 @@ import ./keys
 import ./leader
 import ./panels/kit_list { KitList }
 import ./panels/scrubber { Scrubber }
+import ./panels/summary { Summary }
+import ./panels/tables { Tables }
 import ./panels/tools { Tools }
 import ./panels/top_bar { TopBar }
 import ./picture/sketch { Sketch }
@@ -19,6 +21,7 @@ view Page() {
           <Scrubber climb={climb} pose={pose}/>
         }
       </div>
+      <div class="panel results"><Results/></div>
       <div class="panel inputs">
         <Tools plan={session.plan}/>
         <KitList plan={session.plan}/>
@@ -27,4 +30,15 @@ view Page() {
     <toasts.ToastList/>
     <tooltips.Tooltips/>
   </div>
+}
+
+view Results() {
+  if session.climb is some(climb) and leader.pose is some(pose) {
+    <Summary climb={climb}/>
+    <Tables climb={climb} pose={pose}/>
+  } else {
+    <p class="alert danger" role="alert">
+      "The page couldn't work out how the rope lies here, so it can't give the drag or check the sharp edges. Move a bolt or a corner a little, or undo the last change."
+    </p>
+  }
 }

@@ -1,8 +1,86 @@
-import test_tabs { css, open_tab }
+// The figures here were worked out apart from the page, by trying every angle of each sling and
+// then applying the capstan equation.
+import test_tabs { BrowserTab, css, open_tab }
+import ./pages { hold_and_move, open_with, sharp_roof }
+import ./rules/fixtures { plan_of, wall }
 
 with test_tabs
+
+fn column(tab: BrowserTab, table: Str, number: Int) -> List<Text> {
+  tab.texts(css("{table} tbody td:nth-child({number})"))
+}
 
 test "the first screen has a rope through six slings" {
   tab = open_tab("/")
   expect tab.count(css(".rope")) == 1 and tab.count(css(".sling")) == 6
+}
+
+test "each stage has its height, its bends and its drag" {
+  tab = open_with(sharp_roof())
+  expect column(tab, ".stages", 1) == ["Anchor", "Bolt 2", "Bolt 1"]
+  expect column(tab, ".stages", 2) == ["8.0 m", "6.0 m", "3.0 m"]
+  expect column(tab, ".stages", 3) == ["143°", "138°", "0°"]
+  expect column(tab, ".stages", 4) == ["1.8 kg", "1.6 kg", "0.6 kg"]
+  expect tab.texts(css(".figure > *"))
+    == ["1.8 kg", "to pull up rope at the anchor. With no friction it would be 0.9 kg."]
+
+  tab.click("120 cm on bolt 1")
+  expect column(tab, ".stages", 4) == ["1.4 kg", "1.2 kg", "0.6 kg"]
+}
+
+test "the picture and the list give the same bends, for wherever the leader is" {
+  tab = open_with(sharp_roof())
+  expect tab.texts(css(".bend-label.sharp_rock")) == ["64° +85%"]
+  expect tab.texts(css(".bend-label.carabiner")) == ["79° +32%"]
+
+  tab.click("Bolt 2")
+  expect tab.texts(css(".now > *")) == ["At bolt 2", "1.6 kg"]
+  expect tab.texts(css(".bend-label")) == ["59° +76%", "79° +32%"]
+  tab.click("Bends in the rope")
+  expect column(tab, ".bends", 1) == ["Sharp edge at 4.0 m", "Clip 1"]
+  expect column(tab, ".bends", 2) == ["59°", "79°"] and column(tab, ".bends", 3) == ["+76%", "+32%"]
+}
+
+test "the rope is drawn through its clips and round the lip" {
+  tab = open_with(sharp_roof())
+  tab.click("Bolt 2")
+  expect tab.attribute(css(".rope"), "points") == "250,-110 217.3,-290.4 501.4,-398.6 537.6,-598.9"
+  expect tab.attribute(css(".sling"), "points") == "202.1,-298.9 217.3,-290.4"
+  expect tab.count(css(".stretch")) == 3
+}
+
+test "a sharp edge is still reported while the leader is shown below it" {
+  tab = open_with(sharp_roof())
+  tab.click("Bolt 1")
+  expect tab.texts(css(".sharp-report li span")) == ["At 4.0 m, first on the way to bolt 2"]
+  expect tab.count(css(".stages .sharp")) == 2
+  expect tab.count(css(".ring.sharp")) == 1 and tab.count(css(".ring.touching")) == 0
+
+  tab.click("Show the contact at 4.0 m")
+  expect tab.count(css(".ring.touching")) == 1
+    and tab.texts(css(".now span")) == ["Climbing to bolt 2"]
+}
+
+test "an edge that isn't marked sharp only rubs" {
+  tab = open_with(sharp_roof())
+  tab.click("Shape the rock")
+  tab.press_in("Corner 3, 4.0 m up", "s")
+  expect tab.is_visible("No edge is marked sharp.") and tab.count(css(".sharp-report")) == 0
+  expect tab.count(css(".ring.rubbing")) == 1 and tab.texts(css(".bend-label.rock")) == ["64° +85%"]
+
+  tab.press_in("Corner 2, 4.0 m up", "s")
+  expect tab.is_visible("Nothing touches an edge that's marked sharp.")
+}
+
+test "the figures follow a bolt while it's being dragged" {
+  tab = open_with(sharp_roof())
+  hold_and_move(tab, [(2020, 3000), (2020, 2000)])
+  expect column(tab, ".stages", 2) == ["8.0 m", "6.0 m", "2.0 m"]
+}
+
+test "a route with no bolts has one stage and no bends" {
+  tab = open_with(plan_of(wall, []))
+  expect column(tab, ".stages", 4) == ["1.0 kg"]
+  tab.click("Bends in the rope")
+  expect tab.is_visible("The rope runs straight to the leader.")
 }

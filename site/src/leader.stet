@@ -9,8 +9,7 @@ var wanted: Station? = none
 pub live pose_index = if session.climb is some(climb) { nearest_pose(climb, @wanted) } else { 0 }
 pub live pose = session.climb?.poses.get(@pose_index)
 
-// The stage that the leader is on, or has just finished.
-pub live stage = session.climb?.stages.find_where(stage => stage.pose >= @pose_index) else 0
+pub live stage = session.climb?.stage_of(@pose_index) else 0
 
 fn nearest_pose(climb: Climb, station: Station?) -> Size {
   last = climb.poses.size - 1

@@ -1,6 +1,5 @@
 // How figures and places are written, wherever they show.
 import ./rules/cliff { Cliff }
-import ./rules/friction { Bend }
 import ./rules/plan { Plan, Refusal }
 
 // This rounds in whole numbers, so two drags that are 100 g apart never read the same.
@@ -14,7 +13,7 @@ pub fn meters(millimeters: F64) -> Text { "{(millimeters / 1000.0).to_fixed(1)} 
 pub fn degrees(angle: F64) -> Text { "{angle.to_fixed(0)}°" }
 
 // What a bend adds to the pull.
-pub fn increase(bend: Bend) -> Text { "+{((bend.factor - 1.0) * 100.0).to_fixed(0)}%" }
+pub fn increase(factor: F64) -> Text { "+{((factor - 1.0) * 100.0).to_fixed(0)}%" }
 
 pub fn corner_height(cliff: Cliff, index: Size) -> Text { meters(F64(cliff.corners[index].at.y)) }
 

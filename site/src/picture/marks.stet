@@ -22,7 +22,7 @@ pub view BendLabels(crag: Crag, pose: Pose, pixel: F64) {
           rx="9.5"
         />
         <text y="4">
-          "{words.degrees(label.bend.degrees)} " <tspan>{words.increase(label.bend)}</tspan>
+          "{words.degrees(label.bend.degrees)} " <tspan>{words.increase(label.bend.factor)}</tspan>
         </text>
       </g>
     </g>
@@ -32,7 +32,8 @@ pub view BendLabels(crag: Crag, pose: Pose, pixel: F64) {
 // A ring goes round each edge that the rope bends over now, and round each sharp one that it
 // touches at any time in the climb.
 pub view EdgeRings(climb: Climb, pose: Pose, pixel: F64) {
-  for index, corner in climb.plan.cliff.corners key index {
+  for i, corner in climb.plan.cliff.corners key i {
+    index = Size(i)
     place = paper.pin_to(Vector.of(corner.at), pixel)
     if climb.sharp_edges.has(index) {
       <circle

@@ -126,6 +126,11 @@ pub fn Climb.worst_stage(self) -> Size {
   worst
 }
 
+// The stage that this pose is part of.
+pub fn Climb.stage_of(self, pose: Size) -> Size {
+  @stages.find_where(stage => stage.pose >= pose) else @stages.size - 1
+}
+
 pub type Surface = carabiner | rock | sharp_rock
 
 // What the rope runs over at one of this pose's bends.
