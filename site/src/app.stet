@@ -4,6 +4,7 @@ import ./keys
 import ./leader
 import ./panels/kit_list { KitList }
 import ./panels/scrubber { Scrubber }
+import ./panels/suggestions { Suggestions }
 import ./panels/summary { Summary }
 import ./panels/tables { Tables }
 import ./panels/tools { Tools }
@@ -35,6 +36,7 @@ view Page() {
 view Results() {
   if session.climb is some(climb) and leader.pose is some(pose) {
     <Summary climb={climb}/>
+    <Suggestions/>
     <Tables climb={climb} pose={pose}/>
   } else {
     <p class="alert danger" role="alert">

@@ -61,8 +61,8 @@ view Stages(climb: Climb) {
   live columns = [
     column("stage", "Up to", width: 96, cell_class: "words"),
     column("height", "Height", width: 76),
-    column("degrees", "Bent", width: 60),
-    column("grams", "Drag", width: 128),
+    column("degrees", "Bent", width: 72),
+    column("grams", "Drag", width: 118),
   ]
   live table =
     data_table.table(@rows, row => "{row.stage}", @columns, default_sort: "-stage", is_paged: false)

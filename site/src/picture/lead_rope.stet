@@ -35,3 +35,20 @@ pub view LeadRope(rope: Rope, drag: Drag) {
     <circle class="carabiner" r="7" transform={paper.move_to(Vector.of(rope.points[clip.point]))}/>
   }
 }
+
+// How the rope would lie if some suggestions were followed. It shows the slings that would change.
+pub view Preview(rope: Rope, present: Rope) {
+  <g class="preview">
+    <polyline class="proposed" points={paper.exact_line(rope.points)}/>
+    for i, clip in rope.clips key i {
+      sling = rope.rigging.hangers[i].sling
+      if present.rigging.hangers.get(i)?.sling == sling { continue }
+      <polyline class="new-sling {sling.name}" points={paper.exact_line(clip.sling)}/>
+      <circle
+        class="carabiner"
+        r="7"
+        transform={paper.move_to(Vector.of(rope.points[clip.point]))}
+      />
+    }
+  </g>
+}

@@ -2,7 +2,7 @@
 import page
 import extra/zoomable { Zoom, Zoomable }
 import ./handles { Anchor, BelayerHandle, Bolts, Corners, Ghost }
-import ./lead_rope { LeadRope }
+import ./lead_rope { LeadRope, Preview }
 import ./marks { BendLabels, EdgeRings, SharpSigns }
 import ./paper
 import ./people { Belayer, Leader }
@@ -12,6 +12,7 @@ import ../editing
 import ../leader
 import ../rules/vector { Vector }
 import ../session
+import ../suggesting
 import ../targets { Target }
 
 pub view Sketch() {
@@ -104,5 +105,9 @@ view Ascent(pixel: F64) {
   />
   <EdgeRings climb={climb} pose={pose} pixel={pixel}/>
   <LeadRope rope={pose.rope} drag={pose.drag}/>
-  <BendLabels crag={session.crag} pose={pose} pixel={pixel}/>
+  if suggesting.preview is some(preview) {
+    <Preview rope={preview.rope} present={pose.rope}/>
+  } else {
+    <BendLabels crag={session.crag} pose={pose} pixel={pixel}/>
+  }
 }

@@ -1,0 +1,69 @@
+import test_tabs { BrowserTab, css, open_tab, wait }
+import ./pages { open_with, saved_plan, sharp_roof, slings }
+
+with test_tabs
+
+fn changes(tab: BrowserTab) -> List<Text> {
+  wait(1s)
+  tab.texts(css(".suggestions .change"))
+}
+
+test "the spare sling is suggested, with the drag that it then gives" {
+  tab = open_with(sharp_roof())
+  expect changes(tab) == ["Bolt 1: 18 → 120 cm"] and tab.texts(css(".result")) == ["1.4 kg"]
+  tab.click("Apply")
+  expect slings(tab) == ["120", "18"] and tab.texts(css(".figure strong")) == ["1.4 kg"]
+  expect changes(tab).is_empty() and tab.has_text(css(".suggestions"), "No one change of sling")
+}
+
+test "the suggestions follow the kit" {
+  tab = open_with(sharp_roof())
+  tab.click("One fewer 120 cm sling")
+  expect changes(tab).is_empty()
+  tab.click("One more 60 cm sling")
+  expect changes(tab) == ["Bolt 1: 18 → 60 cm"]
+}
+
+test "a swap says where the sling comes from" {
+  tab = open_with(sharp_roof())
+  tab.click("120 cm on bolt 2")
+  expect changes(tab) == ["Bolt 1: 18 → 120 cm, swapped with bolt 2"]
+  tab.click("Apply")
+  expect slings(tab) == ["120", "18"]
+}
+
+test "advice for an earlier plan can't be applied" {
+  tab = open_with(sharp_roof())
+  expect changes(tab).size == 1 and tab.is_enabled("Apply")
+  tab.click("Remove bolt 2")
+  expect tab.is_disabled("Apply")
+  wait(1s)
+  tab.click("Apply")
+  expect slings(tab) == ["120"]
+}
+
+test "pointing at a suggestion shows its rope, and changes nothing" {
+  tab = open_with(sharp_roof())
+  wait(1s)
+  tab.hover(css(".suggestions .change"))
+  expect tab.attribute(css(".new-sling"), "points") == "202.1,-298.9 298.5,-228.5"
+  tab.hover(css("h1"))
+  expect tab.count(css(".preview")) == 0 and saved_plan(tab) == sharp_roof()
+}
+
+test "each step on the first route gives the drag that it promised, and Apply all is one step" {
+  set_time_limit(120s)
+  tab = open_tab("/")
+  (count, start) = (changes(tab).size, tab.texts(css(".figure strong")))
+  promised = tab.texts(css(".result"))
+  expect count > 2
+
+  tab.click("Apply first 2")
+  expect tab.texts(css(".figure strong")) == [promised[1]] and changes(tab).size == count - 2
+  tab.click("Undo")
+  wait(1s)
+  tab.click("Apply all")
+  expect tab.texts(css(".figure strong")) == [promised[count - 1]] and changes(tab).is_empty()
+  tab.click("Undo")
+  expect tab.texts(css(".figure strong")) == start
+}
