@@ -1,8 +1,7 @@
 // Suggests longer slings, one change after another. A quick estimate ranks the changes, and then
 // the whole climb is worked out again before one is suggested.
-import ./climb { Climb }
+import ./climb { Climb, Pose }
 import ./crag { Crag }
-import ./friction { Drag }
 import ./kit { Sling }
 import ./plan { Plan }
 
@@ -100,8 +99,11 @@ fn promising_changes(climb: Climb) -> List<Change> {
     if not clip.is_taut { continue }
     for change in longer_slings(climb.plan, position) {
       plan = changed(climb.plan, change) else continue
-      grams = Drag.of(Crag(plan).rope_at(worst.station) else continue).grams
-      if grams + least_gain_grams <= worst.drag.grams { ranked.push((grams, change)) }
+      grams = Pose.at(Crag(plan), worst.station)?.drag.grams else continue
+
+      // This estimate can differ from the whole climb's figure by a few grams, so it has a lower
+      // bar.
+      if grams + least_gain_grams / 2 <= worst.drag.grams { ranked.push((grams, change)) }
     }
   }
 

@@ -1,10 +1,12 @@
 // Follows a leader up the route, and works out the drag and the sharp edges all the way.
 import ./cliff { Station, max_corners, stations_per_side }
 import ./crag { Crag }
+import ./face { Face }
 import ./friction { Bend, Drag }
 import ./plan { Plan }
 import ./rope { Rope }
 import ./sharp { is_on_sharp_edge, sharp_edges }
+import ./taut { Memory }
 
 // The leader is followed in steps of this many millimeters, or in `max_steps` on a very long face.
 const step_length = 200
@@ -20,9 +22,14 @@ pub type Pose {
   claim every index in 0..max_corners { @sharp_edges.has(index) == is_on_sharp_edge(@rope, index) }
 
 pub fn Pose.at(crag: Crag, station: Station) -> Pose? {
+  var memory = Memory()
+  pose_at(crag, station, edit memory)
+}
+
+fn pose_at(crag: Crag, station: Station, edit memory: Memory) -> Pose? {
   claim if result is some(pose) { pose.rope.rigging.cliff == crag.plan.cliff }
 
-  rope = try crag.rope_at(station)
+  rope = try crag.rope_at(station, edit memory)
   Pose { station, drag: Drag.of(rope), sharp_edges: sharp_edges(rope), rope }
 }
 
@@ -49,8 +56,8 @@ pub type Climb {
 pub fn Climb.of(crag: Crag) -> Climb? {
   claim if result is some(climb) { climb.plan == crag.plan }
 
-  var poses = List<Pose>()
-  for station in checkpoints(crag) { poses.push(try Pose.at(crag, station)) }
+  var poses = List<Pose>(), memory = Memory()
+  for station in checkpoints(crag) { poses.push(try pose_at(crag, station, edit memory)) }
 
   var stages = List<Stage>()
   for bolt in crag.plan.bolts {
@@ -81,7 +88,19 @@ fn checkpoints(crag: Crag) -> List<Station> {
     }
   }
 
-  stations.keys().sorted()
+  finer_in_cracks(crag.face, stations.keys().sorted())
+}
+
+// In a crack, the leader swings in and out a long way for a small step along the face.
+fn finer_in_cracks(face: Face, stations: [Station]) -> List<Station> {
+  var finer = Set.of(stations)
+  for i in 1..stations.size {
+    (low, high) = (stations[i - 1], stations[i])
+    if not (face.is_cramped(low) or face.is_cramped(high)) { continue }
+    for fifth in 1..5 { finer.add(low + (high - low) * fifth / 5) }
+  }
+
+  finer.keys().sorted()
 }
 
 fn stage_up_to(end: Station, poses: [Pose], previous: read Stage?) -> Stage? {

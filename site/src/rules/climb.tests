@@ -68,3 +68,33 @@ test "awkward routes are followed all the way" {
   set_time_limit(120s)
   expect misses_no_edge(random_plan(each(1116, 1535, 1860, 2357)), 6)
 }
+
+test "an edge that's only touched from inside a crack is reported" {
+  set_time_limit(120s)
+  expect misses_no_edge(random_plan(each(3432, 16_674, 17_387, 60_347, 64_338), most_bolts: 4), 131)
+}
+
+test "slack slings stay in order when the leader is under a very low roof" {
+  expect Climb.of(Crag(random_plan(each(9509, 17_945, 55_462)))) is not none
+}
+
+// Each pair has the drag at the end of a stage, and that of a rope that's laid afresh there.
+fn with_fresh_drags(plan: Plan) -> List<(Drag, Drag)> {
+  (crag, climb) = (Crag(plan), climb_of(plan))
+  climb.stages.map(stage => {
+    pose = climb.poses[stage.pose]
+    (pose.drag, (Pose.at(crag, pose.station) else panic("no rope")).drag)
+  })
+}
+
+test "a rope that has followed the leader is as taut as one that's laid afresh" (seed: u16) {
+  for (followed, fresh) in with_fresh_drags(random_plan(seed)) {
+    expect followed.rope_meters().is_near(fresh.rope_meters(), 0.05)
+  }
+}
+
+test "carabiners that have met part again as the leader goes on" {
+  for (followed, fresh) in with_fresh_drags(random_plan(each(1292, 1976, 2035, 8412))) {
+    expect (followed.grams - fresh.grams).abs() <= fresh.grams / 100
+  }
+}

@@ -4,7 +4,7 @@ import ./cliff { Station }
 import ./face { Face }
 import ./plan { Plan }
 import ./rope { Hanger, Rigging, Rope }
-import ./taut { pull_taut }
+import ./taut { Memory, pull_taut }
 
 pub type Crag { pub readonly plan: Plan, pub readonly face: Face, air: Air }
 
@@ -16,7 +16,7 @@ pub fn Crag.new(take plan: Plan) -> Crag {
 
 // The climber has clipped every bolt that they've passed, but not one that they've only just
 // reached.
-pub fn Crag.rope_at(self, station: Station) -> Rope? {
+pub fn Crag.rope_at(self, station: Station, edit memory: Memory) -> Rope? {
   spec passed = @plan.bolts.filter(bolt => bolt.station < station)
   claim if result is some(rope) {
     rope.rigging.cliff == @plan.cliff
@@ -25,7 +25,7 @@ pub fn Crag.rope_at(self, station: Station) -> Rope? {
   }
 
   clipped = @plan.bolts.filter(bolt => bolt.station < station)
-  pull_taut(@air, Rigging {
+  rigging = Rigging {
     cliff: @plan.cliff,
     belayer: @face.belay_point(@plan.belay_x).rounded(),
     hangers: clipped.map(bolt => Hanger {
@@ -33,5 +33,7 @@ pub fn Crag.rope_at(self, station: Station) -> Rope? {
       sling: bolt.sling,
     }),
     climber: @face.harness_at(station).rounded(),
-  })
+  }
+
+  pull_taut(@air, rigging, edit memory)
 }

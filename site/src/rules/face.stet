@@ -98,6 +98,10 @@ pub fn Face.harness_at(self, station: Station) -> Vector {
   hold
 }
 
+pub fn Face.is_cramped(self, station: Station) -> Bool {
+  distance(@point_at(station), @harness_at(station)) < harness_standoff - 1.0
+}
+
 // Where the rope leaves the belayer, who steps back from `wanted_x` until there's room to stand.
 pub fn Face.belay_point(self, wanted_x: Int) -> Vector {
   var x = max(wanted_x, @rock[0].to.x + 500)

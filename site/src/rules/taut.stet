@@ -17,27 +17,73 @@ const tolerance = 1.0
 // Slings are taken to be this much shorter than they are, so that rounding never stretches one.
 const allowance = 6.0
 
-// `pin` is where the carabiner is while its sling is taut. It's none while the sling is slack.
-data Tether { eye: Vector, reach: F64, pin: Vector? = none }
+// `pin` is where the carabiner is while its sling is taut, and none while it's slack. `neighbors`
+// is where the rope was held on either side when that was worked out.
+data Tether { eye: Vector, reach: F64, pin: Vector? = none, neighbors: (Vector, Vector)? = none }
 
 // The shortest way from a bolt to a path. It meets the path on the piece after `path[piece]`.
 data Tie { way: List<Vector>, piece: Size }
 
-pub fn pull_taut(air: Air, take rigging: Rigging) -> Rope? {
+// Where the carabiners came to rest last time. One step higher on the same route, most of them
+// haven't moved, so starting from here saves most of the work.
+pub type Memory { tethers: List<Tether> }
+
+pub fn Memory.new() -> Memory { Memory { tethers: [] } }
+
+pub fn pull_taut(air: Air, take rigging: Rigging, edit memory: Memory) -> Rope? {
   claim if result is some(rope) { rope.rigging == old rigging }
 
   (belayer, climber) = (Vector.of(rigging.belayer), Vector.of(rigging.climber))
-  var tethers = rigging.hangers.map(hanger => {
-    Tether { eye: Vector.of(hanger.eye), reach: F64(hanger.sling.reach()) - allowance }
-  })
-
-  for round in 0..max_sweeps {
-    moved = try sweep(air, belayer, edit tethers, climber, round < releasing_sweeps)
-    if moved <= tolerance { break }
+  edit tethers = memory.tethers
+  tethers.truncate(if are_crowded(tethers) { 0 } else { rigging.hangers.size })
+  for hanger in rigging.hangers[tethers.size..] {
+    tethers.push(Tether {
+      eye: Vector.of(hanger.eye),
+      reach: F64(hanger.sling.reach()) - allowance,
+    })
   }
 
+  try relax(air, belayer, edit tethers, climber, :released)
   (points, clips) = try thread(air, belayer, tethers, climber)
-  Rope.checked(rigging, points, clips)
+  if Rope.checked(rigging, points, clips) is some(rope) { return rope }
+
+  // Two slack slings can each reach the rope, but only in the wrong order. With every carabiner
+  // pinned, the order can't be lost.
+  for edit tether in tethers { tether.neighbors = none }
+  try relax(air, belayer, edit tethers, climber, :pinned)
+  (pinned_points, pinned_clips) = try thread(air, belayer, tethers, climber)
+  tethers.clear()
+  Rope.checked(rigging, pinned_points, pinned_clips)
+}
+
+// What becomes of a carabiner that the rope could run straight through.
+type Slack = released | pinned_if_it_was | pinned
+
+fn relax(
+  air: Air,
+  belayer: Vector,
+  edit tethers: List<Tether>,
+  climber: Vector,
+  slack: Slack,
+) -> ()? {
+  for round in 0..max_sweeps {
+    rule = if slack == :released and round >= releasing_sweeps {
+      Slack.pinned_if_it_was
+    } else {
+      slack
+    }
+
+    if try sweep(air, belayer, edit tethers, climber, rule) <= tolerance { break }
+  }
+
+  ()
+}
+
+// Carabiners that have met hold each other in place, even once the rope would rather they parted.
+// So they're no place to start from.
+fn are_crowded(tethers: [Tether]) -> Bool {
+  pins = tethers.filter_map(tether => tether.pin)
+  any i in 1..pins.size { distance(pins[i - 1], pins[i]) < 100.0 }
 }
 
 // Lets each carabiner in turn find its place while the others hold still. Returns the furthest that
@@ -47,23 +93,34 @@ fn sweep(
   belayer: Vector,
   edit tethers: List<Tether>,
   climber: Vector,
-  may_release: Bool,
+  slack: Slack,
 ) -> F64? {
   var below = belayer, furthest = 0.0
   for i in 0..tethers.size {
-    free_line = try air.path(below, next_pin(tethers[i + 1..], climber))
-    settled = try settle(air, tethers[i], free_line, may_release)
-    furthest = max(furthest, match (tethers[i].pin, settled.pin) {
-      (some(was), some(now)) => distance(was, now)
-      (none, none) => 0.0
-      else => F64.infinity()
-    })
+    above = next_pin(tethers[i + 1..], climber)
+    if not tethers[i].is_settled(below, above) {
+      settled = try settle(air, tethers[i], try air.path(below, above), slack)
+      furthest = max(furthest, movement(tethers[i].pin, settled.pin))
+      tethers[i] = Tether { ..settled, neighbors: (below, above) }
+    }
 
-    tethers[i] = settled
-    below = settled.pin else below
+    below = tethers[i].pin else below
   }
 
   furthest
+}
+
+fn Tether.is_settled(self, below: Vector, above: Vector) -> Bool {
+  (was_below, was_above) = @neighbors else return false
+  distance(was_below, below) <= tolerance and distance(was_above, above) <= tolerance
+}
+
+fn movement(was: Vector?, now: Vector?) -> F64 {
+  match (was, now) {
+    (some(from), some(to)) => distance(from, to)
+    (none, none) => 0.0
+    else => F64.infinity()
+  }
 }
 
 fn next_pin(tethers: [Tether], climber: Vector) -> Vector {
@@ -72,13 +129,14 @@ fn next_pin(tethers: [Tether], climber: Vector) -> Vector {
 
 // `free_line` is how the rope would run without this sling. If that's out of its reach, the sling
 // goes taut and drags the rope aside.
-fn settle(air: Air, tether: Tether, free_line: [Vector], may_release: Bool) -> Tether? {
+fn settle(air: Air, tether: Tether, free_line: [Vector], slack: Slack) -> Tether? {
   way = (try shortest_tie(air, tether.eye, free_line)).way
   if path_length(way) > tether.reach {
     return Tether { ..tether, pin: try balanced_pin(air, tether, free_line) }
   }
 
-  Tether { ..tether, pin: if may_release or tether.pin is none { none } else { way.last() } }
+  is_pinned = slack == :pinned or (slack == :pinned_if_it_was and tether.pin is not none)
+  Tether { ..tether, pin: if is_pinned { way.last() } else { none } }
 }
 
 // A carabiner slides along the rope until its sling splits the bend in half. This aims the sling at

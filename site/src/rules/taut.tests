@@ -18,7 +18,10 @@ fn rigging_at_anchor(plan: Plan) -> Rigging {
   }
 }
 
-fn pulled(rigging: Rigging) -> Rope { pull_taut(Air(rigging.cliff), rigging) else panic("no rope") }
+fn pulled(rigging: Rigging) -> Rope {
+  var memory = Memory()
+  pull_taut(Air(rigging.cliff), rigging, edit memory) else panic("no rope")
+}
 
 // The belayer and the climber are both 3 m from the wall, and the bolt is halfway between them.
 fn pulled_past(sling: Sling) -> Rope {
