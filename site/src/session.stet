@@ -17,6 +17,7 @@ var draft: Plan? = none
 
 pub live plan = @draft else @saved.value
 pub live is_drafting = @draft is not none
+pub live has_saved_work = @saved.found is not none
 pub live can_undo = @history.can_undo()
 pub live can_redo = @history.can_redo()
 

@@ -4,6 +4,7 @@ import widgets/menus
 import widgets/toasts
 import ../examples { Example }
 import ../session
+import ../sharing
 
 fn start_from(example: Example) {
   session.replace_plan(example.plan())
@@ -43,6 +44,9 @@ pub view TopBar() {
           <menus.MenuItem on.click={start_from(example)}>{example.title}</menus.MenuItem>
         }
       </menus.Menu>
+      <button type="button" class="ghost" aria-label="Copy link" on.click={sharing.copy_link()}>
+        <Icon name={icons.link}/><span class="wide-only">"Copy link"</span>
+      </button>
     </div>
   </header>
 }
