@@ -5,11 +5,7 @@ import ./geometry { Point }
 import ./rope { Clip, Rigging, Rope }
 import ./vector { Vector, along, between, distance, nearest_share, path_length }
 
-const max_sweeps = 60
-
-// Two carabiners that meet can take turns to go slack for ever. So after this many sweeps, one that
-// has been taut is still treated as part of the rope's shape.
-const releasing_sweeps = 8
+const max_sweeps = 40
 
 // The rope has settled once no carabiner moves further than this, in millimeters.
 const tolerance = 1.0
@@ -57,8 +53,12 @@ pub fn pull_taut(air: Air, take rigging: Rigging, edit memory: Memory) -> Rope? 
 }
 
 // What becomes of a carabiner that the rope could run straight through.
-type Slack = released | pinned_if_it_was | pinned
+type Slack = released | pinned
 
+// Sweeps until the rope has settled. It's none if there was no way through the air.
+//
+// Two carabiners that meet can take turns to go slack and jump past each other for ever. So each
+// sweep allows a shorter step than the last, and they close in on the place between.
 fn relax(
   air: Air,
   belayer: Vector,
@@ -66,14 +66,10 @@ fn relax(
   climber: Vector,
   slack: Slack,
 ) -> ()? {
-  for round in 0..max_sweeps {
-    rule = if slack == :released and round >= releasing_sweeps {
-      Slack.pinned_if_it_was
-    } else {
-      slack
-    }
-
-    if try sweep(air, belayer, edit tethers, climber, rule) <= tolerance { break }
+  var longest_step = 2000.0
+  for _ in 0..max_sweeps {
+    if try sweep(air, belayer, edit tethers, climber, slack, longest_step) <= tolerance { break }
+    longest_step *= 0.8
   }
 
   ()
@@ -94,6 +90,7 @@ fn sweep(
   edit tethers: List<Tether>,
   climber: Vector,
   slack: Slack,
+  longest_step: F64,
 ) -> F64? {
   var below = belayer, furthest = 0.0
   for i in 0..tethers.size {
@@ -101,13 +98,22 @@ fn sweep(
     if not tethers[i].is_settled(below, above) {
       settled = try settle(air, tethers[i], try air.path(below, above), slack)
       furthest = max(furthest, movement(tethers[i].pin, settled.pin))
-      tethers[i] = Tether { ..settled, neighbors: (below, above) }
+      tethers[i] = part_way(air, tethers[i], settled, longest_step)
+        else Tether { ..settled, neighbors: (below, above) }
     }
 
     below = tethers[i].pin else below
   }
 
   furthest
+}
+
+// The tether after one step toward where it would settle. It's none if it can go the whole way.
+fn part_way(air: Air, tether: Tether, settled: Tether, longest_step: F64) -> Tether? {
+  (from, to) = (try tether.pin, try settled.pin)
+  if distance(from, to) <= longest_step { return none }
+  way = try air.path(tether.eye, along([from, to], longest_step))
+  Tether { ..tether, pin: along(way, tether.reach), neighbors: none }
 }
 
 fn Tether.is_settled(self, below: Vector, above: Vector) -> Bool {
@@ -135,8 +141,7 @@ fn settle(air: Air, tether: Tether, free_line: [Vector], slack: Slack) -> Tether
     return Tether { ..tether, pin: try balanced_pin(air, tether, free_line) }
   }
 
-  is_pinned = slack == :pinned or (slack == :pinned_if_it_was and tether.pin is not none)
-  Tether { ..tether, pin: if is_pinned { way.last() } else { none } }
+  Tether { ..tether, pin: if slack == :pinned { way.last() } else { none } }
 }
 
 // A carabiner slides along the rope until its sling splits the bend in half. This aims the sling at

@@ -108,6 +108,10 @@ test "carabiners that meet still settle" {
   expect is_shortest(random_plan(each(214, 1180, 2773, 4090), most_bolts: 16))
 }
 
+test "carabiners that meet don't hold each other short of the best place" {
+  expect is_shortest(random_plan(each(1285, 8245, 20_650, 22_300, 27_370), most_bolts: 6))
+}
+
 test "a carabiner settles right beside an edge" {
   expect is_shortest(random_plan(2500, most_bolts: 6))
 }
