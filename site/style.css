@@ -28,6 +28,7 @@ main {
 .sketch.can-add { cursor: copy; }
 .sketch.dragging { cursor: grabbing; }
 
+.panels { display: contents; }
 .panel { position: relative; display: flex; flex-direction: column; gap: 1.4rem; padding: 1rem; overflow-y: auto; }
 .inputs { grid-area: inputs; border-inline-end: 1px solid var(--border); }
 .results { grid-area: results; border-inline-start: 1px solid var(--border); }
@@ -36,3 +37,24 @@ main {
 .panel [role="tabpanel"] { --gap: 0.7rem; padding: 0; }
 .hint { margin: 0; color: var(--muted-foreground); font-size: 0.82rem; }
 .corner-card { --gap: 0.7rem; padding: 0.8rem; }
+
+.small-print { margin-top: auto; }
+
+/* On a tablet, both panels share one column, and the picture stays in view beside them. */
+@media (width < 74rem) {
+  .app { display: block; height: auto; }
+  main { grid-template: "picture panels" / minmax(0, 1fr) 25rem; }
+  .picture { position: sticky; top: 0; height: calc(100dvh - 3.1rem); }
+
+  .panels { display: flex; flex-direction: column; gap: 1.4rem; grid-area: panels; padding: 1rem; }
+  .panel { display: contents; }
+  .summary, .alert { order: -2; }
+  .tools { order: -1; }
+  .kit-list, .legend, .small-print { order: 1; }
+}
+
+@media (width < 48rem) {
+  main { grid-template: "picture" "panels" / minmax(0, 1fr); }
+  .picture { position: static; height: min(127vw + 3.4rem, 80dvh); }
+  .panels { border-top: 1px solid var(--border); }
+}

@@ -4,6 +4,7 @@ import widgets/tooltips
 import ./keys
 import ./leader
 import ./panels/kit_list { KitList }
+import ./panels/legend { Legend }
 import ./panels/scrubber { Scrubber }
 import ./panels/suggestions { Suggestions }
 import ./panels/summary { Summary }
@@ -23,10 +24,13 @@ view Page() {
           <Scrubber climb={climb} pose={pose}/>
         }
       </div>
-      <div class="panel results"><Results/></div>
-      <div class="panel inputs">
-        <Tools plan={session.plan}/>
-        <KitList plan={session.plan}/>
+      <div class="panels">
+        <div class="panel inputs">
+          <Tools plan={session.plan}/>
+          <KitList plan={session.plan}/>
+          <Legend/>
+        </div>
+        <div class="panel results"><Results/></div>
       </div>
     </main>
     <dialog.ConfirmDialog/>
@@ -40,6 +44,9 @@ view Results() {
     <Summary climb={climb}/>
     <Suggestions/>
     <Tables climb={climb} pose={pose}/>
+    <p class="hint small-print">
+      "These are estimates of friction. They don't say whether a bolt, a sling or a fall is safe."
+    </p>
   } else {
     <p class="alert danger" role="alert">
       "The page couldn't work out how the rope lies here, so it can't give the drag or check the sharp edges. Move a bolt or a corner a little, or undo the last change."

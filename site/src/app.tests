@@ -1,6 +1,6 @@
 // The figures here were worked out apart from the page, by trying every angle of each sling and
 // then applying the capstan equation.
-import test_tabs { BrowserTab, css, open_tab }
+import test_tabs { BrowserTab, css, open_tab, wait }
 import ./pages { hold_and_move, open_with, sharp_roof }
 import ./rules/fixtures { plan_of, wall }
 
@@ -83,4 +83,29 @@ test "a route with no bolts has one stage and no bends" {
   expect column(tab, ".stages", 4) == ["1.0 kg"]
   tab.click("Bends in the rope")
   expect tab.is_visible("The rope runs straight to the leader.")
+}
+
+test "the help gives the model's figures, and keys that are pressed in it change nothing" {
+  tab = open_with(sharp_roof())
+  tab.focus("Bolt 1, 3.0 m up")
+  tab.click("How it works")
+  expect tab.has_text(css("dialog"), "μ is 0.2 for a carabiner or 0.55 for rock")
+  tab.press("delete")
+  tab.click("Close")
+  expect tab.count(css("dialog")) == 0 and tab.is_disabled("Undo")
+}
+
+test "the page fits a phone and a tablet" {
+  tab = open_with(sharp_roof())
+  tab.resize(each(360, 820), 800)
+  wait(1s)
+  expect not tab.overflows_horizontally(css("html"))
+    and not tab.overflows_horizontally(css(".stages"))
+}
+
+test "clicking about at random breaks nothing" {
+  set_time_limit(180s)
+  tab = open_with(sharp_roof())
+  tab.run_random_steps(60)
+  expect tab.count(css(".rope")) == 1
 }

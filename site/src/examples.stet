@@ -39,12 +39,12 @@ fn sketch_of(example: Example) -> Sketch {
   match example {
     :tufa_roof => Sketch {
       corners: [
-        (400, 0), (370, 160), (420, 310), (450, 400), (330, 450), (300, 610), (350, 760),
+        (400, 0), (360, 160), (370, 310), (425, 400), (330, 450), (300, 610), (350, 760),
         (500, 840), (560, 770), (600, 890), (760, 930), (800, 1030), (740, 1170), (800, 1310),
-        (890, 1390), (870, 1540),
+        (890, 1390), (915, 1540),
       ],
-      sharp: [3, 8],
-      bolts: [1700, 4600, 6250, 9700, 11_700, 13_400],
+      sharp: [8, 14],
+      bolts: [1600, 4700, 6250, 9700, 11_700, 13_400],
       belay_x: 560,
     }
     :ledges => Sketch {
@@ -58,8 +58,8 @@ fn sketch_of(example: Example) -> Sketch {
     }
     :cave => Sketch {
       corners: [
-        (230, 0), (170, 210), (210, 450), (330, 640), (450, 730), (510, 540), (570, 790),
-        (720, 870), (770, 740), (820, 910), (930, 950), (990, 800), (1040, 1000), (1160, 1080),
+        (230, 0), (170, 210), (210, 450), (330, 640), (450, 730), (510, 610), (570, 790),
+        (720, 870), (770, 790), (820, 910), (930, 950), (990, 860), (1040, 1000), (1160, 1080),
         (1130, 1270), (1190, 1480),
       ],
       sharp: [5, 11],

@@ -13,7 +13,7 @@ test "the spare sling is suggested, with the drag that it then gives" {
   expect changes(tab) == ["Bolt 1: 18 → 120 cm"] and tab.texts(css(".result")) == ["1.4 kg"]
   tab.click("Apply")
   expect slings(tab) == ["120", "18"] and tab.texts(css(".figure strong")) == ["1.4 kg"]
-  expect changes(tab).is_empty() and tab.has_text(css(".suggestions"), "No one change of sling")
+  expect changes(tab).is_empty() and tab.has_text(css(".suggestions"), "There's no bolt where")
 }
 
 test "the suggestions follow the kit" {

@@ -9,7 +9,7 @@ fn add_to_kit(sling: Sling, extra: Int) {
 }
 
 pub view KitList(plan: Plan) {
-  <section aria-labelledby="kit-title">
+  <section class="kit-list" aria-labelledby="kit-title">
     <h2 id="kit-title">"Climber's kit"</h2>
     <ul class="kit">
       for sling in Sling.all {

@@ -30,7 +30,7 @@ pub view Suggestions() {
 view Steps(advice: Advice) {
   if advice.suggestions.is_empty() {
     <p class="hint">
-      "No one change of sling from this kit lowers the worst drag by 0.1 kg without touching another sharp edge. Try moving a bolt or the belayer."
+      "There's no bolt where a longer sling from this kit would lower the worst drag by 0.1 kg without touching another sharp edge. Try moving a bolt or the belayer."
     </p>
   } else {
     <ol>

@@ -59,10 +59,10 @@ fn stage_rows(climb: Climb, face: Face) -> List<StageRow> {
 view Stages(climb: Climb) {
   live rows = stage_rows(climb, session.crag.face)
   live columns = [
-    column("stage", "Up to", width: 96, cell_class: "words"),
-    column("height", "Height", width: 76),
-    column("degrees", "Bent", width: 72),
-    column("grams", "Drag", width: 118),
+    column("stage", "Up to", width: 92, cell_class: "words"),
+    column("height", "Height", sortable: false, width: 62),
+    column("degrees", "Bent", sortable: false, width: 56),
+    column("grams", "Drag", width: 114),
   ]
   live table =
     data_table.table(@rows, row => "{row.stage}", @columns, default_sort: "-stage", is_paged: false)
@@ -132,7 +132,7 @@ fn bend_rows(climb: Climb, pose: Pose) -> List<BendRow> {
 view Bends(climb: Climb, pose: Pose) {
   live rows = bend_rows(climb, pose)
   live columns = [
-    column("order", "Over", width: 190, cell_class: "words"),
+    column("order", "Over", width: 164, cell_class: "words"),
     column("degrees", "Bend", width: 80),
     column("factor", "Adds", width: 80),
   ]

@@ -10,7 +10,7 @@ import ../targets { Tool }
 import ../words
 
 pub view Tools(plan: Plan) {
-  <section>
+  <section class="tools">
     <tabs.Tabs
       id="tools"
       aria-label="Tools"

@@ -11,9 +11,9 @@ header {
 hgroup { display: flex; align-items: center; gap: 0.9rem; }
 h1 { display: flex; align-items: center; gap: 0.5rem; margin: 0; font-size: 1.15rem; white-space: nowrap; }
 h1 :global(svg) { color: var(--primary-text); }
-p { margin: 0; color: var(--muted-foreground); font-size: 0.875rem; }
+hgroup p { margin: 0; color: var(--muted-foreground); font-size: 0.875rem; }
 .row { --gap: 0.25rem; }
 
 @media (width < 62rem) {
-  p { display: none; }
+  hgroup p { display: none; }
 }

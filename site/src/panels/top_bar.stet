@@ -2,6 +2,7 @@
 import icons { Icon }
 import widgets/menus
 import widgets/toasts
+import ./help { Help }
 import ../examples { Example }
 import ../session
 import ../sharing
@@ -12,6 +13,8 @@ fn start_from(example: Example) {
 }
 
 pub view TopBar() {
+  var shows_help = false
+
   <header>
     <hgroup>
       <h1><Icon name={icons.mountain}/>"Climbing Rope Drag"</h1>
@@ -47,6 +50,10 @@ pub view TopBar() {
       <button type="button" class="ghost" aria-label="Copy link" on.click={sharing.copy_link()}>
         <Icon name={icons.link}/><span class="wide-only">"Copy link"</span>
       </button>
+      <button type="button" class="ghost" aria-label="How it works" on.click={@shows_help = true}>
+        <Icon name={icons.info}/><span class="wide-only">"How it works"</span>
+      </button>
     </div>
+    if @shows_help { <Help on.close={@shows_help = false}/> }
   </header>
 }

@@ -2,27 +2,43 @@
 import ../rules/cliff { stations_per_side }
 import ../rules/crag { Crag }
 import ../rules/friction { Bend }
-import ../rules/vector { Vector }
+import ../rules/vector { Vector, between }
 
 // These are in pixels.
-pub const width = 72.0
+pub const width = 76.0
 pub const height = 19.0
 
 const least_degrees = 5.0
 
 pub data Label { bend: Bend, center: Vector }
 
-// The costliest bends choose first. One that finds no room is left to the list beside the picture.
+// A label hides no other, no corner and no rope. The costliest bends choose first, and one that
+// finds no room is left to the list beside the picture.
 pub fn place_labels(crag: Crag, bends: [Bend], pixel: F64) -> List<Label> {
+  landmarks = crag.face.corners + places_on_rope(bends)
   var labels = List<Label>()
   for bend in bends.sorted_by(bend => -bend.factor) {
     if bend.degrees < least_degrees { continue }
-    free = places_for(crag, bend, pixel)
-      .filter(place => not labels.any(other => overlap(place, other.center, pixel)))
-    labels.push(Label { bend, center: free.first() else continue })
+    center = places_for(crag, bend, pixel).first_where(place => {
+      not labels.any(other => overlap(place, other.center, pixel))
+        and not landmarks.any(landmark => covers(place, landmark, pixel))
+    })
+
+    labels.push(Label { bend, center: center else continue })
   }
 
   labels
+}
+
+fn places_on_rope(bends: [Bend]) -> List<Vector> {
+  var places = bends.map(bend => Vector.of(bend.at))
+  for i in 1..bends.size {
+    for eighth in 1..8 {
+      places.push(between(places[i - 1], places[i], F64(eighth) / 8.0))
+    }
+  }
+
+  places
 }
 
 // Places out in the air, the nearest first.
@@ -35,8 +51,8 @@ fn places_for(crag: Crag, bend: Bend, pixel: F64) -> List<Vector> {
   // Leaning away from the cliff keeps a label from under a roof or over a ledge.
   away = (outward + Vector { x: 0.7 }).unit()
   var places = List<Vector>()
-  for gap in [22.0, 44.0] {
-    for swing in [0.0, 0.7, -0.7] {
+  for gap in [22.0, 44.0, 70.0] {
+    for swing in [0.0, 0.7, -0.7, 1.6] {
       way = (away + away.turned_right() * swing).unit()
       offset = Vector { x: way.x * (width / 2.0 + gap), y: way.y * (height / 2.0 + gap) }
       places.push(Vector.of(bend.at) + offset * pixel)
@@ -48,4 +64,9 @@ fn places_for(crag: Crag, bend: Bend, pixel: F64) -> List<Vector> {
 
 fn overlap(a: Vector, b: Vector, pixel: F64) -> Bool {
   (a.x - b.x).abs() < (width + 2.0) * pixel and (a.y - b.y).abs() < (height + 2.0) * pixel
+}
+
+fn covers(center: Vector, landmark: Vector, pixel: F64) -> Bool {
+  gap = (center - landmark) / pixel
+  gap.x.abs() < width / 2.0 + 6.0 and gap.y.abs() < height / 2.0 + 6.0
 }

@@ -28,7 +28,7 @@ pub view LeadRope(rope: Rope, drag: Drag) {
       class="stretch"
       points={paper.exact_line([stretch.from, stretch.to])}
       stroke="hsl({hue(stretch.grams)} 85% 40%)"
-      stroke-width={(6.0 + 4.0 * strain(stretch.grams)).round_to(1)}
+      stroke-width={(2.8 + 1.6 * strain(stretch.grams)).round_to(1)}
     />
   }
   for i, clip in rope.clips key i {

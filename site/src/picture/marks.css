@@ -1,7 +1,7 @@
 .bend-label, .ring, .sharp-sign { pointer-events: none; }
 text { text-anchor: middle; }
 
-.bend-label { --ink: light-dark(#27313a, #e8edf0); --paper: light-dark(#fff, #1d262e); }
+.bend-label { --ink: light-dark(#27313a, #e8edf0); --paper: light-dark(#fff, #3a4854); }
 .bend-label.rock { --ink: light-dark(#7a4300, #ffd591); --paper: light-dark(#ffedc7, #4a3210); }
 .bend-label.sharp_rock { --ink: #fff; --paper: var(--sharp); }
 .bend-label polyline { stroke: light-dark(#27313a, #e8edf0); opacity: 0.4; }

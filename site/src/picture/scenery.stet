@@ -33,7 +33,7 @@ pub view Valley() {
     </linearGradient>
   </defs>
   <rect x="-3000" y="-4000" width="7000" height="4000" fill="url(#sky)"/>
-  <circle class="sun" cx="1230" cy="-1500" r="84"/>
+  <circle class="sun" cx="1330" cy="-1510" r="66"/>
   <path class="far" d={far_towers}/>
   <rect x="-3000" y="-800" width="7000" height="800" fill="url(#mist)"/>
   <path class="middle" d={middle_towers}/>
