@@ -67,3 +67,14 @@ test "each step on the first route gives the drag that it promised, and Apply al
   tab.click("Undo")
   expect tab.texts(css(".figure strong")) == start
 }
+
+test "a step that's said to clear a sharp edge does so" {
+  set_time_limit(120s)
+  tab = open_tab("/")
+  wait(1s)
+  expect tab.texts(css(".clears"))
+    == ["Clears the sharp edge at 13.9 m", "Clears the sharp edge at 7.7 m"]
+  expect tab.count(css(".sharp-report li")) == 2
+  tab.click("Apply all")
+  expect tab.is_visible("Nothing touches an edge that's marked sharp.")
+}

@@ -14,7 +14,7 @@ pub view Suggestions() {
     <header>
       <h2 id="suggestions-title">"Where a longer sling helps"</h2>
       if suggesting.advice is some(advice) and advice.suggestions.size > 1 {
-        <FollowButton count={advice.suggestions.size} class="primary small">
+        <FollowButton count={advice.suggestions.size} class="primary small" on.pointerenter={suggesting.show_preview(advice.suggestions.size)} on.pointerleave={suggesting.show_preview(0)}>
           "Apply all"
         </FollowButton>
       }
@@ -77,8 +77,6 @@ view FollowButton(count: Size, children: view(), ...button) {
     type="button"
     disabled={not suggesting.is_current}
     on.click={suggesting.follow(count)}
-    on.pointerenter={suggesting.show_preview(count)}
-    on.pointerleave={suggesting.show_preview(0)}
     on.focus={suggesting.show_preview(count)}
     on.blur={suggesting.show_preview(0)}
     ...

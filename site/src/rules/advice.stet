@@ -90,25 +90,35 @@ fn changed(before: Plan, change: Change) -> Plan? {
   plan
 }
 
-// The changes that help at the worst stage, with the best first. Of two that help about as much,
-// the one with the shorter sling comes first, since a longer one also lengthens a fall.
+// What a change would do for the leader at the end of the worst stage.
+data Estimate { change: Change, grams: Int, sharp_count: Size }
+
+// The changes that help at the worst stage, with the best first.
 fn promising_changes(climb: Climb) -> List<Change> {
   worst = climb.poses[climb.stages[climb.worst_stage()].pose]
-  var ranked = List<(Int, Change)>()
+  var estimates = List<Estimate>()
   for position, clip in worst.rope.clips {
     if not clip.is_taut { continue }
     for change in longer_slings(climb.plan, position) {
-      plan = changed(climb.plan, change) else continue
-      grams = Pose.at(Crag(plan), worst.station)?.drag.grams else continue
+      pose = Pose.at(Crag(changed(climb.plan, change) else continue), worst.station) else continue
 
-      // This estimate can differ from the whole climb's figure by a few grams, so it has a lower
-      // bar.
-      if grams + least_gain_grams / 2 <= worst.drag.grams { ranked.push((grams, change)) }
+      // An estimate can differ from the whole climb's figure by a few grams, so it has a lower bar.
+      if pose.drag.grams + least_gain_grams / 2 <= worst.drag.grams {
+        estimates.push(Estimate { change, grams: pose.drag.grams, sharp_count: pose.sharp_edges.size })
+      }
     }
   }
 
-  ranked.sort_by(((grams, change)) => (grams / least_gain_grams, change.sling.centimeters, grams))
-  ranked.map(((_, change)) => change)
+  ranked(estimates)
+}
+
+// Among the changes that help about as much as the best, one that touches fewer sharp edges comes
+// first, and then one with a shorter sling, since a longer one also lengthens a fall.
+fn ranked(estimates: [Estimate]) -> List<Change> {
+  least = estimates.map(it => it.grams).min() else 0
+  estimates
+    .sorted_by(it => ((it.grams - least) / least_gain_grams, it.sharp_count, it.change.sling.centimeters, it.grams))
+    .map(it => it.change)
 }
 
 fn longer_slings(plan: Plan, position: Size) -> List<Change> {
