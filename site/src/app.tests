@@ -28,6 +28,28 @@ test "each stage has its height, its bends and its drag" {
   expect column(tab, ".stages", 4) == ["1.4 kg", "1.2 kg", "0.6 kg"]
 }
 
+// At the bolt, the rope bends 56° over the ledge's lip. It has come off again by the anchor.
+test "the worst drag may be lower down than the anchor" {
+  ledge = [(4000, 0), (4000, 3000), (2000, 3000), (2000, 3900), (5000, 4800)]
+  tab = open_with(plan_of(ledge, [(1500, :cm180)], belay_x: 4500))
+  expect column(tab, ".stages", 4) == ["0.7 kg", "1.1 kg"]
+  expect tab.texts(css(".figure > *"))
+    == ["1.1 kg", "to pull up rope at bolt 1. With no friction it would be 0.6 kg."]
+}
+
+// The drags are 1,843, 1,647 and 613 g.
+test "each stage's bar is its share of the worst drag" {
+  tab = open_with(sharp_roof())
+  widths = tab.bounding_boxes(css(".stages .bar")).map(box => box.width)
+  expect (widths[1] / widths[0]).is_near(0.89, 0.02) and (widths[2] / widths[0]).is_near(0.33, 0.02)
+}
+
+test "the rope is green at the belayer, and red where it pulls over 8 kg" {
+  tab = open_tab("/")
+  expect tab.attribute(css(".rope + .stretch"), "stroke") == "hsl(155 85% 40%)"
+  expect tab.attribute(css(".stretch:has(+ .carabiner)"), "stroke") == "hsl(0 85% 40%)"
+}
+
 test "the picture and the list give the same bends, for wherever the leader is" {
   tab = open_with(sharp_roof())
   expect tab.texts(css(".bend-label.sharp_rock")) == ["64° +85%"]
