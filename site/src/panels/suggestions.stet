@@ -14,7 +14,12 @@ pub view Suggestions() {
     <header>
       <h2 id="suggestions-title">"Where a longer sling helps"</h2>
       if suggesting.advice is some(advice) and advice.suggestions.size > 1 {
-        <FollowButton count={advice.suggestions.size} class="primary small" on.pointerenter={suggesting.show_preview(advice.suggestions.size)} on.pointerleave={suggesting.show_preview(0)}>
+        <FollowButton
+          count={advice.suggestions.size}
+          class="primary small"
+          on.pointerenter={suggesting.show_preview(advice.suggestions.size)}
+          on.pointerleave={suggesting.show_preview(0)}
+        >
           "Apply all"
         </FollowButton>
       }

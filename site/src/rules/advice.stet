@@ -104,7 +104,11 @@ fn promising_changes(climb: Climb) -> List<Change> {
 
       // An estimate can differ from the whole climb's figure by a few grams, so it has a lower bar.
       if pose.drag.grams + least_gain_grams / 2 <= worst.drag.grams {
-        estimates.push(Estimate { change, grams: pose.drag.grams, sharp_count: pose.sharp_edges.size })
+        estimates.push(Estimate {
+          change,
+          grams: pose.drag.grams,
+          sharp_count: pose.sharp_edges.size,
+        })
       }
     }
   }
@@ -117,7 +121,14 @@ fn promising_changes(climb: Climb) -> List<Change> {
 fn ranked(estimates: [Estimate]) -> List<Change> {
   least = estimates.map(it => it.grams).min() else 0
   estimates
-    .sorted_by(it => ((it.grams - least) / least_gain_grams, it.sharp_count, it.change.sling.centimeters, it.grams))
+    .sorted_by(
+      it => (
+        (it.grams - least) / least_gain_grams,
+        it.sharp_count,
+        it.change.sling.centimeters,
+        it.grams,
+      )
+    )
     .map(it => it.change)
 }
 

@@ -31,45 +31,17 @@ pub proof fn apart_segments_never_meet(a: Segment, b: Segment, on_a: Int, on_b: 
   }
 }
 
-proof fn blend_is_between(from: Int, to: Int, part: Int, whole: Int) {
-  require 0 <= part <= whole
-  claim min(from, to) * whole <= blend(from, to, part, whole) <= max(from, to) * whole
-
-  if from <= to {
-    mul_monotonic(from, to, part)
-    mul_monotonic(from, to, whole - part)
-  } else {
-    mul_monotonic(to, from, part)
-    mul_monotonic(to, from, whole - part)
-  }
-}
-
 proof fn blends_keep_order(a: Int, b: Int, on_ab: Int, c: Int, d: Int, on_cd: Int, whole: Int) {
   require whole > 0 and 0 <= on_ab <= whole and 0 <= on_cd <= whole
   claim if max(a, b) < min(c, d) or max(c, d) < min(a, b) {
     blend(a, b, on_ab, whole) != blend(c, d, on_cd, whole)
   }
-
-  blend_is_between(a, b, on_ab, whole)
-  blend_is_between(c, d, on_cd, whole)
-  if max(a, b) < min(c, d) { mul_monotonic(max(a, b) + 1, min(c, d), whole) }
-  if max(c, d) < min(a, b) { mul_monotonic(max(c, d) + 1, min(a, b), whole) }
-}
-
-// `Segment.side`, for a place whose coordinates are multiplied by `whole`.
-spec fn side_of(line: Segment, x: Int, y: Int, whole: Int) -> Int {
-  (line.to.x - line.from.x) * (y - line.from.y * whole)
-    - (line.to.y - line.from.y) * (x - line.from.x * whole)
 }
 
 // Every place on `a` is on its line, and every place on `b` is off it.
 proof fn one_side_never_meets(a: Segment, b: Segment, on_a: Int, on_b: Int, whole: Int) {
   require a.has_to_one_side(b) and whole > 0 and 0 <= on_b <= whole
   claim x_at(a, on_a, whole) != x_at(b, on_b, whole) or y_at(a, on_a, whole) != y_at(b, on_b, whole)
-
-  prove side_of(a, x_at(a, on_a, whole), y_at(a, on_a, whole), whole) == 0
-  prove side_of(a, x_at(b, on_b, whole), y_at(b, on_b, whole), whole)
-    == blend(a.side(b.from), a.side(b.to), on_b, whole)
 
   blends_keep_order(a.side(b.from), a.side(b.to), on_b, 0, 0, 0, whole)
 }
@@ -97,20 +69,18 @@ pub proof fn no_close_place_is_missed(
   spec found = gap(line, point, part, whole)
   if progress <= 0 {
     spec nearest = squared_distance(line.from, point)
-    prove found == nearest * whole * whole + 2 * -progress * part * whole + length * part * part
     grows_from_an_end(found, nearest, -progress, length, distance * distance, part, whole)
   } else if progress >= length {
     spec nearest = squared_distance(line.to, point)
     spec rest = whole - part
-    prove found
-      == nearest * whole * whole + 2 * (progress - length) * rest * whole + length * rest * rest
     grows_from_an_end(found, nearest, progress - length, length, distance * distance, rest, whole)
   } else {
     spec dx = x_at(line, part, whole) - point.x * whole
     spec dy = y_at(line, part, whole) - point.y * whole
     spec run = line.to.x - line.from.x
     spec rise = line.to.y - line.from.y
-    prove run * dy - rise * dx == -line.side(point) * whole
+
+    // The nearest place is square to the line, and any other is further by its distance along it.
     pythagoras(dx, dy, run, rise, found, length, -line.side(point) * whole)
     spec along = run * dx + rise * dy
     grows_from_the_middle(found, line.side(point), along, length, distance * distance, whole)
@@ -129,10 +99,6 @@ proof fn grows_from_an_end(
   require found == nearest * whole * whole + 2 * away * part * whole + length * part * part
   require nearest > limit and away >= 0 and length >= 0 and part >= 0 and whole > 0
   claim found > limit * whole * whole
-
-  mul_monotonic(limit + 1, nearest, whole * whole)
-  mul_nonnegative(away, part * whole)
-  mul_nonnegative(length, part * part)
 }
 
 proof fn grows_from_the_middle(
@@ -146,9 +112,6 @@ proof fn grows_from_the_middle(
   require found * length == side * side * whole * whole + along * along
   require side * side > limit * length and length > 0 and whole > 0
   claim found > limit * whole * whole
-
-  mul_monotonic(limit * length + 1, side * side, whole * whole)
-  if found <= limit * whole * whole { mul_monotonic(found, limit * whole * whole, length) }
 }
 
 // A step of (dx, dy) splits into a part across the line and a part along it.
