@@ -22,7 +22,9 @@ pub type Rope {
   // It runs from the belayer to the climber, through a clip for each bolt, in order.
   claim @points.first() == @rigging.belayer and @points.last() == @rigging.climber
   claim @clips.size == @rigging.hangers.size
-  claim every i, clip in @clips { holds(@rigging.hangers[i], clip, @points) }
+  claim every i, clip in @clips {
+    clip.point < @points.size and joins(clip.sling, @rigging.hangers[i], @points[clip.point])
+  }
   claim every i in 1..@clips.size { @clips[i - 1].point < @clips[i].point }
   // It starts in the air, and neither it nor any sling ever meets the rock's outline.
   claim is_in_air(@rigging.belayer, @rigging.cliff)
@@ -55,6 +57,13 @@ fn holds(hanger: Hanger, clip: Clip, points: [Point]) -> Bool {
     and clip.sling.first() == hanger.eye
     and clip.sling.last() == points[clip.point]
     and segments(clip.sling).sum(piece => piece.length()) <= hanger.sling.reach()
+}
+
+spec fn joins(sling: [Point], hanger: Hanger, carabiner: Point) -> Bool {
+  sling.size > 0
+    and sling[0] == hanger.eye
+    and sling[sling.size - 1] == carabiner
+    and segments(sling).sum(piece => piece.length()) <= 10 * hanger.sling.centimeters
 }
 
 spec fn misses(line: [Point], cliff: Cliff) -> Bool {
