@@ -97,8 +97,9 @@ data Estimate { change: Change, grams: Int, sharp_count: Size }
 fn promising_changes(climb: Climb) -> List<Change> {
   worst = climb.poses[climb.stages[climb.worst_stage()].pose]
   var estimates = List<Estimate>()
-  for position, clip in worst.rope.clips {
-    if not clip.is_taut { continue }
+
+  // Even a slack sling is tried, since its carabiner may be holding back another that it has met.
+  for position in 0..worst.rope.clips.size {
     for change in longer_slings(climb.plan, position) {
       pose = Pose.at(Crag(changed(climb.plan, change) else continue), worst.station) else continue
 

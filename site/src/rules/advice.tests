@@ -53,9 +53,8 @@ fn is_better(plan: Plan, than: Climb) -> Bool {
     and climb.sharp_edges.all(edge => than.sharp_edges.has(edge))
 }
 
-test "once the advice is followed, no spare longer sling helps" (seed: u16) {
-  set_time_limit(120s)
-  advice = advice_for(random_plan(seed, most_bolts: 3))
+fn expect_nothing_left(plan: Plan) {
+  advice = advice_for(plan)
   last = advice.climb_after(advice.suggestions.size)
   for position, bolt in last.plan.bolts {
     for sling in Sling.all {
@@ -65,4 +64,13 @@ test "once the advice is followed, no spare longer sling helps" (seed: u16) {
       expect not is_better(other, last)
     }
   }
+}
+
+test "once the advice is followed, no spare longer sling helps" (seed: u16) {
+  set_time_limit(120s)
+  expect_nothing_left(random_plan(seed, most_bolts: 3))
+}
+
+test "a slack sling is lengthened if its carabiner is holding another back" {
+  expect_nothing_left(random_plan(each(4106, 4248, 9771, 18_630), most_bolts: 3))
 }
