@@ -34,11 +34,31 @@ pub data Drag {
 data Turn { cause: Cause, at: Point }
 
 pub fn Drag.of(rope: Rope) -> Drag {
+  // The stretches run from the belayer to the climber, with a bend wherever two of them meet.
+  claim result.stretches.size == result.bends.size + 1
+  claim result.stretches[0].from == rope.rigging.belayer
+  claim result.stretches[result.bends.size].to == rope.rigging.climber
+  claim every i, bend in result.bends {
+    result.stretches[i].to == bend.at and result.stretches[i + 1].from == bend.at
+  }
+
+  // A bend is on the rope, and is never measured from a stretch that's too short to have a heading.
+  claim every bend in result.bends { rope.points.has(bend.at) }
+  claim result.bends.is_empty()
+    or every stretch in result.stretches { squared_distance(stretch.from, stretch.to) >= 15 * 15 }
+
   turns = turns_of(rope)
   line = [rope.rigging.belayer] + turns.map(turn => turn.at) + [rope.rigging.climber]
   var bends = List<Bend>(), stretches = List<Stretch>()
   var grams = grams_at_belay, frictionless = grams_at_belay
   for i in 1..line.size {
+    invariant stretches.size == i - 1 and bends.size == min(i - 1, turns.size)
+    invariant every j, stretch in stretches {
+      stretch.from == line[j] and stretch.to == line[j + 1]
+    }
+
+    invariant every j, bend in bends { bend.at == line[j + 1] }
+
     (from, to) = (line[i - 1], line[i])
     (grams, frictionless) = (lifted(grams, from, to), lifted(frictionless, from, to))
     stretches.push(Stretch { from, to, grams })
@@ -75,18 +95,40 @@ fn bend_at(turn: Turn, before: Point, after: Point) -> Bend {
 }
 
 // The places where the rope changes direction. Where rock and a carabiner meet, the rock counts.
+// The rope goes no further than its ends, so it can't bend at one.
 fn turns_of(rope: Rope) -> List<Turn> {
+  claim are_spaced_along(rope, result)
+  claim if result.last() is some(last) { not are_together(last.at, rope.rigging.climber) }
+
   var turns = List<Turn>()
   for point in 1..rope.points.size - 1 {
+    invariant are_spaced_along(rope, turns)
+
     turn = Turn { cause: cause_at(rope, point) else continue, at: rope.points[point] }
-    if turns.last() is some(last) and squared_distance(last.at, turn.at) < merging_distance.pow(2) {
-      if turn.cause is :edge(_) { turns[turns.size - 1] = turn }
-    } else {
-      turns.push(turn)
-    }
+    if turn.cause is :edge(_) { drop_turns_at(edit turns, turn.at) }
+    if not are_together(turns.last()?.at else rope.rigging.belayer, turn.at) { turns.push(turn) }
   }
 
+  drop_turns_at(edit turns, rope.rigging.climber)
   turns
+}
+
+spec fn are_spaced_along(rope: Rope, turns: [Turn]) -> Bool {
+  every i, turn in turns {
+    rope.points.has(turn.at)
+      and not are_together(if i == 0 { rope.rigging.belayer } else { turns[i - 1].at }, turn.at)
+  }
+}
+
+fn drop_turns_at(edit turns: List<Turn>, place: Point) {
+  claim turns.size <= (old turns).size and turns == (old turns)[..turns.size]
+  claim if turns.last() is some(last) { not are_together(last.at, place) }
+
+  while turns.last() is some(last) and are_together(last.at, place) { _ = turns.pop() }
+}
+
+fn are_together(a: Point, b: Point) -> Bool {
+  squared_distance(a, b) < merging_distance * merging_distance
 }
 
 fn cause_at(rope: Rope, point: Size) -> Cause? {
