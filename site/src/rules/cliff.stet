@@ -35,7 +35,16 @@ pub fn Cliff.of(take corners: List<Corner>) -> Cliff? {
 
 // The whole boundary between rock and air: the ground, the face and the top. Someone who follows it
 // has the air on their right.
-pub fn Cliff.outline(self) -> List<Point> { outline_of(@corners) }
+pub fn Cliff.outline(self) -> List<Point> {
+  spec anchor = @corners[@corners.size - 1].at
+  claim result.size == @corners.size + 3
+  claim result[0].x == 25_000 and result[0].y == 0
+  claim every i, corner in @corners { result[i + 1] == corner.at }
+  claim result[@corners.size + 1].x == anchor.x and result[@corners.size + 2].x == -5_000
+  claim every point in result[@corners.size + 1..] { point.y == anchor.y + 1_200 }
+
+  outline_of(@corners)
+}
 
 fn outline_of(corners: [Corner]) -> List<Point> {
   anchor = corners[corners.size - 1].at

@@ -1,6 +1,6 @@
 // Follows a leader up the route, and works out the drag and the sharp edges all the way.
 import ./cliff { Station, max_corners, stations_per_side }
-import ./crag { Crag }
+import ./crag { Crag, is_rigged_for }
 import ./face { Face }
 import ./friction { Bend, Drag }
 import ./plan { Plan }
@@ -19,6 +19,7 @@ pub type Pose {
   pub readonly drag: Drag,
   pub readonly sharp_edges: List<Size>,
 }
+  claim identical(@drag, Drag.of(@rope))
   claim every index in 0..max_corners { @sharp_edges.has(index) == is_on_sharp_edge(@rope, index) }
 
 pub fn Pose.at(crag: Crag, station: Station) -> Pose? {
@@ -27,7 +28,9 @@ pub fn Pose.at(crag: Crag, station: Station) -> Pose? {
 }
 
 fn pose_at(crag: Crag, station: Station, edit memory: Memory) -> Pose? {
-  claim if result is some(pose) { pose.rope.rigging.cliff == crag.plan.cliff }
+  claim if result is some(pose) {
+    pose.station == station and is_rigged_for(pose.rope.rigging, crag.plan, station)
+  }
 
   rope = try crag.rope_at(station, edit memory)
   Pose { station, drag: Drag.of(rope), sharp_edges: sharp_edges(rope), rope }
@@ -46,7 +49,7 @@ pub type Climb {
 }
   claim @stages.size == @plan.bolts.size + 1
   claim every stage in @stages { @poses.get(stage.pose)?.drag.grams == stage.grams }
-  claim every pose in @poses { pose.rope.rigging.cliff == @plan.cliff }
+  claim every pose in @poses { is_rigged_for(pose.rope.rigging, @plan, pose.station) }
   // A sharp edge is reported if the rope or a sling touches it at any moment, and not otherwise.
   claim every index in 0..max_corners {
     @sharp_edges.has(index) == any pose in @poses { is_on_sharp_edge(pose.rope, index) }

@@ -7,6 +7,7 @@ import ./rope { Hanger, Rigging, Rope }
 import ./taut { Memory, pull_taut }
 
 pub type Crag { pub readonly plan: Plan, pub readonly face: Face, air: Air }
+  claim identical(@face, Face(@plan.cliff))
 
 pub fn Crag.new(take plan: Plan) -> Crag {
   claim result.plan == old plan
@@ -14,17 +15,26 @@ pub fn Crag.new(take plan: Plan) -> Crag {
   Crag { face: Face(plan.cliff), air: Air(plan.cliff), plan }
 }
 
-// The climber has clipped every bolt that they've passed, but not one that they've only just
-// reached.
-pub fn Crag.rope_at(self, station: Station, edit memory: Memory) -> Rope? {
-  spec passed = @plan.bolts.filter(bolt => bolt.station < station)
-  claim if result is some(rope) {
-    rope.rigging.cliff == @plan.cliff
-      and rope.rigging.hangers.size == passed.size
-      and every i, bolt in passed { rope.rigging.hangers[i].sling == bolt.sling }
-  }
+// Whether this is the plan's rock and belayer, with the climber at this station. They've clipped
+// every bolt that they've passed, in order and with its own sling, but not one that they've only
+// just reached.
+pub spec fn is_rigged_for(rigging: Rigging, plan: Plan, station: Station) -> Bool {
+  face = Face(plan.cliff)
+  rigging.cliff == plan.cliff
+    and rigging.belayer == face.belay_point(plan.belay_x).rounded()
+    and rigging.climber == face.harness_at(station).rounded()
+    and rigging.hangers.size <= plan.bolts.size
+    and every i, bolt in plan.bolts { (i < rigging.hangers.size) == (bolt.station < station) }
+    and every i, hanger in rigging.hangers {
+      hanger.eye == face.point_at(plan.bolts[i].station).rounded()
+        and hanger.sling == plan.bolts[i].sling
+    }
+}
 
-  clipped = @plan.bolts.filter(bolt => bolt.station < station)
+pub fn Crag.rope_at(self, station: Station, edit memory: Memory) -> Rope? {
+  claim if result is some(rope) { is_rigged_for(rope.rigging, @plan, station) }
+
+  clipped = @plan.bolts[..@plan.bolts.partition_point(bolt => bolt.station < station)]
   rigging = Rigging {
     cliff: @plan.cliff,
     belayer: @face.belay_point(@plan.belay_x).rounded(),

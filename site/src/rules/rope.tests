@@ -1,4 +1,5 @@
-import ./fixtures { plan_of, roof }
+import ./fixtures { plan_of, random_plan, roof }
+import ./vector { Vector }
 
 const belayer = Point { x: 3000, y: 1100 }
 const climber = Point { x: 5400, y: 7000 }
@@ -47,4 +48,29 @@ test "a rope that's wholly inside the rock is refused" {
   (from, to) = (Point { x: 1000, y: 4000 }, Point { x: 1000, y: 6000 })
   inside = Rigging { ..rigging(), belayer: from, hangers: [], climber: to }
   expect Rope.checked(inside, [from, to], []) is none
+}
+
+// Seen from inside the rock, its boundary goes all the way round. From the air, it goes nowhere.
+fn winds_round(cliff: Cliff, point: Point) -> Bool {
+  boundary = cliff.outline()[1..] + [Point { x: -5000, y: 0 }, cliff.corners[0].at]
+  angle = segments(boundary).sum(side => {
+    (from, to) = (Vector.of(side.from) - Vector.of(point), Vector.of(side.to) - Vector.of(point))
+    from.cross(to).atan2(from.dot(to))
+  })
+
+  angle.abs() > 3.0
+}
+
+// Counting crossings is most easily wrong for a point that's level with a corner.
+test "a point is in the air just if the rock doesn't wind round it" (seed: u16) {
+  cliff = random_plan(seed).cliff
+  for corner in cliff.corners {
+    for x in 0..14_000 by 700 {
+      for y in [max(corner.at.y, 1), corner.at.y + 300] {
+        point = Point { x, y }
+        if segments(cliff.outline()).any(side => side.comes_within(0, point)) { continue }
+        expect is_in_air(point, cliff) == not winds_round(cliff, point)
+      }
+    }
+  }
 }
