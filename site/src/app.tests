@@ -2,7 +2,7 @@
 // then applying the capstan equation.
 import test_tabs { BrowserTab, css, open_tab, wait }
 import ./pages { hold_and_move, open_with, sharp_roof }
-import ./rules/fixtures { plan_of, wall }
+import ./rules/fixtures { blind_crack, plan_of, wall }
 
 with test_tabs
 
@@ -81,6 +81,14 @@ test "a sharp edge is still reported while the leader is shown below it" {
   tab.click("Show the contact at 4.0 m")
   expect tab.count(css(".ring.touching")) == 1
     and tab.texts(css(".now span")) == ["Climbing to bolt 2"]
+}
+
+test "a brief contact in a crack is reported, and can be shown" {
+  tab = open_with(blind_crack())
+  expect tab.texts(css(".sharp-report li span")) == ["At 8.9 m, first on the way to bolt 5"]
+  expect tab.count(css(".stages .sharp")) == 1
+  tab.click("Show the contact at 8.9 m")
+  expect tab.count(css(".ring.touching")) == 1
 }
 
 test "an edge that isn't marked sharp only rubs" {

@@ -1,20 +1,14 @@
 // How far up the route the leader is shown.
 import ./rules/cliff { Station }
-import ./rules/climb { Climb }
 import ./session
 
 // While this is none, the leader is at the anchor, wherever that's moved to.
 var wanted: Station? = none
 
-pub live pose_index = if session.climb is some(climb) { nearest_pose(climb, @wanted) } else { 0 }
+pub live pose_index = session.climb?.pose_from(@wanted else session.plan.cliff.anchor()) else 0
 pub live pose = session.climb?.poses.get(@pose_index)
 
 pub live stage = session.climb?.stage_of(@pose_index) else 0
-
-fn nearest_pose(climb: Climb, station: Station?) -> Size {
-  last = climb.poses.size - 1
-  climb.poses.find_where(it => it.station >= (station else climb.poses[last].station)) else last
-}
 
 pub fn go_to(index: Int) {
   play.stop()

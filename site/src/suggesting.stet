@@ -27,8 +27,10 @@ task advise {
 
 fn preview_pose() -> Pose? {
   if @previewed == 0 or not @is_current { return none }
-  suggestion = try @advice?.suggestions.get(@previewed - 1)
-  suggestion.after.poses.get(leader.pose_index)
+  after = (try @advice?.suggestions.get(@previewed - 1)).after
+
+  // The two climbs can have different steps near a sharp edge.
+  after.poses.get(after.pose_from(try leader.pose?.station))
 }
 
 pub fn show_preview(count: Size) { @previewed = count }

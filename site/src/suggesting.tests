@@ -51,6 +51,23 @@ test "pointing at a suggestion shows its rope, and changes nothing" {
   expect tab.count(css(".preview")) == 0 and saved_plan(tab) == sharp_roof()
 }
 
+fn end_of(tab: BrowserTab, line: Str) -> Text {
+  (_, end) = (tab.attribute(css(line), "points") else "").cut_last(' ')
+  end else panic("there's no such line")
+}
+
+// Each climb has extra steps of its own near the sharp edges.
+test "a suggestion's rope ends at the leader, wherever they are" {
+  set_time_limit(120s)
+  tab = open_tab("/")
+  wait(1s)
+  for stage in ["Bolt 4", "Bolt 6", "Anchor"] {
+    tab.click(stage)
+    tab.hover("Apply all")
+    expect end_of(tab, ".proposed") == end_of(tab, ".rope")
+  }
+}
+
 test "each step on the first route gives the drag that it promised, and Apply all is one step" {
   set_time_limit(120s)
   tab = open_tab("/")

@@ -17,7 +17,7 @@ pub view Help(on.close) {
       ", where θ is the angle and μ is {carabiner_friction} for a carabiner or {rock_friction} for rock. So a bend low down makes all the bends above it cost more."
     </p>
     <p>
-      "The leader is followed up the whole face in small steps. If the rope or a sling comes within {contact_distance} mm of an edge that's marked sharp at any of them, that's reported."
+      "The leader is followed up the whole face in small steps, which get smaller near a sharp edge. If the rope or a sling comes within {contact_distance} mm of an edge that's marked sharp at any of them, that's reported."
     </p>
     <p>
       "It's a flat side view with round figures, for comparing one layout with another. It knows nothing of traverses, rock quality or falls, which a longer sling lengthens."

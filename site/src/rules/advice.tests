@@ -1,4 +1,4 @@
-import ./fixtures { plan_of, random_plan, roof, wall }
+import ./fixtures { high_ledge, plan_of, random_plan, roof, wall }
 
 fn climb_of(plan: Plan) -> Climb { Climb.of(Crag(plan)) else panic("a rope couldn't be laid") }
 
@@ -40,8 +40,7 @@ test "a long sling that's wasted is swapped to where it helps" {
 
 // With the longer sling, the rope would come into contact with the bulge above the ledge.
 test "a sling that would put the rope on a sharp edge isn't suggested" {
-  cave = [(5000, 0), (5000, 5000), (10_486, 10_613), (4122, 11_101), (5000, 12_500), (4054, 15_500)]
-  var plan = with_spares(plan_of(cave, [(3557, :cm120)], belay_x: 12_158), [:cm180])
+  var plan = with_spares(plan_of(high_ledge, [(3400, :cm120)], belay_x: 12_158), [:cm180])
   expect changes_for(plan) == [Change { position: 0, sling: :cm180 }]
   plan.set_sharp(4, true)
   expect changes_for(plan) == []

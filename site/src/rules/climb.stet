@@ -1,11 +1,11 @@
 // Follows a leader up the route, and works out the drag and the sharp edges all the way.
 import ./cliff { Station, max_corners, stations_per_side }
 import ./crag { Crag, is_rigged_for }
-import ./face { Face }
 import ./friction { Bend, Drag }
 import ./plan { Plan }
 import ./rope { Rope }
 import ./sharp { is_on_sharp_edge, sharp_edges }
+import ./sweep { swaths }
 import ./taut { Memory }
 
 // The leader is followed in steps of this many millimeters, or in `max_steps` on a very long face.
@@ -61,6 +61,7 @@ pub fn Climb.of(crag: Crag) -> Climb? {
 
   var poses = List<Pose>(), memory = Memory()
   for station in checkpoints(crag) { poses.push(try pose_at(crag, station, edit memory)) }
+  try halve_doubtful_steps(crag, edit poses)
 
   var stages = List<Stage>()
   for bolt in crag.plan.bolts {
@@ -71,9 +72,38 @@ pub fn Climb.of(crag: Crag) -> Climb? {
   Climb { plan: crag.plan, stages, sharp_edges: edges_touched(poses), poses }
 }
 
+// A step that could hide a contact is halved until it couldn't, or there's no station left inside
+// it. The ropes that are already laid stay as they are, so marking an edge sharp changes no drag.
+fn halve_doubtful_steps(crag: Crag, edit poses: List<Pose>) -> ()? {
+  var step = 1, memory = Memory()
+  while step < poses.size {
+    (low, high) = (poses[step - 1].station, poses[step].station)
+    if high > low + 1 and may_hide_contact(poses, poses[step - 1].rope, poses[step].rope) {
+      poses.insert(step, try pose_at(crag, (low + high) / 2, edit memory))
+    } else {
+      step += 1
+    }
+  }
+
+  ()
+}
+
+// Whether the rope could touch a sharp edge on its way from `low` to `high`, though none of the
+// poses in that stage does.
+fn may_hide_contact(poses: [Pose], low: Rope, high: Rope) -> Bool {
+  corners = high.rigging.cliff.corners
+  if not corners.any(corner => corner.is_sharp) { return false }
+  swept = swaths(low, high)
+  any index, corner in corners {
+    corner.is_sharp
+      and swept.any(swath => swath.may_touch(corner.at))
+      and not poses.any(it => it.rope.clips.size == high.clips.size and it.sharp_edges.has(index))
+  }
+}
+
 // The rope can lie on an edge partway through a stage and be off it by the end, as when the leader
-// stands at the back of a ledge. So it's laid just before and just after each clip, and in small
-// steps along each side.
+// stands at the back of a ledge. So it's laid just before and just after each clip and each swing,
+// and in small steps along each side.
 fn checkpoints(crag: Crag) -> List<Station> {
   cliff = crag.plan.cliff
   var stations = Set.of([cliff.anchor()])
@@ -91,19 +121,12 @@ fn checkpoints(crag: Crag) -> List<Station> {
     }
   }
 
-  finer_in_cracks(crag.face, stations.keys().sorted())
-}
-
-// In a crack, the leader swings in and out a long way for a small step along the face.
-fn finer_in_cracks(face: Face, stations: [Station]) -> List<Station> {
-  var finer = Set.of(stations)
-  for i in 1..stations.size {
-    (low, high) = (stations[i - 1], stations[i])
-    if not (face.is_cramped(low) or face.is_cramped(high)) { continue }
-    for fifth in 1..5 { finer.add(low + (high - low) * fifth / 5) }
+  for station in crag.face.swings() {
+    stations.add(station)
+    stations.add(station + 1)
   }
 
-  finer.keys().sorted()
+  stations.keys().sorted()
 }
 
 fn stage_up_to(end: Station, poses: [Pose], previous: read Stage?) -> Stage? {
@@ -146,6 +169,11 @@ pub fn Climb.worst_stage(self) -> Size {
   }
 
   worst
+}
+
+// The first pose that's at this station or above it, or else the last.
+pub fn Climb.pose_from(self, station: Station) -> Size {
+  @poses.find_where(pose => pose.station >= station) else @poses.size - 1
 }
 
 // The stage that this pose is part of.

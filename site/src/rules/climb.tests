@@ -1,4 +1,6 @@
-import ./fixtures { plan_of, random_plan, roof, wall }
+import ./fixtures {
+  all_sharp, blind_crack, clearance, high_ledge, plan_of, random_plan, roof, wall,
+}
 
 fn climb_of(plan: Plan) -> Climb { Climb.of(Crag(plan)) else panic("a rope couldn't be laid") }
 
@@ -72,6 +74,67 @@ test "awkward routes are followed all the way" {
 test "an edge that's only touched from inside a crack is reported" {
   set_time_limit(120s)
   expect misses_no_edge(random_plan(each(3432, 16_674, 17_387, 60_347, 64_338), most_bolts: 4), 131)
+}
+
+// The model lays a fresh rope at each of these stations, and every sharp edge that it touches has
+// to be reported for that stage.
+fn expect_all_reported(plan: Plan, from: Station, to: Station) {
+  (crag, climb) = (Crag(plan), climb_of(plan))
+  var contacts = 0
+  for station in from..=to {
+    stage = climb.stages[plan.bolts.count(bolt => bolt.station < station)]
+    for edge in (Pose.at(crag, station) else panic("no rope")).sharp_edges {
+      expect stage.sharp_edges.has(edge) and climb.sharp_edges.has(edge)
+      contacts += 1
+    }
+  }
+
+  expect contacts > 0
+}
+
+test "an edge that's only touched while the leader swings out in a crack is reported" {
+  expect Pose.at(Crag(blind_crack()), 8890)?.sharp_edges == [8]
+  expect climb_of(blind_crack()).sharp_edges == [8]
+  expect_all_reported(blind_crack(), 8000, 9000)
+}
+
+test "an edge that's only brushed between two of the usual steps is reported" {
+  (seed, edge, from) = each((726, 11, 12_200), (867, 8, 6800), (1219, 1, 3800))
+  var plan = random_plan(seed)
+  for index in 0..plan.cliff.corners.size { plan.set_sharp(index, index == edge) }
+  expect_all_reported(plan, from, from + 200)
+}
+
+test "an edge that's touched for just 4 cm of the climb is reported" {
+  plan = sharpened(plan_of(high_ledge, [(3557, :cm120)], belay_x: 12_158), 4)
+  expect_all_reported(plan, 4000, 4200)
+}
+
+// A rope is only worked out to a millimeter or two, so two that are laid for the same station can
+// disagree about an edge that's 34 or 35 mm away.
+test "at every station, a sharp edge that's within 33 mm is reported for its stage" (
+  seed: u16,
+  side: u8,
+) {
+  set_time_limit(120s)
+  plan = all_sharp(random_plan(seed, most_bolts: 4))
+  (crag, climb) = (Crag(plan), climb_of(plan))
+  first = Int(side) % (plan.cliff.corners.size - 1) * 1000
+  for station in first..=first + 1000 {
+    stage = climb.stages[plan.bolts.count(bolt => bolt.station < station)]
+    pose = Pose.at(crag, station) else panic("no rope")
+    for edge, corner in plan.cliff.corners {
+      gap = clearance(pose.rope, corner.at)
+      if gap <= 33.0 { expect stage.sharp_edges.has(edge) }
+      if not gap.is_near(35.0, 0.001) { expect pose.sharp_edges.has(edge) == (gap < 35.0) }
+    }
+  }
+}
+
+test "marking edges sharp changes no stage's drag" (seed: u16) {
+  plan = random_plan(seed)
+  expect climb_of(all_sharp(plan)).stages.map(stage => stage.grams)
+    == climb_of(plan).stages.map(stage => stage.grams)
 }
 
 test "slack slings stay in order when the leader is under a very low roof" {

@@ -1,13 +1,17 @@
 // Where things are on the cliff: its bolts, the climber and the belayer.
 import ./cliff { Cliff, Station, stations_per_side }
 import ./geometry { Point, Segment, are_apart, segments }
-import ./vector { Vector, between, distance, nearest_share }
+import ./vector { Vector, between, distance, distance_to_line, nearest_share }
 
 // A bolt's eye is up to this far off the rock. That's further than the rope has to stay, so an eye
 // is still in the air once it has been rounded to a whole millimeter.
 const standoff = 30.0
 
 const harness_standoff = 350.0
+
+// The harness is pulled in if it would be this close to any rock.
+const harness_room = 40
+
 const hand_height = 1_100
 
 // The direction that leads straight out of the rock at each point of an outline.
@@ -57,9 +61,10 @@ pub fn Face.outward_at(self, station: Station) -> Vector {
   (side, share) = @locate(station)
   square = (@corners[side + 1] - @corners[side]).unit().turned_right()
   (corner, share_away) = if share < 0.5 { (side, share) } else { (side + 1, 1.0 - share) }
-  turning_share = min(500.0 / @side_length(side), 0.5)
-  between(@outward[corner], square, min(share_away / turning_share, 1.0)).unit()
+  between(@outward[corner], square, min(share_away / @turning_share(side), 1.0)).unit()
 }
+
+fn Face.turning_share(self, side: Size) -> F64 { min(500.0 / @side_length(side), 0.5) }
 
 pub fn Face.nearest_station(self, target: Vector) -> Station {
   nearest_on_each_side = List.filled_by(@corners.size - 1, side => {
@@ -88,18 +93,47 @@ pub fn Face.station_after(self, length: F64) -> Station {
 
 // Where the rope is tied to a climber at this station. They pull in closer where there's no room.
 pub fn Face.harness_at(self, station: Station) -> Vector {
-  (hold, outward) = (@point_at(station), @outward_at(station))
-  for share in [1.0, 0.5, 0.25, 0.125] {
-    harness = hold + outward * (harness_standoff * share)
-    has_room = not @rock.any(side => side.comes_within(40, harness.rounded()))
-    if has_room and @is_clear(hold.rounded(), harness.rounded()) { return harness }
-  }
-
-  hold
+  @point_at(station) + @outward_at(station) * @standoff_at(station)
 }
 
-pub fn Face.is_cramped(self, station: Station) -> Bool {
-  distance(@point_at(station), @harness_at(station)) < harness_standoff - 1.0
+fn Face.standoff_at(self, station: Station) -> F64 {
+  (hold, outward) = (@point_at(station), @outward_at(station))
+  start = hold.rounded()
+  for share in [1.0, 0.5, 0.25, 0.125] {
+    harness = (hold + outward * (harness_standoff * share)).rounded()
+    has_room = not @rock.any(side => side.comes_within(harness_room, harness))
+    if has_room and @is_clear(start, harness) { return harness_standoff * share }
+  }
+
+  0.0
+}
+
+// The stations from which the climber swings in or out by the next one, from the ground up.
+// Everywhere else they move smoothly.
+pub fn Face.swings(self) -> List<Station> {
+  anchor = (@corners.size - 1) * stations_per_side
+  var swings = List<Station>(), station = 0, was = @standoff_at(0)
+  while station < anchor {
+    station += if was == harness_standoff { @stride_from(station) } else { 1 }
+    now = @standoff_at(station)
+    if now != was { swings.push(station - 1) }
+    was = now
+  }
+
+  swings
+}
+
+// A climber who has room here still has it until they've gone this many stations along the side.
+fn Face.stride_from(self, station: Station) -> Int {
+  (side, _) = @locate(station)
+  harness = @point_at(station) + @outward_at(station) * harness_standoff
+  gaps = @rock.map(it => distance_to_line(Vector.of(it.from), Vector.of(it.to), harness))
+  spare = (gaps.min() else 0.0) - F64(harness_room + 1)
+
+  // The harness goes along the side, and also round a corner, through about a right angle at most.
+  speed = @side_length(side) + 2.5 * harness_standoff / @turning_share(side)
+  left = stations_per_side - station % stations_per_side
+  (spare / speed * F64(stations_per_side)).to_int_clamped(1, left)
 }
 
 // Where the rope leaves the belayer, who steps back from `wanted_x` until there's room to stand.

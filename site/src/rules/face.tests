@@ -1,4 +1,4 @@
-import ./fixtures { is_at, plan_of, roof }
+import ./fixtures { blind_crack, is_at, plan_of, random_plan, roof }
 
 fn face_of(points: [(Int, Int)]) -> Face { Face(plan_of(points, []).cliff) }
 
@@ -39,4 +39,26 @@ test "the belayer never stands in the rock" {
     5400,
     1100,
   )
+}
+
+fn swings_at_every_station(cliff: Cliff) -> List<Station> {
+  face = Face(cliff)
+  gaps = List.filled_by(cliff.anchor() + 1, i => distance(face.point_at(i), face.harness_at(i)))
+  var swings = List<Station>()
+  for station in 0..cliff.anchor() {
+    if not gaps[station].is_near(gaps[station + 1], 1.0) { swings.push(station) }
+  }
+
+  swings
+}
+
+test "the climber only swings in a crack" {
+  expect face_of(roof).swings().is_empty()
+  expect Face(blind_crack().cliff).swings() == swings_at_every_station(blind_crack().cliff)
+  expect Face(blind_crack().cliff).swings().has(8912)
+}
+
+test "striding over open rock skips no swing" (seed: u16) {
+  cliff = random_plan(seed).cliff
+  expect Face(cliff).swings() == swings_at_every_station(cliff)
 }

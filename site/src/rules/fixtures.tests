@@ -1,10 +1,11 @@
 // Small routes for the tests, which are simple enough to work out by hand.
 import random
 import ./cliff { Cliff, Corner }
-import ./geometry { Point }
+import ./geometry { Point, segments }
 import ./kit { Kit, Sling }
 import ./plan { Plan }
-import ./vector { Vector, distance }
+import ./rope { Rope }
+import ./vector { Vector, distance, distance_to_line }
 
 pub fn cliff_through(points: [(Int, Int)]) -> Cliff? {
   Cliff.of(points.map(((x, y)) => Corner { at: Point { x, y } }))
@@ -27,6 +28,39 @@ pub const wall: List<(Int, Int)> = [(2000, 0), (2000, 10_000)]
 
 // A 4 m wall, a flat roof that sticks out 3 m, and another 4 m wall. Corner 2 is the roof's lip.
 pub const roof: List<(Int, Int)> = [(2000, 0), (2000, 4000), (5000, 4000), (5000, 8000)]
+
+// A huge overhang, with a deep ledge on top of it. Corner 4 is a bulge in the wall above that.
+pub const high_ledge: List<(Int, Int)> = [
+  (5000, 0), (5000, 5000), (10_486, 10_613), (4122, 11_101), (5000, 12_500), (4054, 15_500),
+]
+
+// The leader goes up into a crack behind corner 8, which is sharp. For a few stations, between two
+// of the usual steps, they have room to swing out, and the rope then lies on that corner.
+pub fn blind_crack() -> Plan {
+  corners = [
+    (3992, 0), (3780, 1514), (4346, 1546), (3209, 2766), (4493, 4094), (4617, 5117), (4117, 5842),
+    (4863, 7164), (4454, 8927), (4259, 9797), (4925, 8909),
+  ]
+  bolts = [2440, 3830, 6320, 7780, 9860].map(station => (station, Sling.cm18))
+  var plan = plan_of(corners, bolts, belay_x: 5492)
+  plan.set_sharp(8, true) catch _ { panic("the edge was refused") }
+  plan
+}
+
+pub fn all_sharp(take plan: Plan) -> Plan {
+  for index in 0..plan.cliff.corners.size {
+    plan.set_sharp(index, true) catch _ { panic("the edge was refused") }
+  }
+
+  plan
+}
+
+// How near the rope or any of its slings comes to a point, in millimeters.
+pub fn clearance(rope: Rope, point: Point) -> F64 {
+  pieces = segments(rope.points) + rope.clips.flat_map(clip => segments(clip.sling))
+  pieces.map(it => distance_to_line(Vector.of(it.from), Vector.of(it.to), Vector.of(point))).min()
+    else F64.infinity()
+}
 
 pub fn is_at(found: Vector, x: Int, y: Int, within: F64 = 1.5) -> Bool {
   distance(found, Vector { x: F64(x), y: F64(y) }) <= within

@@ -39,6 +39,10 @@ pub fn nearest_share(a: Vector, b: Vector, target: Vector) -> F64 {
   if run.dot(run) == 0.0 { 0.0 } else { ((target - a).dot(run) / run.dot(run)).clamp(0.0, 1.0) }
 }
 
+pub fn distance_to_line(a: Vector, b: Vector, target: Vector) -> F64 {
+  distance(between(a, b, nearest_share(a, b, target)), target)
+}
+
 pub fn path_length(path: [Vector]) -> F64 {
   var length = 0.0
   for i in 1..path.size { length += distance(path[i - 1], path[i]) }
