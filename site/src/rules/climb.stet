@@ -1,16 +1,12 @@
 // Follows a leader up the route, and works out the drag and the sharp edges all the way.
-import ./cliff { Station, max_corners, stations_per_side }
+import ./cliff { Station, max_corners }
 import ./crag { Crag, is_rigged_for }
+import ./following { follow_leader, follows_leader, hides_nothing_before }
 import ./friction { Bend, Drag }
 import ./plan { Plan }
 import ./rope { Rope }
 import ./sharp { is_on_sharp_edge, sharp_edges }
-import ./sweep { swaths }
 import ./taut { Memory }
-
-// The leader is followed in steps of this many millimeters, or in `max_steps` on a very long face.
-const step_length = 200
-const max_steps = 200
 
 // One moment of the climb. These are the only ropes that the page shows.
 pub type Pose {
@@ -27,7 +23,7 @@ pub fn Pose.at(crag: Crag, station: Station) -> Pose? {
   pose_at(crag, station, edit memory)
 }
 
-fn pose_at(crag: Crag, station: Station, edit memory: Memory) -> Pose? {
+pub fn pose_at(crag: Crag, station: Station, edit memory: Memory) -> Pose? {
   claim if result is some(pose) {
     pose.station == station and is_rigged_for(pose.rope.rigging, crag.plan, station)
   }
@@ -47,106 +43,75 @@ pub type Climb {
   pub readonly stages: List<Stage>,
   pub readonly sharp_edges: List<Size>,
 }
+  claim follows_leader(@poses, @plan)
+  claim hides_nothing_before(@poses.size, @poses)
   claim @stages.size == @plan.bolts.size + 1
-  claim every stage in @stages { @poses.get(stage.pose)?.drag.grams == stage.grams }
-  claim every pose in @poses { is_rigged_for(pose.rope.rigging, @plan, pose.station) }
+  claim every number, stage in @stages { is_stage(stage, number, @poses, @plan) }
   // A sharp edge is reported if the rope or a sling touches it at any moment, and not otherwise.
   claim every index in 0..max_corners {
     @sharp_edges.has(index) == any pose in @poses { is_on_sharp_edge(pose.rope, index) }
   }
 
+// A stage ends at its own bolt, has the drag that's felt there, and has the sharp edges that are
+// touched on the way to it.
+spec fn is_stage(stage: Stage, number: Int, poses: [Pose], plan: Plan) -> Bool {
+  stage.pose < poses.size
+    and poses[stage.pose].station == goal(plan, number)
+    and poses[stage.pose].drag.grams == stage.grams
+    and every index in 0..max_corners {
+      stage.sharp_edges.has(index) == any pose in poses {
+        is_in_stage(pose.station, number, plan) and is_on_sharp_edge(pose.rope, index)
+      }
+    }
+}
+
+spec fn goal(plan: Plan, number: Int) -> Int {
+  if 0 <= number < plan.bolts.size { plan.bolts[number].station } else { plan.cliff.anchor() }
+}
+
+// Where two bolts are in one place, the second one's stage is just that place.
+spec fn is_in_stage(station: Int, number: Int, plan: Plan) -> Bool {
+  station == goal(plan, number)
+    or (station < goal(plan, number) and (number == 0 or station > goal(plan, number - 1)))
+}
+
 // This is none if a rope couldn't be laid somewhere.
 pub fn Climb.of(crag: Crag) -> Climb? {
   claim if result is some(climb) { climb.plan == crag.plan }
 
-  var poses = List<Pose>(), memory = Memory()
-  for station in checkpoints(crag) { poses.push(try pose_at(crag, station, edit memory)) }
-  try halve_doubtful_steps(crag, edit poses)
-
+  poses = try follow_leader(crag)
   var stages = List<Stage>()
-  for bolt in crag.plan.bolts {
-    stages.push(try stage_up_to(bolt.station, poses, stages.last()))
-  }
-
-  stages.push(try stage_up_to(crag.plan.cliff.anchor(), poses, stages.last()))
-  Climb { plan: crag.plan, stages, sharp_edges: edges_touched(poses), poses }
-}
-
-// A step that could hide a contact is halved until it couldn't, or there's no station left inside
-// it. The ropes that are already laid stay as they are, so marking an edge sharp changes no drag.
-fn halve_doubtful_steps(crag: Crag, edit poses: List<Pose>) -> ()? {
-  var step = 1, memory = Memory()
-  while step < poses.size {
-    (low, high) = (poses[step - 1].station, poses[step].station)
-    if high > low + 1 and may_hide_contact(poses, poses[step - 1].rope, poses[step].rope) {
-      poses.insert(step, try pose_at(crag, (low + high) / 2, edit memory))
-    } else {
-      step += 1
-    }
-  }
-
-  ()
-}
-
-// Whether the rope could touch a sharp edge on its way from `low` to `high`, though none of the
-// poses in that stage does.
-fn may_hide_contact(poses: [Pose], low: Rope, high: Rope) -> Bool {
-  corners = high.rigging.cliff.corners
-  if not corners.any(corner => corner.is_sharp) { return false }
-  swept = swaths(low, high)
-  any index, corner in corners {
-    corner.is_sharp
-      and swept.any(swath => swath.may_touch(corner.at))
-      and not poses.any(it => it.rope.clips.size == high.clips.size and it.sharp_edges.has(index))
+  for number in 0..=crag.plan.bolts.size { stages.push(try nth_stage(crag.plan, number, poses)) }
+  Climb {
+    plan: crag.plan,
+    stages,
+    sharp_edges: edges_touched(poses, 0, crag.plan.cliff.anchor()),
+    poses,
   }
 }
 
-// The rope can lie on an edge partway through a stage and be off it by the end, as when the leader
-// stands at the back of a ledge. So it's laid just before and just after each clip and each swing,
-// and in small steps along each side.
-fn checkpoints(crag: Crag) -> List<Station> {
-  cliff = crag.plan.cliff
-  var stations = Set.of([cliff.anchor()])
-  for bolt in crag.plan.bolts {
-    stations.add(bolt.station)
-    stations.add(min(bolt.station + 1, cliff.anchor()))
-  }
+fn nth_stage(plan: Plan, number: Size, poses: [Pose]) -> Stage? {
+  proved require number <= plan.bolts.size
+  claim if result is some(stage) { is_stage(stage, number, poses, plan) }
 
-  lengths = List.filled_by(cliff.corners.size - 1, side => cliff.side_length(side))
-  step = max(step_length, lengths.sum() / max_steps)
-  for side, length in lengths {
-    count = max(length.ceil_div(step), 4)
-    for i in 0..count {
-      stations.add(side * stations_per_side + i * stations_per_side / count)
-    }
-  }
-
-  for station in crag.face.swings() {
-    stations.add(station)
-    stations.add(station + 1)
-  }
-
-  stations.keys().sorted()
-}
-
-fn stage_up_to(end: Station, poses: [Pose], previous: read Stage?) -> Stage? {
+  end = plan.bolts.get(number)?.station else plan.cliff.anchor()
+  start = if number == 0 { 0 } else { min(plan.bolts[number - 1].station + 1, end) }
   last = try poses.find_where(pose => pose.station == end)
-  first = if previous is some(stage) { min(stage.pose + 1, last) } else { 0 }
-  Stage {
-    pose: last,
-    grams: poses[last].drag.grams,
-    sharp_edges: edges_touched(poses[first..=last]),
-  }
+  Stage { pose: last, grams: poses[last].drag.grams, sharp_edges: edges_touched(poses, start, end) }
 }
 
-fn edges_touched(poses: [Pose]) -> List<Size> {
+fn edges_touched(poses: [Pose], start: Station, end: Station) -> List<Size> {
   claim every index in 0..max_corners {
-    result.has(index) == any pose in poses { pose.sharp_edges.has(index) }
+    result.has(index) == any pose in poses {
+      start <= pose.station <= end and is_on_sharp_edge(pose.rope, index)
+    }
   }
 
   var edges = List<Size>()
   for index in 0..max_corners {
-    if poses.any(pose => pose.sharp_edges.has(index)) { edges.push(index) }
+    if poses.any(pose => start <= pose.station <= end and pose.sharp_edges.has(index)) {
+      edges.push(index)
+    }
   }
 
   edges
@@ -163,6 +128,9 @@ pub fn Climb.worst_grams(self) -> Int {
 
 // Of two stages with the same drag, this is the lower.
 pub fn Climb.worst_stage(self) -> Size {
+  claim result < @stages.size
+  claim every stage in @stages { stage.grams <= @stages[result].grams }
+
   var worst = 0
   for i, stage in @stages {
     if stage.grams > @stages[worst].grams { worst = i }

@@ -1,6 +1,7 @@
 import ./fixtures {
   all_sharp, blind_crack, clearance, high_ledge, plan_of, random_plan, roof, wall,
 }
+import ./kit { Sling }
 
 fn climb_of(plan: Plan) -> Climb { Climb.of(Crag(plan)) else panic("a rope couldn't be laid") }
 
@@ -15,6 +16,20 @@ test "with slack slings, each stage drags by the weight of the rope" {
   expect climb.stages.map(stage => stage.grams) == [615, 794, 1034]
   expect climb.stages.map(stage => climb.poses[stage.pose].rope.clips.size) == [0, 1, 2]
   expect climb.worst_stage() == 2 and climb.worst_grams() == 1034
+}
+
+test "bolts at the foot, in one place and at the anchor each have a stage" {
+  bolts = [0, 2500, 2500, 3000].map(station => (station, Sling.cm18))
+  climb = climb_of(sharpened(plan_of(roof, bolts), 2))
+  ends = climb.stages.map(stage => climb.poses[stage.pose])
+  expect ends.map(pose => Int(pose.station)) == [0, 2500, 2500, 3000, 3000]
+  expect ends.map(pose => Int(pose.rope.clips.size)) == [0, 1, 1, 3, 3]
+  expect climb.stages.map(stage => stage.sharp_edges.has(2)) == [false, true, true, true, true]
+}
+
+test "the leader goes up a plain wall in steps of 20 cm, and stops to clip" {
+  stations = climb_of(plan_of(wall, [(50, :cm18)])).poses.map(pose => Int(pose.station))
+  expect stations[..7] == [0, 20, 40, 50, 51, 60, 80] and stations.size == 53
 }
 
 test "a route with no bolts is one stage" { expect climb_of(plan_of(wall, [])).stages.size == 1 }
