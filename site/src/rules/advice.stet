@@ -26,6 +26,8 @@ spec fn follows_from(suggestion: Suggestion, before: Climb) -> Bool {
     // It moves no bolt and no rock, and takes no more of any length than the kit has.
     and after.plan.is_same_route(before.plan)
     and every sling in Sling.all { after.plan.in_use(sling) <= before.plan.kit.count(sling) }
+    // Its figures are those that the page will work out once it's applied.
+    and identical(Climb.of(Crag(after.plan)), some(after))
     // It lowers the worst drag by at least 0.1 kg.
     and after.worst_grams() + 100 <= before.worst_grams()
     // It doesn't bring the rope or a sling onto a sharp edge that they were clear of.
@@ -45,15 +47,37 @@ spec fn is_carried_out(change: Change, before: Plan, after: Plan) -> Bool {
     }
 }
 
-pub fn Advice.new(take start: Climb) -> Advice { Advice { start, suggestions: [] } }
+pub fn Advice.new(take start: Climb) -> Advice {
+  claim identical(result.start, old start) and result.suggestions.is_empty()
+
+  Advice { start, suggestions: [] }
+}
 
 // The climb once this many of the suggestions have been followed.
 pub fn Advice.climb_after(self, count: Size) -> read Climb {
   if count == 0 { @start } else { @suggestions[count - 1].after }
 }
 
+// However many are followed, the route and the kit are the same, no new sharp edge is touched, and
+// each has taken at least 0.1 kg off the drag.
+pub proof fn following_advice_does_no_harm(advice: Advice, count: Size) {
+  require count <= advice.suggestions.size
+
+  spec after = advice.climb_after(count)
+  claim after.plan.is_same_route(advice.start.plan)
+  claim every edge in after.sharp_edges { advice.start.sharp_edges.has(edge) }
+  claim after.worst_grams() + 100 * count <= advice.start.worst_grams()
+
+  if count > 0 {
+    following_advice_does_no_harm(advice, count - 1)
+    prove follows_from(advice.suggestions[count - 1], advice.climb_after(count - 1))
+  }
+}
+
 // Adds the next suggestion. Returns false if no change helps any more.
 pub fn Advice.add_suggestion(edit self) -> Bool {
+  claim identical(@start, old @start)
+
   suggestion = best_suggestion(@climb_after(@suggestions.size)) else return false
   @suggestions.push(suggestion)
   true

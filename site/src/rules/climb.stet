@@ -141,12 +141,18 @@ pub fn Climb.worst_stage(self) -> Size {
 
 // The first pose that's at this station or above it, or else the last.
 pub fn Climb.pose_from(self, station: Station) -> Size {
+  claim result < @poses.size and @poses[result].station >= min(station, @plan.cliff.anchor())
+  claim every i in 0..result { @poses[i].station < station }
+
   @poses.find_where(pose => pose.station >= station) else @poses.size - 1
 }
 
 // The stage that this pose is part of.
 pub fn Climb.stage_of(self, pose: Size) -> Size {
-  @stages.find_where(stage => stage.pose >= pose) else @stages.size - 1
+  claim result < @stages.size
+  claim if @poses.get(pose) is some(it) { is_in_stage(it.station, result, @plan) }
+
+  @poses.get(pose)?.rope.clips.size else @stages.size - 1
 }
 
 pub type Surface = carabiner | rock | sharp_rock
