@@ -1,5 +1,6 @@
 import test_tabs { BrowserTab, css, open_tab, wait }
 import ./pages { open_with, saved_plan, sharp_roof, slings }
+import ./rules/fixtures { high_ledge, plan_of }
 
 with test_tabs
 
@@ -56,14 +57,16 @@ fn end_of(tab: BrowserTab, line: Str) -> Text {
   end else panic("there's no such line")
 }
 
-// Each climb has extra steps of its own near the sharp edges.
-test "a suggestion's rope ends at the leader, wherever they are" {
-  set_time_limit(120s)
-  tab = open_tab("/")
-  wait(1s)
-  for stage in ["Bolt 4", "Bolt 6", "Anchor"] {
+// With the shorter sling, the rope only brushes the sharp edge, and it takes extra steps to find
+// that.
+test "a suggestion's rope ends at the leader, though its climb has other steps" {
+  var plan = plan_of(high_ledge, [(3557, :cm120)], belay_x: 12_158)
+  plan.set_sharp(4, true)
+  tab = open_with(plan)
+  expect changes(tab) == ["Bolt 1: 120 → 180 cm"]
+  for stage in ["Bolt 1", "Anchor"] {
     tab.click(stage)
-    tab.hover("Apply all")
+    tab.hover("Apply")
     expect end_of(tab, ".proposed") == end_of(tab, ".rope")
   }
 }
