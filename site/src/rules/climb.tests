@@ -176,3 +176,8 @@ test "carabiners that have met part again as the leader goes on" {
     expect (followed.grams - fresh.grams).abs() <= fresh.grams / 100
   }
 }
+
+test "a rope is found at every step of a route of any size" (seed: u16) {
+  set_time_limit(120s)
+  expect Climb.of(Crag(random_plan(seed, most_bolts: 16, most_corners: 40))) is not none
+}

@@ -111,29 +111,51 @@ fn Face.standoff_at(self, station: Station) -> F64 {
 // The stations from which the climber swings in or out by the next one, from the ground up.
 // Everywhere else they move smoothly.
 pub fn Face.swings(self) -> List<Station> {
-  anchor = (@corners.size - 1) * stations_per_side
   var swings = List<Station>(), station = 0, was = @standoff_at(0)
-  while station < anchor {
-    station += if was == harness_standoff { @stride_from(station) } else { 1 }
-    now = @standoff_at(station)
-    if now != was { swings.push(station - 1) }
-    was = now
+  for side in 0..@corners.size - 1 {
+    near = @around(side)
+    while station < (side + 1) * stations_per_side {
+      station += if was == harness_standoff { near.stride_from(station) } else { 1 }
+      now = near.standoff_at(station)
+      if now != was { swings.push(station - 1) }
+      was = now
+    }
   }
 
   swings
 }
 
-// A climber who has room here still has it until they've gone this many stations along the side.
+// The same face, without the rock that's too high or low to matter to a climber on this side.
+fn Face.around(self, side: Size) -> Face {
+  (a, b) = (@corners[side].y, @corners[side + 1].y)
+  reach = harness_standoff + F64(harness_room + 1)
+  rock = @rock.filter(it => {
+    F64(max(it.from.y, it.to.y)) >= min(a, b) - reach
+      and F64(min(it.from.y, it.to.y)) <= max(a, b) + reach
+  })
+
+  Face { ..self, rock }
+}
+
+// A climber who has room here still has it until they've gone this many stations along the side. To
+// lose it, their harness has to near the rock, or a corner has to come between it and their hold.
 fn Face.stride_from(self, station: Station) -> Int {
   (side, _) = @locate(station)
-  harness = @point_at(station) + @outward_at(station) * harness_standoff
-  gaps = @rock.map(it => distance_to_line(Vector.of(it.from), Vector.of(it.to), harness))
-  spare = (gaps.min() else 0.0) - F64(harness_room + 1)
+  hold = @point_at(station)
+  harness = hold + @outward_at(station) * harness_standoff
+  var spare = harness_standoff
+  for piece in @rock {
+    (from, to) = (Vector.of(piece.from), Vector.of(piece.to))
+    spare = min(spare, distance_to_line(from, to, harness) - F64(harness_room))
+    spare = min(spare, distance_to_line(hold, harness, to))
+  }
 
   // The harness goes along the side, and also round a corner, through about a right angle at most.
   speed = @side_length(side) + 2.5 * harness_standoff / @turning_share(side)
   left = stations_per_side - station % stations_per_side
-  (spare / speed * F64(stations_per_side)).to_int_clamped(1, left)
+
+  // A millimeter is kept back for rounding.
+  ((spare - 1.0) / speed * F64(stations_per_side)).to_int_clamped(1, left)
 }
 
 // Where the rope leaves the belayer, who steps back from `wanted_x` until there's room to stand.

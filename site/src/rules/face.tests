@@ -59,6 +59,13 @@ test "the climber only swings in a crack" {
 }
 
 test "striding over open rock skips no swing" (seed: u16) {
-  cliff = random_plan(seed).cliff
+  set_time_limit(120s)
+  cliff = random_plan(seed, most_corners: 40).cliff
+  expect Face(cliff).swings() == swings_at_every_station(cliff)
+}
+
+// In the last two, rounding makes it come and go.
+test "the climber swings in for a spike that comes between them and their hold" {
+  cliff = random_plan(each(17, 31, 970, 1739), most_corners: 40).cliff
   expect Face(cliff).swings() == swings_at_every_station(cliff)
 }

@@ -67,9 +67,9 @@ pub fn is_at(found: Vector, x: Int, y: Int, within: F64 = 1.5) -> Bool {
 }
 
 // A route with ledges, roofs and hanging rock, and bolts that may be far apart or crowded together.
-pub fn random_plan(seed: Int, most_bolts: Int = 10) -> Plan {
+pub fn random_plan(seed: Int, most_bolts: Int = 10, most_corners: Int = 16) -> Plan {
   var rng = random.new(seed)
-  corner_count = 3 + rng.below(14)
+  corner_count = 3 + rng.below(most_corners - 2)
   straight = List.filled_by(corner_count, i => (5000, i * 15_000 / (corner_count - 1)))
   var plan = plan_of(straight, [], belay_x: rng.below(14_000))
   for _ in 0..rng.below(4 * corner_count) {
