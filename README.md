@@ -30,37 +30,62 @@ the keys.
   suggestion has to lower is the worst of the stages, so another stage may get a little heavier.
 - The pull is 500 g at the belay and 60 g for each meter lifted. A bend multiplies it by e^μθ, with
   μ = 0.2 on a carabiner and 0.55 on rock. These are round figures, and weren't measured.
+- Bends within 15 mm of each other count as one, on rock if either is. The rope doesn't bend within
+  15 mm of its ends.
 - A sling is 18, 30, 60, 120 or 180 cm from bolt to rope. It's never cut, doubled or chained, and
   bolts can only have slings that the kit has.
 - Bolts are clipped in their order along the face, so dragging one past another renumbers them.
+  A bolt is clipped once it has been passed, so two in one place are clipped together.
 - Advice is found one change at a time, so it may not be the best use of the whole kit.
 - The sketch holds a 15.5 m cliff with 40 corners and 16 bolts. At that many, dragging is jerky and
-  the advice takes some seconds.
+  the advice takes some seconds. Sharp edges that the rope passes close to make both slower.
 
 ## The rules, and how they're kept
 
 The rules are in site/src/rules, which has no state and no views.
 
-**The rope passes through the clips in order, and never through rock.** This is checked on every
-call. The search that pulls the rope taut only proposes a line, and it's proved that whatever passes
-the check runs from the belayer to the leader through each clip in order, stretches no sling, and
-has no point of rope or sling on the rock's outline. If no line passed, the page would say so and
-show no figures. These are only tested: that a line always does pass, that it's the shortest, that
-it starts outside the rock, and where a bolt, the leader and the outline are put.
+The leader can be at 1,000 *stations* along each side of the profile. A *climb* lays a rope at some
+of them, its *steps*, and those are the only ropes that the page draws. The proofs are about a climb
+that was worked out. If no rope passed the check at some step, the page would say so and show no
+figures. That this never happens is only tested, on drawn routes up to the largest size.
 
-**Suggestions use only whole slings from the kit, and each lowers the drag.** It's proved that no
-plan has more slings of a length on its bolts than its kit has. Each suggestion is checked by
-working out the whole climb again, and it's proved that one that's offered makes just the change
-that it names, lowers the computed worst drag by at least 0.1 kg, and brings no new sharp edge into
-contact. The drag's arithmetic is only tested, and so is that a sling which would help gets found.
+**The rope passes through the clips in order, and never through rock.**
 
-**Any contact with a sharp edge is reported.** The leader is followed up the face in steps: at every
-corner, before and after every clip, and about every 20 cm between, or more on a face that's over
-40 m long. Those are the only ropes that the page draws. It's proved that a climb's list of sharp
-edges has just those that the rope or a sling touches at any step, at any point along its length.
-That no contact falls wholly between two steps is only tested, for a rope that bends over the edge.
-A rope that passes within 35 mm for less than a step, without bending, can be missed. Sorting the
-contacts into stages is only tested.
+- *Checked on every call.* The search that pulls the rope taut only proposes a line, and a check
+  decides.
+- *Proved.* Whatever passes the check runs from the belayer to the leader through each clip in order,
+  and has no point of rope or sling on the rock's outline, which goes through every corner. It
+  stretches no sling, with each straight piece measured in whole millimeters. At each step it has
+  the plan's rock and belayer, and a clip for just the bolts that the leader has passed, each with
+  its own sling.
+- *Only tested.* That the line is the shortest. That the check tells air from rock where the rope
+  starts. Where on the cliff a station, the leader's harness and the belayer are put.
+
+**Suggestions use only whole slings from the kit, and each lowers the drag.**
+
+- *Checked on every call.* The whole climb is worked out again before a change is suggested.
+- *Proved.* No plan has more slings of a length on its bolts than its kit has. A suggestion makes
+  just the change that it names, lowers the computed worst drag by at least 0.1 kg, and adds no edge
+  to the list of sharp ones. Its figures are those that are worked out for the changed plan. Each
+  stage ends at its own bolt, and has the drag that's computed for the rope there. That rope's bends
+  are on it, and none is measured from a stretch under 15 mm.
+- *Only tested.* The drag's arithmetic, and which points count as bends, against a plain model and
+  cases worked by hand. That a sling which would help gets found.
+
+**Any contact with a sharp edge is reported.**
+
+- *Proved.* The steps go from the foot to the anchor. There's one at every corner, and one just
+  before and just after every clip and every swing that was found, which is where the leader pulls
+  in or hangs out again in a crack. The stations between two steps span 20 cm at most, or a 200th
+  of a face that's over 40 m long. A climb lists just the sharp edges that the rope or a sling
+  touches at some step, anywhere along its length, and each stage lists just those of its own steps.
+  Wherever there's a station between two steps, each sharp edge in the area that the rope is
+  estimated to sweep there is already listed for that stage. Steps are halved until that's so.
+- *Only tested.* Finding the swings, and that the rope stays in the estimated area. So that no
+  contact falls between two steps is tested, against a rope laid at every station, and isn't proved.
+- *The limit.* The search places a rope to within a few millimeters, so an edge that's right at
+  35 mm can be reported or not. Of 12,000 drawn routes that were tried once at every station, one
+  had a contact that wasn't reported, at 34.8 mm, where the page's own rope was at 35.3 mm.
 
 Nothing that the page draws or does is proved. Page tests read back its figures and drawings, and
 try dragging, touch, keys, Undo, two tabs and links.
