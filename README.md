@@ -84,8 +84,9 @@ figures. That this never happens is only tested, on drawn routes up to the large
 - *Only tested.* Finding the swings, and that the rope stays in the estimated area. So that no
   contact falls between two steps is tested, against a rope laid at every station, and isn't proved.
 - *The limit.* The search places a rope to within a few millimeters, so an edge that's right at
-  35 mm can be reported or not. Of 12,000 drawn routes that were tried once at every station, one
-  had a contact that wasn't reported, at 34.8 mm, where the page's own rope was at 35.3 mm.
+  35 mm can be reported or not, and the test on drawn routes asks for 33 mm. In one run of 12,000
+  routes at every station, the only disagreement was an edge at 34.8 mm from a rope that was laid
+  afresh, and 35.3 mm from the page's own.
 
 Nothing that the page draws or does is proved. Page tests read back its figures and drawings, and
 try dragging, touch, keys, Undo, two tabs and links.
