@@ -1,5 +1,5 @@
 import ./fixtures {
-  all_sharp, blind_crack, clearance, high_ledge, plan_of, random_plan, roof, wall,
+  all_sharp, blind_crack, clearance, curtain, high_ledge, plan_of, random_plan, roof, wall,
 }
 import ./kit { Sling }
 
@@ -180,4 +180,8 @@ test "carabiners that have met part again as the leader goes on" {
 test "a rope is found at every step of a route of any size" (seed: u16) {
   set_time_limit(120s)
   expect Climb.of(Crag(random_plan(seed, most_bolts: 16, most_corners: 40))) is not none
+}
+
+test "a belayer who's put right up against hanging rock still has a rope" {
+  expect climb_of(sharpened(plan_of(curtain, [], belay_x: 4995), 4)).sharp_edges == [4]
 }

@@ -29,6 +29,11 @@ pub const wall: List<(Int, Int)> = [(2000, 0), (2000, 10_000)]
 // A 4 m wall, a flat roof that sticks out 3 m, and another 4 m wall. Corner 2 is the roof's lip.
 pub const roof: List<(Int, Int)> = [(2000, 0), (2000, 4000), (5000, 4000), (5000, 8000)]
 
+// A curtain of rock hangs from a roof to a meter above the ground, with room to stand behind it.
+pub const curtain: List<(Int, Int)> = [
+  (2000, 0), (2000, 4000), (5000, 4000), (5000, 1000), (5600, 1000), (5600, 8000),
+]
+
 // A huge overhang, with a deep ledge on top of it. Corner 4 is a bulge in the wall above that.
 pub const high_ledge: List<(Int, Int)> = [
   (5000, 0), (5000, 5000), (10_486, 10_613), (4122, 11_101), (5000, 12_500), (4054, 15_500),
