@@ -103,7 +103,7 @@ pub fn position(crag: Crag, piece: Piece) -> Vector {
   match piece {
     :bolt(id) => crag.face.point_at(station_of(crag.plan, id))
     :corner(index) => Vector.of(crag.plan.cliff.corners[index].at)
-    :belayer => crag.face.belay_point(crag.plan.belay_x)
+    :belayer => Vector.of(crag.face.belay_point(crag.plan.belay_x))
   }
 }
 

@@ -82,7 +82,7 @@ view Canvas(pixel: F64) {
     <Rock cliff={session.plan.cliff}/>
     <Ground/>
     <Anchor at={session.crag.face.point_at(session.plan.cliff.anchor())}/>
-    <Belayer at={session.crag.face.belay_point(session.plan.belay_x)}/>
+    <Belayer at={targets.position(session.crag, :belayer)}/>
     <Ascent pixel={pixel}/>
     <SharpSigns crag={session.crag} pixel={pixel}/>
     <BelayerHandle crag={session.crag} pixel={pixel}/>

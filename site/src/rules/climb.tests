@@ -1,5 +1,6 @@
 import ./fixtures {
-  all_sharp, blind_crack, clearance, curtain, high_ledge, plan_of, random_plan, roof, wall,
+  all_sharp, blind_crack, clearance, curtain, high_ledge, plan_of, random_cave, random_plan, roof,
+  wall,
 }
 import ./kit { Sling }
 
@@ -184,4 +185,15 @@ test "a rope is found at every step of a route of any size" (seed: u16) {
 
 test "a belayer who's put right up against hanging rock still has a rope" {
   expect climb_of(sharpened(plan_of(curtain, [], belay_x: 4995), 4)).sharp_edges == [4]
+}
+
+test "a rope is found wherever the belayer is put among hanging rock" (seed: u16) {
+  var plan = random_cave(seed)
+  for corner in copy plan.cliff.corners {
+    for offset in -45..=45 by 15 {
+      plan.move_belayer(corner.at.x + offset)
+      crag = Crag(plan)
+      expect Pose.at(crag, 0) is not none and Pose.at(crag, plan.cliff.anchor()) is not none
+    }
+  }
 }

@@ -21,7 +21,7 @@ pub fn Crag.new(take plan: Plan) -> Crag {
 pub spec fn is_rigged_for(rigging: Rigging, plan: Plan, station: Station) -> Bool {
   face = Face(plan.cliff)
   rigging.cliff == plan.cliff
-    and rigging.belayer == face.belay_point(plan.belay_x).rounded()
+    and rigging.belayer == face.belay_point(plan.belay_x)
     and rigging.climber == face.harness_at(station).rounded()
     and rigging.hangers.size <= plan.bolts.size
     and every i, bolt in plan.bolts { (i < rigging.hangers.size) == (bolt.station < station) }
@@ -37,7 +37,7 @@ pub fn Crag.rope_at(self, station: Station, edit memory: Memory) -> Rope? {
   clipped = @plan.bolts[..@plan.bolts.partition_point(bolt => bolt.station < station)]
   rigging = Rigging {
     cliff: @plan.cliff,
-    belayer: @face.belay_point(@plan.belay_x).rounded(),
+    belayer: @face.belay_point(@plan.belay_x),
     hangers: clipped.map(bolt => Hanger {
       eye: @face.point_at(bolt.station).rounded(),
       sling: bolt.sling,

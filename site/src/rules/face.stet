@@ -159,7 +159,10 @@ fn Face.stride_from(self, station: Station) -> Int {
 }
 
 // Where the rope leaves the belayer, who steps back from `wanted_x` until there's room to stand.
-pub fn Face.belay_point(self, wanted_x: Int) -> Vector {
+pub fn Face.belay_point(self, wanted_x: Int) -> Point {
+  // No rope can be laid from within 20 mm of the rock.
+  claim every side in @rock { not side.comes_within(40, result) }
+
   var x = max(wanted_x, @rock[0].to.x + 500)
   while not [x - 300, x].all(
     edge => @is_clear(Point { x: edge, y: 1 }, Point { x: edge, y: 1_800 })
@@ -167,7 +170,7 @@ pub fn Face.belay_point(self, wanted_x: Int) -> Vector {
     x += 100
   }
 
-  Vector { x: F64(x), y: F64(hand_height) }
+  Point { x, y: hand_height }
 }
 
 fn Face.is_clear(self, from: Point, to: Point) -> Bool {

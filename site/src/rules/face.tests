@@ -32,13 +32,10 @@ test "the climber hangs 35 cm off the face, or closer in a crack" {
 }
 
 test "the belayer never stands in the rock" {
-  expect is_at(face_of(roof).belay_point(3000), 3000, 1100)
-  expect is_at(face_of(roof).belay_point(0), 2500, 1100)
-  expect is_at(
-    face_of([(2000, 0), (2000, 900), (5000, 900), (5000, 6000)]).belay_point(3000),
-    5400,
-    1100,
-  )
+  low_roof = [(2000, 0), (2000, 900), (5000, 900), (5000, 6000)]
+  expect face_of(roof).belay_point(3000) == Point { x: 3000, y: 1100 }
+  expect face_of(roof).belay_point(0) == Point { x: 2500, y: 1100 }
+  expect face_of(low_roof).belay_point(3000) == Point { x: 5400, y: 1100 }
 }
 
 fn swings_at_every_station(cliff: Cliff) -> List<Station> {

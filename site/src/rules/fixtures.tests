@@ -3,7 +3,7 @@ import random
 import ./cliff { Cliff, Corner }
 import ./geometry { Point, segments }
 import ./kit { Kit, Sling }
-import ./plan { Plan }
+import ./plan { Plan, max_belay_x }
 import ./rope { Rope }
 import ./vector { Vector, distance, distance_to_line }
 
@@ -89,4 +89,18 @@ pub fn random_plan(seed: Int, most_bolts: Int = 10, most_corners: Int = 16) -> P
   for position in 0..plan.bolts.size { plan.set_sling(position, Sling.all[rng.below(8) % 5]) }
   for sling in Sling.all { plan.set_kit_count(sling, plan.in_use(sling) + rng.below(3)) }
   plan
+}
+
+// A cave with no bolts, whose roof has stalactites that hang down among the belayer's places.
+pub fn random_cave(seed: Int) -> Plan {
+  var rng = random.new(seed), corners: List<(Int, Int)> = [(1000, 0), (1000, 3000)]
+  for i in 0..=rng.below(3) {
+    (left, width) = (2500 + 3000 * i + rng.below(500), 200 + rng.below(1200))
+    (tip, lean) = (200 + rng.below(1500), rng.below(60) - 30)
+    corners.extend([(left, 3000), (left + lean, tip), (left + lean + width, tip)])
+    corners.push((left + width, 3000))
+  }
+
+  corners.extend([(12_000, 3000), (12_000, 6000)])
+  plan_of(corners, [], belay_x: max_belay_x)
 }

@@ -9,7 +9,7 @@ fn rigging_at_anchor(plan: Plan) -> Rigging {
   face = Face(plan.cliff)
   Rigging {
     cliff: plan.cliff,
-    belayer: face.belay_point(plan.belay_x).rounded(),
+    belayer: face.belay_point(plan.belay_x),
     hangers: plan.bolts.map(bolt => Hanger {
       eye: face.point_at(bolt.station).rounded(),
       sling: bolt.sling,
