@@ -9,8 +9,8 @@ const standoff = 30.0
 
 const harness_standoff = 350.0
 
-// The harness is pulled in if it would be this close to any rock.
-const harness_room = 40
+// The harness is pulled in, and the belayer steps back, if they'd be this close to any rock.
+const end_room = 40
 
 const hand_height = 1_100
 
@@ -101,8 +101,7 @@ fn Face.standoff_at(self, station: Station) -> F64 {
   start = hold.rounded()
   for share in [1.0, 0.5, 0.25, 0.125] {
     harness = (hold + outward * (harness_standoff * share)).rounded()
-    has_room = not @rock.any(side => side.comes_within(harness_room, harness))
-    if has_room and @is_clear(start, harness) { return harness_standoff * share }
+    if @has_room_at(harness) and @is_clear(start, harness) { return harness_standoff * share }
   }
 
   0.0
@@ -128,7 +127,7 @@ pub fn Face.swings(self) -> List<Station> {
 // The same face, without the rock that's too high or low to matter to a climber on this side.
 fn Face.around(self, side: Size) -> Face {
   (a, b) = (@corners[side].y, @corners[side + 1].y)
-  reach = harness_standoff + F64(harness_room + 1)
+  reach = harness_standoff + F64(end_room + 1)
   rock = @rock.filter(it => {
     F64(max(it.from.y, it.to.y)) >= min(a, b) - reach
       and F64(min(it.from.y, it.to.y)) <= max(a, b) + reach
@@ -146,7 +145,7 @@ fn Face.stride_from(self, station: Station) -> Int {
   var spare = harness_standoff
   for piece in @rock {
     (from, to) = (Vector.of(piece.from), Vector.of(piece.to))
-    spare = min(spare, distance_to_line(from, to, harness) - F64(harness_room))
+    spare = min(spare, distance_to_line(from, to, harness) - F64(end_room))
     spare = min(spare, distance_to_line(hold, harness, to))
   }
 
@@ -163,14 +162,17 @@ pub fn Face.belay_point(self, wanted_x: Int) -> Point {
   // No rope can be laid from within 20 mm of the rock.
   claim every side in @rock { not side.comes_within(40, result) }
 
-  var x = max(wanted_x, @rock[0].to.x + 500)
-  while not [x - 300, x].all(
-    edge => @is_clear(Point { x: edge, y: 1 }, Point { x: edge, y: 1_800 })
-  ) {
-    x += 100
-  }
+  var hands = Point { x: max(wanted_x, @rock[0].to.x + 500), y: hand_height }
+  while not (@has_room_at(hands) and @can_stand_at(hands.x)) { hands.x += 100 }
+  hands
+}
 
-  Point { x, y: hand_height }
+fn Face.can_stand_at(self, x: Int) -> Bool {
+  [x - 300, x].all(edge => @is_clear(Point { x: edge, y: 1 }, Point { x: edge, y: 1_800 }))
+}
+
+fn Face.has_room_at(self, rope_end: Point) -> Bool {
+  not @rock.any(side => side.comes_within(end_room, rope_end))
 }
 
 fn Face.is_clear(self, from: Point, to: Point) -> Bool {
