@@ -3,6 +3,7 @@ import ./pages {
   drag, hold_and_move, open_with, point_at, saved_plan, sharp_roof, shows_handle, slings,
 }
 
+import ./rules/fixtures { curtain, plan_of }
 import ./rules/geometry { Point }
 
 with test_tabs
@@ -25,6 +26,14 @@ test "the arrow keys move a corner and the belayer" {
   expect saved_plan(tab).cliff.corners[2].at == Point { x: 5100, y: 4500 }
   tab.press_in("Belayer, 0.5 m from the foot", "shift+right")
   expect shows_handle(tab, "Belayer, 1.0 m from the foot")
+}
+
+test "the arrow keys take the belayer under hanging rock, and out again" {
+  tab = open_with(plan_of(curtain, [], belay_x: 6000))
+  tab.press_in("Belayer, 4.0 m from the foot", "left")
+  expect shows_handle(tab, "Belayer, 2.9 m from the foot")
+  tab.press("right")
+  expect shows_handle(tab, "Belayer, 4.0 m from the foot")
 }
 
 test "Add a bolt fills the widest gap, and Delete removes it but not a second one" {
