@@ -125,12 +125,28 @@ pub fn moved(crag: Crag, piece: Piece, to: Vector) -> Plan fails Refusal {
 
 // The plan after one press of an arrow key. Up and right both take a bolt further along the route.
 pub fn nudged(crag: Crag, piece: Piece, step: Vector) -> Plan fails Refusal {
+  if piece == :belayer and step.x < 0.0 { return belayer_stepped_in(crag, -step.x) }
   :bolt(id) = piece else return moved(crag, piece, position(crag, piece) + step)
   var plan = copy crag.plan
   plan.move_bolt(
     id,
     crag.face.station_after(crag.face.distance_to(station_of(plan, id)) + step.x + step.y),
   )
+  plan
+}
+
+// A belayer steps back from rock, so to get in past any they have to aim for its far side.
+fn belayer_stepped_in(crag: Crag, length: F64) -> Plan {
+  var plan = copy crag.plan
+  from = crag.face.belay_point(plan.belay_x).x
+  for further in 0..from by 100 {
+    wanted = from - length.to_int_clamped(0, from) - further
+    if crag.face.belay_point(wanted).x < from {
+      plan.move_belayer(wanted)
+      break
+    }
+  }
+
   plan
 }
 
