@@ -50,6 +50,14 @@ test "changes can be undone and redone, and choosing the same sling again isn't 
   expect slings(tab) == ["120", "18"]
 }
 
+test "an example doesn't replace someone's own route unless they agree" {
+  tab = open_with(sharp_roof())
+  tab.click("Start from")
+  tab.click("Blank wall")
+  tab.reload()
+  expect slings(tab) == ["18", "18"]
+}
+
 test "the plan outlasts a reload" {
   tab = open_with(sharp_roof())
   tab.click("120 cm on bolt 2")
