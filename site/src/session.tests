@@ -1,5 +1,5 @@
-import test_tabs { css, open_tab }
-import ./pages { open_with, sharp_roof, slings }
+import test_tabs { css, open_tab, role }
+import ./pages { open_with, saved_plan, sharp_roof, slings }
 
 with test_tabs
 
@@ -56,6 +56,23 @@ test "an example doesn't replace someone's own route unless they agree" {
   tab.click("Blank wall")
   tab.reload()
   expect slings(tab) == ["18", "18"]
+}
+
+test "whatever is picked in the top bar, a route is only replaced by a yes" {
+  set_time_limit(120s)
+  tab = open_with(sharp_roof())
+  for item in 1..=Example.all.size {
+    tab.click("Start from")
+    tab.click(css("[role=menuitem]:nth-child({item})"))
+    expect saved_plan(tab) == sharp_roof()
+    tab.press("escape")
+    expect saved_plan(tab) == sharp_roof() and tab.count(role(:dialog)) == 0
+  }
+
+  for button in ["Copy link", "How it works"] {
+    tab.click(button)
+    expect saved_plan(tab) == sharp_roof()
+  }
 }
 
 test "the plan outlasts a reload" {
