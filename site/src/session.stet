@@ -1,6 +1,7 @@
 // The plan that's being worked on, its history, and all that follows from it.
 import storage
 import extra/undo { History }
+import widgets/dialog
 import widgets/toasts
 import ./examples { Example }
 import ./rules/climb { Climb }
@@ -17,7 +18,6 @@ var draft: Plan? = none
 
 pub live plan = @draft else @saved.value
 pub live is_drafting = @draft is not none
-pub live has_saved_work = @saved.found is not none
 pub live can_undo = @history.can_undo()
 pub live can_redo = @history.can_redo()
 
@@ -37,6 +37,21 @@ pub fn replace_plan(next: Plan) {
   if next == @saved.value { return }
   @history.record(@saved.value)
   @saved.set(next)
+}
+
+// Puts another route in this one's place, and returns false if the person would rather keep theirs.
+// Undo doesn't outlast the tab, so they're asked unless theirs is just an example.
+pub fn open_route(take next: Plan, question: Text) -> Bool {
+  is_own_work = not Example.all.any(example => example.plan() == @saved.value)
+  if is_own_work and next != @saved.value {
+    detail = "It takes the place of the route that's saved in this browser."
+    if not await dialog.confirm(question, detail: detail, accept: "Open it", decline: "Keep mine") {
+      return false
+    }
+  }
+
+  replace_plan(next)
+  true
 }
 
 // Makes a change as one step, or says why it was refused.

@@ -40,6 +40,7 @@ test "changes can be undone and redone, and choosing the same sling again isn't 
   tab.click("120 cm on bolt 1")
   tab.click("Start from")
   tab.click("Blank wall")
+  tab.click("Open it")
   expect slings(tab).is_empty() and tab.is_visible("There are no bolts yet.")
 
   tab.click("Undo")
@@ -56,6 +57,16 @@ test "an example doesn't replace someone's own route unless they agree" {
   tab.click("Blank wall")
   tab.reload()
   expect slings(tab) == ["18", "18"]
+}
+
+test "one example gives way to another without a question" {
+  tab = open_tab("/")
+  for title in ["Ledges", "Blank wall"] {
+    tab.click("Start from")
+    tab.click(title)
+  }
+
+  expect saved_plan(tab) == Example.blank_wall.plan() and tab.count(role(:dialog)) == 0
 }
 
 test "whatever is picked in the top bar, a route is only replaced by a yes" {

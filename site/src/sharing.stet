@@ -4,7 +4,6 @@ import browser
 import codec
 import json
 import router
-import widgets/dialog
 import widgets/toasts
 import ./rules/plan { Plan }
 import ./session
@@ -39,17 +38,5 @@ action open_link(text: Text) {
   router.replace("?")
   plan = decode(text)
     else return toasts.show("That link is damaged, so its route wasn't opened.", kind: :error)
-  if session.has_saved_work and plan != session.plan {
-    detail = "It takes the place of the route that's saved in this browser."
-    if not await dialog.confirm(
-      "Open the shared route?",
-      detail: detail,
-      accept: "Open it",
-      decline: "Keep mine",
-    ) {
-      return
-    }
-  }
-
-  session.replace_plan(plan)
+  _ = await session.open_route(plan, "Open the shared route?")
 }

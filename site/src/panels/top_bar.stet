@@ -7,9 +7,12 @@ import ../examples { Example }
 import ../session
 import ../sharing
 
-fn start_from(example: Example) {
-  session.replace_plan(example.plan())
-  toasts.show("Opened “{example.title}”. Undo brings back what you had.")
+action start_from(example: Example) {
+  restart if running
+
+  if await session.open_route(example.plan(), "Start from “{example.title}”?") {
+    toasts.show("Opened “{example.title}”. Undo brings back what you had.")
+  }
 }
 
 pub view TopBar() {
