@@ -64,8 +64,8 @@ test "a suggestion's rope ends at the leader, though its climb has other steps" 
   plan.set_sharp(4, true)
   tab = open_with(plan)
   expect changes(tab) == ["Bolt 1: 120 → 180 cm"]
-  for stage in ["Bolt 1", "Anchor"] {
-    tab.click(stage)
+  for place in ["Bolt 1", "Anchor", "Show the contact at 12.5 m"] {
+    tab.click(place)
     tab.hover("Apply")
     expect end_of(tab, ".proposed") == end_of(tab, ".rope")
   }
