@@ -30,7 +30,7 @@ fn preview_pose() -> Pose? {
   after = (try @advice?.suggestions.get(@previewed - 1)).after
 
   // The two climbs can have different steps near a sharp edge.
-  after.poses.get(after.pose_from(try leader.pose?.station))
+  after.pose_for(try leader.pose?.station)
 }
 
 pub fn show_preview(count: Size) { @previewed = count }

@@ -147,6 +147,15 @@ pub fn Climb.pose_from(self, station: Station) -> Size {
   @poses.find_where(pose => pose.station >= station) else @poses.size - 1
 }
 
+// How the rope lies with the leader at just this station.
+pub fn Climb.pose_for(self, station: Station) -> Pose? {
+  claim if result is some(pose) {
+    pose.station == station and is_rigged_for(pose.rope.rigging, @plan, station)
+  }
+
+  @poses.get(@pose_from(station))
+}
+
 // The stage that this pose is part of.
 pub fn Climb.stage_of(self, pose: Size) -> Size {
   claim result < @stages.size
