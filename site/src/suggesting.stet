@@ -28,8 +28,6 @@ task advise {
 fn preview_pose() -> Pose? {
   if @previewed == 0 or not @is_current { return none }
   after = (try @advice?.suggestions.get(@previewed - 1)).after
-
-  // The two climbs can have different steps near a sharp edge.
   after.pose_for(try leader.pose?.station)
 }
 

@@ -8,7 +8,7 @@ import ./rope { Rope }
 import ./sharp { is_on_sharp_edge, sharp_edges }
 import ./taut { Memory }
 
-// One moment of the climb. These are the only ropes that the page shows.
+// One moment of a climb. These are the only ropes that the page shows.
 pub type Pose {
   pub readonly station: Station,
   pub readonly rope: Rope,
@@ -19,6 +19,10 @@ pub type Pose {
   claim every index in 0..max_corners { @sharp_edges.has(index) == is_on_sharp_edge(@rope, index) }
 
 pub fn Pose.at(crag: Crag, station: Station) -> Pose? {
+  claim if result is some(pose) {
+    pose.station == station and is_rigged_for(pose.rope.rigging, crag.plan, station)
+  }
+
   var memory = Memory()
   pose_at(crag, station, edit memory)
 }
@@ -147,13 +151,15 @@ pub fn Climb.pose_from(self, station: Station) -> Size {
   @poses.find_where(pose => pose.station >= station) else @poses.size - 1
 }
 
-// How the rope lies with the leader at just this station.
+// How the rope lies with the leader at just this station. It's laid afresh if there's no step here,
+// since two climbs of one route can have different steps near a sharp edge.
 pub fn Climb.pose_for(self, station: Station) -> Pose? {
   claim if result is some(pose) {
     pose.station == station and is_rigged_for(pose.rope.rigging, @plan, station)
   }
 
-  @poses.get(@pose_from(station))
+  if @poses.first_where(pose => pose.station == station) is some(pose) { return pose }
+  Pose.at(Crag(@plan), station)
 }
 
 // The stage that this pose is part of.
