@@ -16,6 +16,14 @@ pub fn Swath.reach_at(self, point: Point) -> Int {
 }
 
 pub fn Swath.may_touch(self, point: Point) -> Bool {
+  // There's no doubt about a point that's beyond an end which stays still, as a bolt's eye does.
+  // Halving the step would never settle one, and would go on down to single stations.
+  spec is_beyond_from = @piece.progress(point) <= 0
+  spec is_beyond_to = @piece.progress(point) >= max(squared_distance(@piece.from, @piece.to), 1)
+  claim if (is_beyond_from and @from_move == 0) or (is_beyond_to and @to_move == 0) {
+    result == @piece.comes_within(35, point)
+  }
+
   @piece.comes_within(min(@reach_at(point), 5_000), point)
 }
 
