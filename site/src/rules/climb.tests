@@ -198,8 +198,10 @@ test "a rope is found wherever the belayer is put among hanging rock" (seed: u16
   }
 }
 
-// The bolt's eye is 35.5 mm from the edge, and its sling leads away.
-test "a bolt that's just clear of a sharp edge adds no steps" {
+// The bolt's eye is 35.5 mm from the edge. At first its sling slants past at under 36 mm, which is
+// in real doubt, but by station 1300 it leads away.
+test "a bolt that's just clear of a sharp edge adds no steps once its sling leads away" {
   plan = plan_of([(2000, 0), (2000, 3800), (2000, 10_000)], [(995, :cm180)], belay_x: 9000)
-  expect climb_of(sharpened(plan, 1)).poses.size == climb_of(plan).poses.size
+  expect climb_of(sharpened(plan, 1)).poses.count(pose => pose.station >= 1300)
+    == climb_of(plan).poses.count(pose => pose.station >= 1300)
 }

@@ -12,7 +12,8 @@ pub data Swath { piece: Segment, from_move: Int, to_move: Int }
 pub fn Swath.reach_at(self, point: Point) -> Int {
   whole = max(squared_distance(@piece.from, @piece.to), 1)
   part = @piece.progress(point).clamp(0, whole)
-  contact_distance + 1 + (@from_move * (whole - part) + @to_move * part) / whole
+  travel = @from_move * (whole - part) + @to_move * part
+  if travel == 0 { contact_distance } else { contact_distance + 1 + travel / whole }
 }
 
 pub fn Swath.may_touch(self, point: Point) -> Bool {
