@@ -205,3 +205,16 @@ test "a bolt that's just clear of a sharp edge adds no steps once its sling lead
   expect climb_of(sharpened(plan, 1)).poses.count(pose => pose.station >= 1300)
     == climb_of(plan).poses.count(pose => pose.station >= 1300)
 }
+
+// A search of every place within the slings' reach gives 916 g.
+test "two carabiners on like slings in one place don't hold each other back" {
+  corners = [
+    (6200, 0), (6900, 2300), (7700, 1300), (7900, 1500), (6700, 2900), (2500, 1400), (5200, 3600),
+    (600, 3000), (3300, 4800), (3500, 4000), (6300, 4600), (8300, 5000),
+  ]
+  bolts: List<(Int, Sling)> = [
+    (394, :cm120), (1794, :cm18), (1794, :cm18), (1894, :cm30), (1994, :cm120),
+  ]
+  grams = climb_of(plan_of(corners, bolts, belay_x: 9300)).pose_for(1994)?.drag.grams
+  expect grams is some(900..=930)
+}
