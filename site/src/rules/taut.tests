@@ -115,3 +115,10 @@ test "carabiners that meet don't hold each other short of the best place" {
 test "a carabiner settles right beside an edge" {
   expect is_shortest(random_plan(2500, most_bolts: 6))
 }
+
+test "a second sling just like the first, on the same bolt, makes no rope longer" (seed: u16) {
+  rigging = rigging_at_anchor(random_plan(seed, most_bolts: 8))
+  doubled = Rigging { ..rigging, hangers: rigging.hangers.flat_map(it => List.filled(2, it)) }
+  expect path_length(pulled(doubled).points.map(Vector.of))
+    .is_near(path_length(pulled(rigging).points.map(Vector.of)), 6.0)
+}
