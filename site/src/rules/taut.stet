@@ -13,6 +13,10 @@ const tolerance = 1.0
 // Slings are taken to be this much shorter than they are, so that rounding never stretches one.
 const allowance = 6.0
 
+// A sling that only just reaches the rope is slack, whichever way the last digit falls. Otherwise
+// two like slings on one bolt would each be held taut by the other's carabiner.
+const give = 0.01
+
 // `pin` is where the carabiner is while its sling is taut, and none while it's slack. `neighbors`
 // is where the rope was held on either side when that was worked out.
 data Tether { eye: Vector, reach: F64, pin: Vector? = none, neighbors: (Vector, Vector)? = none }
@@ -137,7 +141,7 @@ fn next_pin(tethers: [Tether], climber: Vector) -> Vector {
 // goes taut and drags the rope aside.
 fn settle(air: Air, tether: Tether, free_line: [Vector], slack: Slack) -> Tether? {
   way = (try shortest_tie(air, tether.eye, free_line)).way
-  if path_length(way) > tether.reach {
+  if path_length(way) > tether.reach + give {
     return Tether { ..tether, pin: try balanced_pin(air, tether, free_line) }
   }
 
