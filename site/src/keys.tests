@@ -86,6 +86,16 @@ test "a selected corner that Undo takes away is no longer selected" {
   expect not tab.is_visible("Sharp edge") and saved_plan(tab) == sharp_roof()
 }
 
+test "Delete doesn't remove the neighbor of a corner that Undo took away" {
+  tab = open_with(sharp_roof())
+  tab.press("r")
+  tab.focus("Corner 2, 4.0 m up")
+  tab.click("Add one after")
+  tab.click("Undo")
+  tab.press("delete")
+  expect saved_plan(tab) == sharp_roof()
+}
+
 test "Escape or Undo in the middle of a drag puts the bolt back, and it stays there" {
   tab = open_with(sharp_roof())
   tab.click("120 cm on bolt 2")
