@@ -96,6 +96,22 @@ test "Delete doesn't remove the neighbor of a corner that Undo took away" {
   expect saved_plan(tab) == sharp_roof()
 }
 
+test "when Undo or Redo renumbers the corners, no other corner becomes the selected one" {
+  tab = open_with(plan_of([(2000, 0), (2000, 2000), (2000, 4000), (2000, 8000)], []))
+  tab.press("r")
+  tab.focus("Corner 1, 0.0 m up")
+  tab.click("Add one after")
+  for corner in 0..3 {
+    for button in ["Undo", "Redo"] {
+      tab.focus(css("#corner-{corner}"))
+      picked = tab.texts(css(".corner-card small"))
+      expect picked.size == 1
+      tab.click(button)
+      expect tab.texts(css(".corner-card small")).all(height => picked.has(height))
+    }
+  }
+}
+
 test "Escape or Undo in the middle of a drag puts the bolt back, and it stays there" {
   tab = open_with(sharp_roof())
   tab.click("120 cm on bolt 2")
