@@ -6,16 +6,15 @@ import ./targets { Piece, Target, Tool }
 // `offset` leads from the pointer to the piece, so that the piece doesn't jump when it's picked up.
 data Grip { piece: Piece, pointer: Int, start: Vector, offset: Vector, has_moved: Bool = false }
 
+// A corner is known by its number, which only holds while the cliff has as many corners.
+data Choice { piece: Piece, corner_count: Size }
+
 pub var tool = Tool.bolts
-var chosen: Piece? = none
+var chosen: Choice? = none
 var last_grip: Grip? = none
 
 // Undo, or another tab, can take away what was selected or held.
-pub live selected = if @chosen is some(piece) and targets.exists(session.plan, piece) {
-  piece
-} else {
-  none
-}
+pub live selected = if @chosen is some(choice) and choice.stands() { choice.piece } else { none }
 
 live grip = if session.is_drafting { @last_grip } else { none }
 pub live is_dragging = @grip is not none
@@ -26,14 +25,22 @@ pub fn use_tool(next: Tool) {
   (@tool, @chosen) = (next, none)
 }
 
-pub fn select(piece: Piece?) { @chosen = piece }
+pub fn select(piece: Piece?) {
+  corner_count = session.plan.cliff.corners.size
+  @chosen = piece.map(it => Choice { piece: it, corner_count })
+}
+
+fn Choice.stands(self) -> Bool {
+  targets.exists(session.plan, @piece)
+    and (@piece is not :corner(_) or @corner_count == session.plan.cliff.corners.size)
+}
 
 pub fn start_drag(target: Target, pointer: Int, place: Vector) {
   if @is_dragging { return }
   var plan = copy session.plan
   piece = targets.pick_up(edit plan, target) catch refusal { return session.explain(refusal) }
   session.set_draft(plan)
-  @chosen = piece
+  select(piece)
   @last_grip = Grip {
     piece,
     pointer,
@@ -65,7 +72,7 @@ pub fn finish_drag(pointer: Int) {
 pub fn cancel_drag() { session.set_draft(none) }
 
 fn focus(piece: Piece) {
-  @chosen = piece
+  select(piece)
   Window.focus(targets.handle_id(piece))
 }
 
