@@ -11,6 +11,25 @@ It's written in Stet, whose pages are experimental, and it has only been tried i
     stet prove          # proves the claims
     stet release        # writes the site to site/dist
 
+## Questions for the owner
+
+The brief doesn't settle these, so each is as it was built.
+
+1. **May a suggestion make another stage much heavier?** It only has to lower the worst stage, and
+   the page shows only that figure before it's applied. On drawn routes, about 1 suggestion in 80
+   adds over a fifth to another stage. One swap took the worst from 7.9 to 7.3 kg, and a lower stage
+   from 3.3 to 7.3 kg. Forbidding that would also lose some large gains, such as 47 to 12 kg.
+2. **May a suggestion add to the rubbing on a sharp edge that's already reported?** It only can't
+   add an edge to the list. About 1 in 85 brings a listed edge into a stage that was clear of it,
+   and a brief brush can become a long rub. It could be refused, or shown with a warning.
+3. **Should a carabiner that's right beside an edge have a gentler rule?** Bends within 15 mm count
+   as one, so a millimeter there can change a stage a lot: from 6.3 to 12.9 kg, at the worst that
+   was seen. Blending the two would smooth that, and change some figures.
+4. **Should shorter slings be suggested?** One can lower the drag, by holding the rope off the rock.
+   Today a bolt only gets one in a swap.
+5. **Should near misses be reported?** A rope that lies on an edge is 20 mm from it, and contact is
+   35 mm. A wider margin would give more warnings, and would have an uncertain rim of its own.
+
 ## Using it
 
 - **Place bolts.** Drag a bolt along the rock, click the face to add one, and pick its sling in the
@@ -20,14 +39,14 @@ It's written in Stet, whose pages are experimental, and it has only been tried i
   what they add. **Climb**, or the slider, takes the leader up the route.
 - **Take the advice.** Each suggestion builds on those above it. Point at one to see its rope.
 
-The plan is saved in the browser, and **Copy link** puts all of it in a link. **How it works** has
-the keys.
+The plan is saved in the browser, and **Copy link** puts all of it in a link. A link or an example asks
+before it replaces a route of your own. **How it works** has the keys.
 
 ## Choices where the brief is silent
 
 - An *edge* is a corner of the profile. *Contact* is the rope or a sling coming within 35 mm of it.
 - A *stage* ends where the leader pulls up rope to clip a bolt or the anchor. The drag that a
-  suggestion has to lower is the worst of the stages, so another stage may get a little heavier.
+  suggestion has to lower is the worst of the stages, so another stage may get heavier.
 - The pull is 500 g at the belay and 60 g for each meter lifted. A bend multiplies it by e^μθ, with
   μ = 0.2 on a carabiner and 0.55 on rock. These are round figures, and weren't measured.
 - Bends within 15 mm of each other count as one, on rock if either is. The rope doesn't bend within
@@ -45,9 +64,10 @@ the keys.
 The rules are in site/src/rules, which has no state and no views.
 
 The leader can be at 1,000 *stations* along each side of the profile. A *climb* lays a rope at some
-of them, its *steps*, and those are the only ropes that the page draws. The proofs are about a climb
-that was worked out. If no rope passed the check at some step, the page would say so and show no
-figures. That this never happens is only tested, on drawn routes up to the largest size.
+of them, its *steps*. The page draws only those, and a suggestion's rope at the leader's station.
+The proofs are about a climb that was worked out. If no rope passed the check at some step, the page
+would say so and show no figures. That this never happens is only tested, on drawn routes up to the
+largest size and in low caves.
 
 **The rope passes through the clips in order, and never through rock.**
 
@@ -60,6 +80,9 @@ figures. That this never happens is only tested, on drawn routes up to the large
   its own sling.
 - *Only tested.* That the line is the shortest. That the check tells air from rock where the rope
   starts. Where on the cliff a station, the leader's harness and the belayer are put.
+- *The limit.* Where carabiners meet, as in a tight crack, the search can stop short of the shortest
+  line. In 160,000 drawn routes with crowded bolts, 6 had a stage whose rope was over 8 mm too long.
+  The worst gave 1.8 kg for 0.8 kg. On other drawn routes, one rope was 25 cm too long.
 
 **Suggestions use only whole slings from the kit, and each lowers the drag.**
 
@@ -83,10 +106,10 @@ figures. That this never happens is only tested, on drawn routes up to the large
   estimated to sweep there is already listed for that stage. Steps are halved until that's so.
 - *Only tested.* Finding the swings, and that the rope stays in the estimated area. So that no
   contact falls between two steps is tested, against a rope laid at every station, and isn't proved.
-- *The limit.* The search places a rope to within a few millimeters, so an edge that's right at
-  35 mm can be reported or not, and the test on drawn routes asks for 33 mm. In one run of 12,000
-  routes at every station, the only disagreement was an edge at 34.8 mm from a rope that was laid
-  afresh, and 35.3 mm from the page's own.
+- *The limit.* The search usually places a rope to within a few millimeters, so an edge that's
+  right at 35 mm can be reported or not, and the test on drawn routes asks for 33 mm. In one run of
+  12,000 routes at every station, the only disagreement was an edge at 34.8 mm from a rope that was
+  laid afresh, and 35.3 mm from the page's own.
 
 Nothing that the page draws or does is proved. Page tests read back its figures and drawings, and
 try dragging, touch, keys, Undo, two tabs and links.

@@ -30,7 +30,7 @@ spec fn follows_from(suggestion: Suggestion, before: Climb) -> Bool {
     and identical(Climb.of(Crag(after.plan)), some(after))
     // It lowers the worst drag by at least 0.1 kg.
     and after.worst_grams() + 100 <= before.worst_grams()
-    // It doesn't bring the rope or a sling onto a sharp edge that they were clear of.
+    // It brings no sharp edge into contact that was clear for the whole climb.
     and every edge in after.sharp_edges { before.sharp_edges.has(edge) }
 }
 
