@@ -39,8 +39,8 @@ The brief doesn't settle these, so each is as it was built.
   what they add. **Climb**, or the slider, takes the leader up the route.
 - **Take the advice.** Each suggestion builds on those above it. Point at one to see its rope.
 
-The plan is saved in the browser, and **Copy link** puts all of it in a link. A link or an example asks
-before it replaces a route of your own. **How it works** has the keys.
+The plan is saved in the browser, and **Copy link** puts all of it in a link. A link or an example
+asks before it replaces a route of your own. **How it works** has the keys.
 
 ## Choices where the brief is silent
 
