@@ -11,25 +11,6 @@ It's written in Stet, whose pages are experimental, and it has only been tried i
     stet prove          # proves the claims
     stet release        # writes the site to site/dist
 
-## Questions for the owner
-
-The brief doesn't settle these, so each is as it was built.
-
-1. **May a suggestion make another stage much heavier?** It only has to lower the worst stage, and
-   the page shows only that figure before it's applied. On drawn routes, about 1 suggestion in 80
-   adds over a fifth to another stage. One swap took the worst from 7.9 to 7.3 kg, and a lower stage
-   from 3.3 to 7.3 kg. Forbidding that would also lose some large gains, such as 47 to 12 kg.
-2. **May a suggestion add to the rubbing on a sharp edge that's already reported?** It only can't
-   add an edge to the list. About 1 in 85 brings a listed edge into a stage that was clear of it,
-   and a brief brush can become a long rub. It could be refused, or shown with a warning.
-3. **Should a carabiner that's right beside an edge have a gentler rule?** Bends within 15 mm count
-   as one, so a millimeter there can change a stage a lot: from 6.3 to 12.9 kg, at the worst that
-   was seen. Blending the two would smooth that, and change some figures.
-4. **Should shorter slings be suggested?** One can lower the drag, by holding the rope off the rock.
-   Today a bolt only gets one in a swap.
-5. **Should near misses be reported?** A rope that lies on an edge is 20 mm from it, and contact is
-   35 mm. A wider margin would give more warnings, and would have an uncertain rim of its own.
-
 ## Using it
 
 - **Place bolts.** Drag a bolt along the rock, click the face to add one, and pick its sling in the
@@ -45,17 +26,26 @@ asks before it replaces a route of your own. **How it works** has the keys.
 ## Choices where the brief is silent
 
 - An *edge* is a corner of the profile. *Contact* is the rope or a sling coming within 35 mm of it.
+  A near miss isn't reported.
 - A *stage* ends where the leader pulls up rope to clip a bolt or the anchor. The drag that a
   suggestion has to lower is the worst of the stages, so another stage may get heavier.
+- If a suggestion makes any stage 500 g heavier or more, it says so, as in "Heavier at bolt 5:
+  4.5 kg → 7.4 kg". It names the stage that rises most, or the earliest on a tie, against the route
+  as the suggestions above it leave it. That has no effect on which suggestions are chosen.
+- After a suggestion, each stage touches only the sharp edges that it touched just before. A change
+  that fails this is passed over, however much drag it saves. A stage that already lists an edge
+  may rub on it for longer.
 - The pull is 500 g at the belay and 60 g for each meter lifted. A bend multiplies it by e^μθ, with
   μ = 0.2 on a carabiner and 0.55 on rock. These are round figures, and weren't measured.
 - Bends within 15 mm of each other count as one, on rock if either is. The rope doesn't bend within
-  15 mm of its ends.
+  15 mm of its ends. So where a carabiner is right beside an edge, a millimeter can change a stage a
+  lot: from 6.3 to 12.9 kg, at the worst that was seen.
 - A sling is 18, 30, 60, 120 or 180 cm from bolt to rope. It's never cut, doubled or chained, and
   bolts can only have slings that the kit has.
 - Bolts are clipped in their order along the face, so dragging one past another renumbers them.
   A bolt is clipped once it has been passed, so two in one place are clipped together.
-- Advice is found one change at a time, so it may not be the best use of the whole kit.
+- Advice is found one change at a time, so it may not be the best use of the whole kit. A shorter
+  sling can lower the drag too, but a bolt only gets one in a swap.
 - The sketch holds a 15.5 m cliff with 40 corners and 16 bolts. At that many, dragging is jerky and
   the advice takes some seconds. Sharp edges that the rope passes close to make both slower.
 
