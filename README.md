@@ -78,8 +78,8 @@ largest size and in low caves.
 
 - *Checked on every call.* The whole climb is worked out again before a change is suggested.
 - *Proved.* No plan has more slings of a length on its bolts than its kit has. A suggestion makes
-  just the change that it names, lowers the computed worst drag by at least 0.1 kg, and adds no edge
-  to the list of sharp ones. Its figures are those that are worked out for the changed plan. Each
+  just the change that it names, lowers the computed worst drag by at least 0.1 kg, and adds no
+  sharp edge to any stage's list, however many are followed. Its figures are those that are worked out for the changed plan. Each
   stage ends at its own bolt, and has the drag that's computed for the rope there. That rope's bends
   are on it, and none is measured from a stretch under 15 mm.
 - *Only tested.* The drag's arithmetic, and which points count as bends, against a plain model and

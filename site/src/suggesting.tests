@@ -1,6 +1,6 @@
 import test_tabs { BrowserTab, css, open_tab, wait }
 import ./pages { open_with, saved_plan, sharp_roof, slings }
-import ./rules/fixtures { high_ledge, plan_of }
+import ./rules/fixtures { high_ledge, plan_of, with_one_long_sling }
 
 with test_tabs
 
@@ -31,6 +31,39 @@ test "a swap says where the sling comes from" {
   expect changes(tab) == ["Bolt 1: 18 → 120 cm, swapped with bolt 2"]
   tab.click("Apply")
   expect slings(tab) == ["120", "18"]
+}
+
+// The stages that have a sharp edge, from the top down.
+fn sharp_stages(tab: BrowserTab) -> List<Text> {
+  tab.texts(css(".stages td:has(.sharp) .row-link"))
+}
+
+test "a sling that brings a listed sharp edge into another stage gives way to the next best" {
+  corners = [
+    (4000, 0), (5800, 2200), (4500, 3400), (5600, 5400), (6200, 7100), (6500, 5700), (7500, 8900),
+  ]
+  tab = open_with(with_one_long_sling(corners, [1000, 2200, 3200, 4500, 5600], sharp: 3))
+  expect tab.texts(css(".figure strong")) == ["7.2 kg"] and sharp_stages(tab) == ["Bolt 4"]
+  expect changes(tab) == ["Bolt 2: 18 → 120 cm"] and tab.texts(css(".result")) == ["5.4 kg"]
+  expect tab.texts(css(".clears")) == ["Clears the sharp edge at 5.4 m"]
+
+  tab.click("120 cm on bolt 4")
+  expect sharp_stages(tab) == ["Bolt 5", "Bolt 4"]
+}
+
+test "if the only sling that helps brings a sharp edge into another stage, the page says so" {
+  corners = [
+    (4000, 0), (4400, 1200), (4100, 3500), (4400, 5100), (3700, 6300), (8600, 8900), (4900, 11_400),
+  ]
+  tab = open_with(with_one_long_sling(corners, [1900, 3200, 4300, 4900, 5500], sharp: 3))
+  expect changes(tab).is_empty() and not sharp_stages(tab).has("Bolt 4")
+  expect tab.has_text(
+    css(".suggestions"),
+    "without bringing a sharp edge into a stage that's now clear of it.",
+  )
+
+  tab.click("120 cm on bolt 3")
+  expect sharp_stages(tab).has("Bolt 4")
 }
 
 test "advice for an earlier plan can't be applied" {

@@ -35,7 +35,7 @@ pub view Suggestions() {
 view Steps(advice: Advice) {
   if advice.suggestions.is_empty() {
     <p class="hint">
-      "There's no bolt where a longer sling from this kit would lower the worst drag by 0.1 kg without touching another sharp edge. Try moving a bolt or the belayer."
+      "There's no bolt where a longer sling from this kit would lower the worst drag by 0.1 kg without bringing a sharp edge into a stage that's now clear of it. Try moving a bolt or the belayer."
     </p>
   } else {
     <ol>

@@ -30,8 +30,15 @@ spec fn follows_from(suggestion: Suggestion, before: Climb) -> Bool {
     and identical(Climb.of(Crag(after.plan)), some(after))
     // It lowers the worst drag by at least 0.1 kg.
     and after.worst_grams() + 100 <= before.worst_grams()
-    // It brings no sharp edge into contact that was clear for the whole climb.
-    and every edge in after.sharp_edges { before.sharp_edges.has(edge) }
+    and stays_clear(before, after)
+}
+
+// No sharp edge comes into the climb, or into any stage that was clear of it.
+spec fn stays_clear(before: Climb, after: Climb) -> Bool {
+  every edge in after.sharp_edges { before.sharp_edges.has(edge) }
+    and every number, stage in after.stages {
+      every edge in stage.sharp_edges { before.stages[number].sharp_edges.has(edge) }
+    }
 }
 
 // Whether the slings have changed just as the change says.
@@ -58,14 +65,18 @@ pub fn Advice.climb_after(self, count: Size) -> read Climb {
   if count == 0 { @start } else { @suggestions[count - 1].after }
 }
 
-// However many are followed, the route and the kit are the same, no new sharp edge is touched, and
-// each has taken at least 0.1 kg off the drag.
+// However many are followed, the route and the kit are the same, no stage touches a sharp edge that
+// it was clear of, and each has taken at least 0.1 kg off the drag.
 pub proof fn following_advice_does_no_harm(advice: Advice, count: Size) {
   require count <= advice.suggestions.size
 
   spec after = advice.climb_after(count)
   claim after.plan.is_same_route(advice.start.plan)
   claim every edge in after.sharp_edges { advice.start.sharp_edges.has(edge) }
+  claim every number, stage in after.stages {
+    every edge in stage.sharp_edges { advice.start.stages[number].sharp_edges.has(edge) }
+  }
+
   claim after.worst_grams() + 100 * count <= advice.start.worst_grams()
 
   if count > 0 {
@@ -86,16 +97,31 @@ pub fn Advice.add_suggestion(edit self) -> Bool {
 fn best_suggestion(before: Climb) -> Suggestion? {
   claim if result is some(suggestion) { follows_from(suggestion, before) }
 
-  for change in promising_changes(before) {
+  var untried = promising_changes(before)
+  while not untried.is_empty() {
+    change = untried.remove(0)
     plan = changed(before.plan, change) else continue
     after = Climb.of(Crag(plan)) else continue
-    is_lighter = after.worst_grams() + least_gain_grams <= before.worst_grams()
-    if is_lighter and after.sharp_edges.all(edge => before.sharp_edges.has(edge)) {
-      return Suggestion { change, after }
+    if after.worst_grams() + least_gain_grams > before.worst_grams() { continue }
+    if adds_no_contact(before, after) { return Suggestion { change, after } }
+
+    // A swap also shortens another sling, which may keep the rope clear where a spare doesn't.
+    if change.donor is none {
+      untried.append(swaps(before.plan, change.position, change.sling))
     }
   }
 
   none
+}
+
+fn adds_no_contact(before: Climb, after: Climb) -> Bool {
+  proved require after.stages.size == before.stages.size
+  claim result == stays_clear(before, after)
+
+  after.sharp_edges.all(edge => before.sharp_edges.has(edge))
+    and every number, stage in after.stages {
+      stage.sharp_edges.all(edge => before.stages[number].sharp_edges.has(edge))
+    }
 }
 
 fn changed(before: Plan, change: Change) -> Plan? {
@@ -164,10 +190,17 @@ fn longer_slings(plan: Plan, position: Size) -> List<Change> {
     if plan.spare(sling) > 0 {
       changes.push(Change { position, sling })
     } else {
-      for donor, bolt in plan.bolts {
-        if bolt.sling == sling { changes.push(Change { position, sling, donor }) }
-      }
+      changes.append(swaps(plan, position, sling))
     }
+  }
+
+  changes
+}
+
+fn swaps(plan: Plan, position: Size, sling: Sling) -> List<Change> {
+  var changes = List<Change>()
+  for donor, bolt in plan.bolts {
+    if bolt.sling == sling { changes.push(Change { position, sling, donor }) }
   }
 
   changes

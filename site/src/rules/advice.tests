@@ -1,4 +1,4 @@
-import ./fixtures { high_ledge, plan_of, random_plan, roof, wall }
+import ./fixtures { all_sharp, high_ledge, plan_of, random_plan, roof, wall }
 
 fn climb_of(plan: Plan) -> Climb { Climb.of(Crag(plan)) else panic("a rope couldn't be laid") }
 
@@ -46,10 +46,43 @@ test "a sling that would put the rope on a sharp edge isn't suggested" {
   expect changes_for(plan) == []
 }
 
+// Each stage and sharp edge that meet, read from the ropes and not from the stages' own lists.
+fn contacts(climb: Climb) -> List<(Size, Size)> {
+  var found = List<(Size, Size)>()
+  for pose in climb.poses {
+    for edge in pose.sharp_edges {
+      if not found.has((pose.rope.clips.size, edge)) { found.push((pose.rope.clips.size, edge)) }
+    }
+  }
+
+  found
+}
+
+test "no step of the advice puts a stage on a sharp edge that it was clear of" (seed: u16) {
+  set_time_limit(120s)
+  advice = advice_for(all_sharp(random_plan(seed, most_bolts: 5, most_corners: 8)))
+  for index, suggestion in advice.suggestions {
+    before = contacts(advice.climb_after(index))
+    expect contacts(suggestion.after).all(contact => before.has(contact))
+  }
+}
+
+test "a swap is offered where the spare sling would put a stage on a sharp edge" {
+  corners = [
+    (7277, 0), (5513, 0), (7378, 1798), (4320, 7232), (2731, 9768), (4267, 10_111), (7885, 12_032),
+    (5000, 13_125), (7112, 13_631),
+  ]
+  bolts: List<(Int, Sling)> = [(3061, :cm180), (4674, :cm120), (5442, :cm60)]
+  var plan = with_spares(plan_of(corners, bolts, belay_x: 2920), [:cm180])
+  expect changes_for(plan).first() == Change { position: 1, sling: :cm180 }
+  plan.set_sharp(5, true)
+  expect changes_for(plan).first() == Change { position: 1, sling: :cm180, donor: 0 }
+}
+
 fn is_better(plan: Plan, than: Climb) -> Bool {
   climb = climb_of(plan)
   climb.worst_grams() <= than.worst_grams() - 100
-    and climb.sharp_edges.all(edge => than.sharp_edges.has(edge))
+    and contacts(climb).all(contact => contacts(than).has(contact))
 }
 
 fn expect_nothing_left(plan: Plan) {

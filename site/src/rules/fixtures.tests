@@ -52,6 +52,26 @@ pub fn blind_crack() -> Plan {
   plan
 }
 
+// The kit is twelve slings of 18 cm and one of 120 cm, which is on the bolt at `long_at` if any is.
+pub fn with_one_long_sling(
+  points: [(Int, Int)],
+  stations: [Int],
+  sharp: Size? = none,
+  long_at: Int? = none,
+) -> Plan {
+  bolts = stations.map(it => (it, if it == long_at { Sling.cm120 } else { Sling.cm18 }))
+  var plan = plan_of(points, bolts, belay_x: 5500)
+  for i, count in [12, 0, 0, 1, 0] {
+    plan.set_kit_count(Sling.all[i], count) catch _ { panic("the kit was refused") }
+  }
+
+  if sharp is some(index) {
+    plan.set_sharp(index, true) catch _ { panic("the edge was refused") }
+  }
+
+  plan
+}
+
 pub fn all_sharp(take plan: Plan) -> Plan {
   for index in 0..plan.cliff.corners.size {
     plan.set_sharp(index, true) catch _ { panic("the edge was refused") }
