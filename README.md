@@ -31,7 +31,8 @@ asks before it replaces a route of your own. **How it works** has the keys.
   suggestion has to lower is the worst of the stages, so another stage may get heavier.
 - If a suggestion makes any stage 500 g heavier or more, it says so, as in "Heavier at bolt 5:
   4.5 kg → 7.4 kg". It names the stage that rises most, or the earliest on a tie, against the route
-  as the suggestions above it leave it. That has no effect on which suggestions are chosen.
+  as the suggestions above it leave it. So smaller rises can add up over several suggestions with no
+  warning. Warnings have no effect on which suggestions are chosen.
 - After a suggestion, each stage touches only the sharp edges that it touched just before. A change
   that fails this is passed over, however much drag it saves. A stage that already lists an edge
   may rub on it for longer.
@@ -79,7 +80,8 @@ largest size and in low caves.
 - *Checked on every call.* The whole climb is worked out again before a change is suggested.
 - *Proved.* No plan has more slings of a length on its bolts than its kit has. A suggestion makes
   just the change that it names, lowers the computed worst drag by at least 0.1 kg, and adds no
-  sharp edge to any stage's list, however many are followed. Its figures are those that are worked out for the changed plan. Each
+  sharp edge to any stage's list, however many are followed. Its figures are those that are worked out for the changed plan. It
+  has a warning just when a stage rises by 500 g or more, with that stage's own figures. Each
   stage ends at its own bolt, and has the drag that's computed for the rope there. That rope's bends
   are on it, and none is measured from a stretch under 15 mm.
 - *Only tested.* The drag's arithmetic, and which points count as bends, against a plain model and

@@ -1,6 +1,9 @@
 import test_tabs { BrowserTab, css, open_tab, wait }
+import ./examples { Example }
 import ./pages { open_with, saved_plan, sharp_roof, slings }
 import ./rules/fixtures { high_ledge, plan_of, with_one_long_sling }
+import ./rules/kit { Sling }
+import ./rules/plan { Plan }
 
 with test_tabs
 
@@ -64,6 +67,80 @@ test "if the only sling that helps brings a sharp edge into another stage, the p
 
   tab.click("120 cm on bolt 3")
   expect sharp_stages(tab).has("Bolt 4")
+}
+
+fn stage_drag(tab: BrowserTab, name: Str) -> Text? {
+  tab.texts(css(".stages .drag b")).get(try tab.texts(css(".stages .row-link")).find(name))
+}
+
+fn costly_swap() -> Plan {
+  corners = [
+    (4000, 0), (4400, 600), (6800, 3000), (4600, 3600), (7400, 6500), (6000, 6600), (7300, 9600),
+  ]
+  with_one_long_sling(corners, [1600, 2400, 3500, 4700, 5700], long_at: 4700)
+}
+
+test "a suggestion names the stage that it makes heavier, with the figures that the stage shows" {
+  tab = open_with(costly_swap())
+  expect changes(tab) == ["Bolt 2: 18 → 120 cm, swapped with bolt 4"]
+  expect tab.texts(css(".result")) == ["7.7 kg"]
+  expect tab.texts(css(".heavier")) == ["Heavier at bolt 5: 4.5 kg → 7.4 kg"]
+  expect stage_drag(tab, "Bolt 5") == "4.5 kg"
+  tab.click("Apply")
+  expect stage_drag(tab, "Bolt 5") == "7.4 kg"
+}
+
+test "of two stages that rise alike, the warning names the earlier" {
+  var plan = costly_swap()
+  _ = plan.add_bolt(5700)
+  tab = open_with(plan)
+  wait(1s)
+  expect tab.texts(css(".heavier")) == ["Heavier at bolt 5: 4.5 kg → 7.4 kg"]
+  tab.click("Apply")
+  expect stage_drag(tab, "Bolt 6") == "7.4 kg" and stage_drag(tab, "Bolt 5") == "7.4 kg"
+}
+
+// The anchor starts at 3.2 kg, so the second suggestion only adds 0.4 kg to that.
+test "a later suggestion's warning starts from what the earlier ones leave" {
+  corners = [(6752, 0), (8886, 3789), (692, 7994), (6616, 9947), (3645, 10_606), (6449, 15_500)]
+  var plan = plan_of(corners, [(1543, :cm30), (3567, :cm180)], belay_x: 2936)
+  for i, count in [0, 3, 1, 1, 1] { plan.set_kit_count(Sling.all[i], count) }
+  tab = open_with(plan)
+  expect changes(tab).size == 2 and stage_drag(tab, "Anchor") == "3.2 kg"
+  expect tab.texts(css("li:nth-child(2) .heavier")) == ["Heavier at the anchor: 2.6 kg → 3.6 kg"]
+  tab.click("Apply")
+  expect changes(tab).size == 1 and stage_drag(tab, "Anchor") == "2.6 kg"
+  tab.click("Apply")
+  expect stage_drag(tab, "Anchor") == "3.6 kg"
+}
+
+test "the warning fits on one line of a phone" {
+  tab = open_with(costly_swap())
+  tab.resize(320, 700)
+  wait(1s)
+  box = tab.bounding_box(css(".heavier"))
+  expect box.height < 25.0 and box.x >= 0.0 and box.x + box.width <= 320.0
+  expect not tab.overflows_horizontally(css(".heavier"))
+}
+
+test "a rise of about 350 g gets no warning" {
+  corners = [(4000, 0), (4200, 1700), (6300, 5100), (4700, 6500), (7000, 9300)]
+  tab = open_with(with_one_long_sling(corners, [1300, 1900, 3200], long_at: 1300))
+  expect changes(tab) == ["Bolt 3: 18 → 120 cm, swapped with bolt 1"]
+  expect tab.texts(css(".result")) == ["1.5 kg"] and tab.count(css(".heavier")) == 0
+}
+
+test "the examples have their usual drag and advice, with no warning" {
+  set_time_limit(120s)
+  (example, worst, results) = each(
+    (Example.tufa_roof, "9.0 kg", "5.8 3.8 2.9 2.5 2.4 2.2 2.1 2.0"),
+    (Example.ledges, "14.6 kg", "11.3 7.9 4.2 3.1 2.8 2.6 2.3 2.1"),
+    (Example.cave, "36.5 kg", "14.2 6.5 3.5 2.9 2.8"),
+  )
+  tab = open_with(example.plan())
+  wait(1s)
+  expect tab.texts(css(".figure strong")) == [worst] and tab.count(css(".heavier")) == 0
+  expect tab.texts(css(".result")).join(" ").replace(" kg", "") == results
 }
 
 test "advice for an earlier plan can't be applied" {

@@ -70,6 +70,11 @@ view Step(advice: Advice, index: Size) {
     <FollowButton count={index + 1} class="small">
       if index == 0 { "Apply" } else { "Apply first {index + 1}" }
     </FollowButton>
+    if advice.warning(index) is some(rise) {
+      <p class="heavier">
+        "Heavier at {words.the_goal(before.plan, rise.stage)}: {words.kilograms(rise.from_grams)} → {words.kilograms(rise.to_grams)}"
+      </p>
+    }
   </li>
 }
 

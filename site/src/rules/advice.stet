@@ -1,12 +1,14 @@
 // Suggests longer slings, one change after another. A quick estimate ranks the changes, and then
 // the whole climb is worked out again before one is suggested.
-import ./climb { Climb, Pose }
+import ./climb { Climb, Pose, Stage }
 import ./crag { Crag }
 import ./kit { Sling }
 import ./plan { Plan }
 
 // A smaller gain than this wouldn't show in figures that are given to a tenth of a kilogram.
 pub const least_gain_grams = 100
+
+const warning_grams = 500
 
 // The bolt at `position` gets this sling. It's a spare one, or else it comes from the `donor` bolt,
 // which gets the other's in exchange.
@@ -83,6 +85,52 @@ pub proof fn following_advice_does_no_harm(advice: Advice, count: Size) {
     following_advice_does_no_harm(advice, count - 1)
     prove follows_from(advice.suggestions[count - 1], advice.climb_after(count - 1))
   }
+}
+
+// A stage, with its drag before and after a suggestion.
+pub data Rise { stage: Size, from_grams: Int, to_grams: Int }
+
+// What the suggestion at `index` costs, if that's enough to warn of.
+pub fn Advice.warning(self, index: Size) -> Rise? {
+  require index < @suggestions.size
+  claim is_fair_warning(result, @climb_after(index).stages, @suggestions[index].after.stages)
+
+  prove follows_from(@suggestions[index], @climb_after(index))
+  (before, after) = (@climb_after(index).stages, @suggestions[index].after.stages)
+  var stage = 0
+  for i in 1..after.size {
+    if after[i].grams - before[i].grams > after[stage].grams - before[stage].grams { stage = i }
+  }
+
+  (from_grams, to_grams) = (before[stage].grams, after[stage].grams)
+  if to_grams - from_grams >= warning_grams { Rise { stage, from_grams, to_grams } } else { none }
+}
+
+// There's a warning just when a stage rises by 500 g or more. It has the figures of the stage that
+// rises most, or of the earliest on a tie.
+spec fn is_fair_warning(warning: Rise?, before: [Stage], after: [Stage]) -> Bool {
+  rise = warning else return every i, stage in after { stage.grams < before[i].grams + 500 }
+  most = rise.to_grams - rise.from_grams
+  most >= 500
+    and before.get(rise.stage)?.grams == rise.from_grams
+    and after.get(rise.stage)?.grams == rise.to_grams
+    and every i, stage in after { stage.grams - before[i].grams <= most }
+    and every i in 0..rise.stage { after[i].grams - before[i].grams < most }
+}
+
+// Once a suggestion is applied, the page works the climb out afresh. No stage of that is half a
+// kilogram heavier unless there was a warning, and a stage that was warned of has the figure given.
+pub proof fn no_heavier_stage_is_a_surprise(advice: Advice, index: Size, shown: Climb) {
+  require index < advice.suggestions.size
+  require identical(Climb.of(Crag(advice.climb_after(index + 1).plan)), some(shown))
+
+  spec was = advice.climb_after(index).stages
+  claim match advice.warning(index) {
+    some(rise) => shown.stages[rise.stage].grams == rise.to_grams
+    none => every i, stage in shown.stages { stage.grams - was[i].grams < 500 }
+  }
+
+  prove follows_from(advice.suggestions[index], advice.climb_after(index))
 }
 
 // Adds the next suggestion. Returns false if no change helps any more.
