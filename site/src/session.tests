@@ -1,4 +1,4 @@
-import test_tabs { css, open_tab, role }
+import test_tabs { BrowserTab, css, open_tab, role }
 import ./pages { open_with, saved_plan, sharp_roof, slings }
 
 with test_tabs
@@ -101,12 +101,23 @@ test "two tabs share the plan, and neither can undo the other's work" {
   expect slings(first) == ["120"] and first.is_disabled("Undo")
 }
 
-test "a saved plan that's damaged gives way to the first example" {
+const notice = "The route saved in this browser couldn't be read, so this is an example."
+
+fn open_with_text(text: Str) -> BrowserTab {
   tab = open_tab("/")
-  tab.store(:local, "plan", `{"cliff": 3}`)
+  tab.store(:local, "plan", text)
   tab.reload()
-  expect slings(tab).size == 6
+  tab
 }
+
+test "a saved plan that's damaged gives way to the first example, with a notice until a change" {
+  tab = open_with_text(`{"cliff": 3}`)
+  expect slings(tab).size == 6 and tab.is_visible(notice)
+  tab.click("Remove bolt 1")
+  expect not tab.is_visible(notice) and tab.stored(:local, "plan.unread") == `{"cliff": 3}`
+}
+
+test "a first visit has no notice" { expect not open_tab("/").is_visible(notice) }
 
 test "the page goes on working when nothing can be saved" {
   tab = open_with(sharp_roof())
