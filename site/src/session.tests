@@ -1,4 +1,5 @@
-import test_tabs { BrowserTab, css, open_tab, role }
+import json
+import test_tabs { BrowserTab, css, open_tab, role, wait }
 import ./pages { open_with, saved_plan, sharp_roof, slings }
 
 with test_tabs
@@ -115,6 +116,17 @@ test "a saved plan that's damaged gives way to the first example, with a notice 
   expect slings(tab).size == 6 and tab.is_visible(notice)
   tab.click("Remove bolt 1")
   expect not tab.is_visible(notice) and tab.stored(:local, "plan.unread") == `{"cliff": 3}`
+}
+
+test "whatever is cut from a saved route, the page opens what's left or says that it can't" {
+  set_time_limit(120s)
+  whole = json.encode(sharp_roof())
+  start = whole.size * each(0..4) / 4
+  text = whole.first_bytes(start) + whole[min(start + each(1, 30, 999), whole.size)..]
+  tab = open_with_text(text)
+  shown = json.try_decode<Plan>(text)
+  expect tab.is_visible(notice) == (shown is none) and tab.stored(:local, "plan") == text
+  expect slings(tab).size == (shown else Example.tufa_roof.plan()).bolts.size
 }
 
 test "a first visit has no notice" { expect not open_tab("/").is_visible(notice) }
