@@ -21,7 +21,10 @@ It's written in Stet, whose pages are experimental, and it has only been tried i
 - **Take the advice.** Each suggestion builds on those above it. Point at one to see its rope.
 
 The plan is saved in the browser, and **Copy link** puts all of it in a link. A link or an example
-asks before it replaces a route of your own. **How it works** has the keys.
+asks before it replaces a route of your own. If the saved route can't be read, the page opens on an
+example and says so, until you dismiss that, or change or open a route. The unreadable text stays
+where it is, so the next visit says so too, until a save moves it to the key "plan.unread".
+**How it works** has the keys.
 
 ## Choices where the brief is silent
 

@@ -9,7 +9,7 @@ import ./rules/crag { Crag }
 import ./rules/plan { Plan, Refusal }
 import ./words
 
-live saved = storage.slot("plan", Example.tufa_roof.plan(), on.outside_change: forget_history())
+live saved = storage.slot("plan", Example.tufa_roof.plan(), on.outside_change: start_afresh())
 var history = History<Plan>.new(200)
 
 // While something is being dragged, the page shows a draft. It becomes one step when it's let go,
@@ -24,8 +24,14 @@ pub live can_redo = @history.can_redo()
 pub live crag = Crag(@plan)
 pub live climb = Climb.of(@crag)
 
+// Whether to say that the page opened on an example because the saved route couldn't be read.
+pub var shows_unreadable_notice = @saved.is_unreadable
+
+pub fn dismiss_notice() { @shows_unreadable_notice = false }
+
 // Undoing past another tab's change would erase it.
-fn forget_history() {
+fn start_afresh() {
+  dismiss_notice()
   @history.clear()
   @draft = none
 }
@@ -35,6 +41,7 @@ pub fn set_draft(take next: Plan?) { @draft = next }
 pub fn replace_plan(next: Plan) {
   @draft = none
   if next == @saved.value { return }
+  dismiss_notice()
   @history.record(@saved.value)
   @saved.set(next)
 }
@@ -50,6 +57,8 @@ pub fn open_route(take next: Plan, question: Text) -> Bool {
     }
   }
 
+  // It may be the very example that's standing in, which is no change.
+  dismiss_notice()
   replace_plan(next)
   true
 }

@@ -129,6 +129,41 @@ test "whatever is cut from a saved route, the page opens what's left or says tha
   expect slings(tab).size == (shown else Example.tufa_roof.plan()).bolts.size
 }
 
+test "the notice outlasts time, a reload and whatever changes nothing" {
+  tab = open_with_text(`{"cliff": 3}`)
+  tab.click("18 cm on bolt 1")
+  tab.click("Bolt 2")
+  wait(1m)
+  expect tab.is_visible(notice)
+  tab.reload()
+  expect tab.is_visible(notice)
+}
+
+test "the notice goes once it's dismissed or any route is opened, and the text is kept" {
+  tab = open_with_text(`{"cliff": 3}`)
+  button = each("Dismiss", "Tufa roof", "Ledges")
+  if button != "Dismiss" { tab.click("Start from") }
+  tab.click(button)
+  expect not tab.is_visible(notice)
+  expect tab.stored(:local, if button == "Ledges" { "plan.unread" } else { "plan" })
+    == `{"cliff": 3}`
+}
+
+test "a route that another tab saves is never called an example" {
+  tab = open_with_text(`{"cliff": 3}`)
+  for text in [json.encode(sharp_roof()), Text(`{"cliff": 4}`)] {
+    tab.store(:local, "plan", text)
+    expect slings(tab).size == 2 and not tab.is_visible(notice)
+  }
+}
+
+test "the notice goes even if nothing can be saved, and the text stays where it was" {
+  tab = open_with_text(`{"cliff": 3}`)
+  tab.set_storage_full(true)
+  tab.click(each("Dismiss", "Remove bolt 1"))
+  expect not tab.is_visible(notice) and tab.stored(:local, "plan") == `{"cliff": 3}`
+}
+
 test "a first visit has no notice" { expect not open_tab("/").is_visible(notice) }
 
 test "the page goes on working when nothing can be saved" {

@@ -13,6 +13,8 @@ h1 { display: flex; align-items: center; gap: 0.5rem; margin: 0; font-size: 1.15
 h1 :global(svg) { color: var(--primary-text); }
 hgroup p { margin: 0; color: var(--muted-foreground); font-size: 0.875rem; }
 .row { --gap: 0.25rem; }
+header > .alert { display: flex; flex: 1 0 100%; align-items: center; justify-content: space-between; gap: 0.75rem; order: 0; }
+.alert p { margin: 0; }
 
 @media (width < 62rem) {
   hgroup p { display: none; }

@@ -57,6 +57,12 @@ pub view TopBar() {
         <Icon name={icons.info}/><span class="wide-only">"How it works"</span>
       </button>
     </div>
+    if session.shows_unreadable_notice {
+      <div class="alert warning" role="alert">
+        <p>"The route saved in this browser couldn't be read, so this is an example."</p>
+        <button type="button" class="small" on.click={session.dismiss_notice()}>"Dismiss"</button>
+      </div>
+    }
     if @shows_help { <Help on.close={@shows_help = false}/> }
   </header>
 }
