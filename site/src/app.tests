@@ -2,7 +2,7 @@
 // then applying the capstan equation.
 import test_tabs { BrowserTab, css, open_tab, wait }
 import ./pages { hold_and_move, open_with, sharp_roof }
-import ./rules/fixtures { blind_crack, plan_of, wall }
+import ./rules/fixtures { blind_crack, plan_of, stalactite, wall }
 
 with test_tabs
 
@@ -106,6 +106,13 @@ test "the figures follow a bolt while it's being dragged" {
   tab = open_with(sharp_roof())
   hold_and_move(tab, [(2020, 3000), (2020, 2000)])
   expect column(tab, ".stages", 2) == ["8.0 m", "6.0 m", "2.0 m"]
+}
+
+test "a belayer whose head would be in a stalactite stands beyond it, and the rope starts there" {
+  (wanted, drawn) = each((4950, "545"), (3800, "380"))
+  tab = open_with(plan_of(stalactite, [(1500, :cm18)], belay_x: wanted))
+  expect tab.attribute(css(".belayer"), "transform") == "translate({drawn} -110)"
+  expect tab.attribute(css(".rope"), "points")?.starts_with("{drawn},-110 ") == true
 }
 
 test "a route with no bolts has one stage and no bends" {

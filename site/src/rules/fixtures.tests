@@ -34,6 +34,11 @@ pub const curtain: List<(Int, Int)> = [
   (2000, 0), (2000, 4000), (5000, 4000), (5000, 1000), (5600, 1000), (5600, 8000),
 ]
 
+// A stalactite hangs from a 3 m roof, with its tip 1.4 m above the ground at x = 5300.
+pub const stalactite: List<(Int, Int)> = [
+  (3000, 0), (3000, 3000), (5000, 3000), (5300, 1400), (5600, 3000), (6500, 3200), (6500, 8000),
+]
+
 // A huge overhang, with a deep ledge on top of it. Corner 4 is a bulge in the wall above that.
 pub const high_ledge: List<(Int, Int)> = [
   (5000, 0), (5000, 5000), (10_486, 10_613), (4122, 11_101), (5000, 12_500), (4054, 15_500),
