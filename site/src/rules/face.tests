@@ -1,4 +1,4 @@
-import ./fixtures { blind_crack, is_at, plan_of, random_plan, roof }
+import ./fixtures { blind_crack, is_at, plan_of, random_cave, random_plan, roof }
 
 fn face_of(points: [(Int, Int)]) -> Face { Face(plan_of(points, []).cliff) }
 
@@ -36,6 +36,49 @@ test "the belayer never stands in the rock" {
   expect face_of(roof).belay_point(3000) == Point { x: 3000, y: 1100 }
   expect face_of(roof).belay_point(0) == Point { x: 2500, y: 1100 }
   expect face_of(low_roof).belay_point(3000) == Point { x: 5400, y: 1100 }
+}
+
+// The belayer's limbs, torso and helmet as the picture shows them, apart from the code that places
+// them. Each has its two ends, in centimeters from the hands with y running down, and its width.
+const drawn_parts: List<(Int, Int, Int, Int, Int)> = [
+  (26, 16, 36, 62, 13), (36, 62, 46, 106, 13), (26, 16, 8, 58, 13), (8, 58, 6, 106, 13),
+  (26, 16, 34, -34, 23), (36, -58, 36, -58, 31), (33, -32, 22, -4, 9), (22, -4, 0, 0, 9),
+]
+
+// How many millimeters of air there are between the figure and the rock, leaving out the ground.
+fn room_for_belayer(cliff: Cliff, x: Int) -> F64 {
+  sides = segments(cliff.outline()[1..])
+  var room = F64.infinity()
+  for (x1, y1, x2, y2, width) in drawn_parts {
+    from = Vector { x: F64(x + 10 * x1), y: F64(1100 - 10 * y1) }
+    to = Vector { x: F64(x + 10 * x2), y: F64(1100 - 10 * y2) }
+    for step in 0..=20 {
+      place = between(from, to, F64(step) / 20.0)
+      for side in sides {
+        gap = distance_to_line(Vector.of(side.from), Vector.of(side.to), place)
+        room = min(room, gap - 5.0 * F64(width))
+      }
+    }
+  }
+
+  room
+}
+
+test "no part of the belayer is over rock, and they step back no further than they need to" (
+  seed: u16,
+  is_cave: Bool,
+) {
+  cliff = (if is_cave { random_cave(seed) } else { random_plan(seed) }).cliff
+  face = Face(cliff)
+  for wanted in cliff.corners[0].at.x + 500..13_000 by 230 {
+    found = face.belay_point(wanted).x
+    expect room_for_belayer(cliff, found) > 0.0
+
+    // The room that they need includes 30 cm in front of their hands.
+    for passed in wanted..found by 100 {
+      expect room_for_belayer(cliff, passed) < 25.0 or not face.can_stand_at(passed)
+    }
+  }
 }
 
 fn swings_at_every_station(cliff: Cliff) -> List<Station> {
