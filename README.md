@@ -46,6 +46,8 @@ where it is, so the next visit says so too, until a save moves it to the key "pl
   lot: from 6.3 to 12.9 kg, at the worst that was seen.
 - A sling is 18, 30, 60, 120 or 180 cm from bolt to rope. It's never cut, doubled or chained, and
   bolts can only have slings that the kit has.
+- The belayer steps back from the cliff, 10 cm at a time, until all of their figure is clear of the
+  rock and there are 30 cm in front of their hands.
 - Bolts are clipped in their order along the face, so dragging one past another renumbers them.
   A bolt is clipped once it has been passed, so two in one place are clipped together.
 - Advice is found one change at a time, so it may not be the best use of the whole kit. A shorter
@@ -73,7 +75,8 @@ largest size and in low caves.
   the plan's rock and belayer, and a clip for just the bolts that the leader has passed, each with
   its own sling.
 - *Only tested.* That the line is the shortest. That the check tells air from rock where the rope
-  starts. Where on the cliff a station, the leader's harness and the belayer are put.
+  starts. Where on the cliff a station, the leader's harness and the belayer are put, and that the
+  belayer's figure is clear of the rock.
 - *The limit.* Where carabiners meet, as in a tight crack, the search can stop short of the shortest
   line. In 160,000 drawn routes with crowded bolts, 6 had a stage whose rope was over 8 mm too long.
   The worst gave 1.8 kg for 0.8 kg. On other drawn routes, one rope was 25 cm too long.

@@ -3,7 +3,7 @@ import ./pages {
   drag, hold_and_move, open_with, point_at, saved_plan, sharp_roof, shows_handle, slings,
 }
 
-import ./rules/fixtures { curtain, plan_of }
+import ./rules/fixtures { curtain, plan_of, stalactite }
 import ./rules/geometry { Point }
 
 with test_tabs
@@ -31,9 +31,18 @@ test "the arrow keys move a corner and the belayer" {
 test "the arrow keys take the belayer under hanging rock, and out again" {
   tab = open_with(plan_of(curtain, [], belay_x: 6000))
   tab.press_in("Belayer, 4.0 m from the foot", "left")
-  expect shows_handle(tab, "Belayer, 2.9 m from the foot")
+  expect shows_handle(tab, "Belayer, 2.4 m from the foot")
   tab.press("right")
   expect shows_handle(tab, "Belayer, 4.0 m from the foot")
+}
+
+test "a key or a drag takes the belayer in past a stalactite" {
+  tab = open_with(plan_of(stalactite, [], belay_x: 4950))
+  tab.press_in("Belayer, 2.5 m from the foot", "left")
+  expect tab.attribute(css(".belayer"), "transform") == "translate(465 -110)"
+  tab.click("Undo")
+  drag(tab, [(5700, 1000), (5200, 1000), (4250, 1000)])
+  expect shows_handle(tab, "Belayer, 1.0 m from the foot")
 }
 
 test "Add a bolt fills the widest gap, and Delete removes it but not a second one" {

@@ -103,7 +103,7 @@ pub fn position(crag: Crag, piece: Piece) -> Vector {
   match piece {
     :bolt(id) => crag.face.point_at(station_of(crag.plan, id))
     :corner(index) => Vector.of(crag.plan.cliff.corners[index].at)
-    :belayer => Vector.of(crag.face.belay_point(crag.plan.belay_x))
+    :belayer => Vector.of(crag.belayer)
   }
 }
 
@@ -138,7 +138,7 @@ pub fn nudged(crag: Crag, piece: Piece, step: Vector) -> Plan fails Refusal {
 // A belayer steps back from rock, so to get in past any they have to aim for its far side.
 fn belayer_stepped_in(crag: Crag, length: F64) -> Plan {
   var plan = copy crag.plan
-  from = crag.face.belay_point(plan.belay_x).x
+  from = crag.belayer.x
   for further in 0..from by 100 {
     wanted = from - length.to_int_clamped(0, from) - further
     if crag.face.belay_point(wanted).x < from {

@@ -1,5 +1,6 @@
 // The leader and the belayer.
 import ./paper
+import ../rules/belayer
 import ../rules/cliff { Station }
 import ../rules/face { Face }
 import ../rules/vector { Vector, between }
@@ -39,10 +40,10 @@ pub view Leader(face: Face, station: Station, harness: Vector) {
 // They're drawn from where the rope leaves their hands.
 pub view Belayer(at: Vector) {
   <g class="person belayer" transform={paper.move_to(at)}>
-    <polyline class="leg far" points="26,16 36,62 46,106"/>
-    <polyline class="leg" points="26,16 8,58 6,106"/>
-    <polyline class="torso" points="26,16 34,-34"/>
-    <circle class="helmet" cx="36" cy="-58" r="14"/>
-    <polyline class="arm" points="33,-32 22,-4 0,0"/>
+    <polyline class="leg far" points={paper.exact_line(belayer.far_leg.line)}/>
+    <polyline class="leg" points={paper.exact_line(belayer.near_leg.line)}/>
+    <polyline class="torso" points={paper.exact_line(belayer.torso.line)}/>
+    <circle class="helmet" r="14" transform={paper.move_to(Vector.of(belayer.helmet.line[0]))}/>
+    <polyline class="arm" points={paper.exact_line(belayer.arm.line)}/>
   </g>
 }

@@ -2,17 +2,25 @@
 import ./air { Air }
 import ./cliff { Station }
 import ./face { Face }
+import ./geometry { Point }
 import ./plan { Plan }
 import ./rope { Hanger, Rigging, Rope }
 import ./taut { Memory, pull_taut }
 
-pub type Crag { pub readonly plan: Plan, pub readonly face: Face, air: Air }
+pub type Crag {
+  pub readonly plan: Plan,
+  pub readonly face: Face,
+  pub readonly belayer: Point,
+  air: Air,
+}
   claim identical(@face, Face(@plan.cliff))
+  claim @belayer == @face.belay_point(@plan.belay_x)
 
 pub fn Crag.new(take plan: Plan) -> Crag {
   claim result.plan == old plan
 
-  Crag { face: Face(plan.cliff), air: Air(plan.cliff), plan }
+  face = Face(plan.cliff)
+  Crag { belayer: face.belay_point(plan.belay_x), face, air: Air(plan.cliff), plan }
 }
 
 // Whether this is the plan's rock and belayer, with the climber at this station. They've clipped
@@ -37,7 +45,7 @@ pub fn Crag.rope_at(self, station: Station, edit memory: Memory) -> Rope? {
   clipped = @plan.bolts[..@plan.bolts.partition_point(bolt => bolt.station < station)]
   rigging = Rigging {
     cliff: @plan.cliff,
-    belayer: @face.belay_point(@plan.belay_x),
+    belayer: @belayer,
     hangers: clipped.map(bolt => Hanger {
       eye: @face.point_at(bolt.station).rounded(),
       sling: bolt.sling,

@@ -1,6 +1,5 @@
 import ./cliff { Cliff }
 import ./fixtures { is_at, plan_of, random_plan, roof }
-import ./geometry { Point }
 import ./vector { Vector, between, distance }
 
 fn rigging_at(plan: Plan, station: Station) -> Rigging {

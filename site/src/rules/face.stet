@@ -1,4 +1,5 @@
 // Where things are on the cliff: its bolts, the climber and the belayer.
+import ./belayer { is_figure_clear }
 import ./cliff { Cliff, Station, stations_per_side }
 import ./geometry { Point, Segment, are_apart, segments }
 import ./vector { Vector, between, distance, distance_to_line, nearest_share }
@@ -163,7 +164,14 @@ pub fn Face.belay_point(self, wanted_x: Int) -> Point {
   claim every side in @rock { not side.comes_within(40, result) }
 
   var hands = Point { x: max(wanted_x, @rock[0].to.x + 500), y: hand_height }
-  while not (@has_room_at(hands) and @can_stand_at(hands.x)) { hands.x += 100 }
+
+  // The first side is the ground, which their feet are on.
+  while not (@has_room_at(hands)
+      and @can_stand_at(hands.x)
+      and is_figure_clear(hands, @rock[1..])) {
+    hands.x += 100
+  }
+
   hands
 }
 

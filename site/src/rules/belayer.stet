@@ -1,0 +1,34 @@
+// The belayer's figure. The picture draws these parts, and they're kept clear of the rock.
+import ./geometry { Point, Segment, are_apart, segments }
+
+// A line with round ends, in millimeters from where the rope leaves the hands.
+pub data Part { line: List<Point>, radius: Int }
+
+pub const far_leg = part([(260, -160), (360, -620), (460, -1060)], 65)
+pub const near_leg = part([(260, -160), (80, -580), (60, -1060)], 65)
+pub const torso = part([(260, -160), (340, 340)], 115)
+pub const helmet = part([(360, 580), (360, 580)], 155)
+pub const arm = part([(330, 320), (220, 40), (0, 0)], 45)
+
+const parts: List<Part> = [far_leg, near_leg, torso, helmet, arm]
+
+// The rock's outline is drawn this far into the air.
+const margin = 20
+
+fn part(line: [(Int, Int)], radius: Int) -> Part {
+  Part { line: line.map(((x, y)) => Point { x, y }), radius }
+}
+
+pub fn is_figure_clear(hands: Point, rock: [Segment]) -> Bool {
+  parts.all(part => {
+    line = part.line.map(point => Point { x: hands.x + point.x, y: hands.y + point.y })
+    segments(line).all(piece => rock.all(side => have_gap(piece, side, part.radius + margin)))
+  })
+}
+
+// Two segments that don't cross are closest at one of their ends.
+fn have_gap(a: Segment, b: Segment, gap: Int) -> Bool {
+  are_apart(a, b)
+    and not [b.from, b.to].any(end => a.comes_within(gap, end))
+    and not [a.from, a.to].any(end => b.comes_within(gap, end))
+}
