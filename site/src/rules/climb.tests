@@ -218,3 +218,11 @@ test "two carabiners on like slings in one place don't hold each other back" {
   grams = climb_of(plan_of(corners, bolts, belay_x: 9300)).pose_for(1994)?.drag.grams
   expect grams is some(900..=930)
 }
+
+test "two slings that would pass each other on a straight rope leave it straight" {
+  corners = [(3870, 0), (5176, 1430), (5000, 800), (6136, 295), (5051, 3439)]
+  climb = climb_of(plan_of(corners, [(0, :cm180), (1500, :cm60), (2000, :cm60)], belay_x: 7556))
+  drag = climb.poses[climb.stages[2].pose].drag
+  expect drag.grams is 706..=710 and drag.rope_meters().is_near(3.164, 0.002)
+  expect drag.bends.map(bend => (bend.cause, bend.degrees.round())) == [(:edge(3), 44.0)]
+}
