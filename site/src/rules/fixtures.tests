@@ -116,6 +116,25 @@ pub fn random_plan(seed: Int, most_bolts: Int = 10, most_corners: Int = 16) -> P
   plan
 }
 
+// A low cliff that's folded into tight cracks, with so many bolts that their carabiners meet.
+pub fn tight_plan(seed: Int) -> Plan {
+  var rng = random.new(seed)
+  count = 4 + rng.below(8)
+  straight = List.filled_by(count, i => (5000, i * 3500 / (count - 1)))
+  var plan = plan_of(straight, [], belay_x: 3000 + rng.below(6000))
+  for _ in 0..8 * count {
+    index = rng.below(count)
+    at = plan.cliff.corners[index].at
+    to = Point { x: at.x + rng.below(2000) - 1000, y: at.y + rng.below(2000) - 1000 }
+    plan.move_corner(index, to) catch :unsound_rock { continue }
+  }
+
+  spacing = [1, 100, 500][rng.below(3)]
+  for _ in 0..3 + rng.below(8) { _ = plan.add_bolt(spacing * rng.below(plan.cliff.anchor() / spacing)) }
+  for position in 0..plan.bolts.size { plan.set_sling(position, Sling.all[rng.below(5)]) }
+  plan
+}
+
 // A cave with no bolts, whose roof has stalactites that hang down among the belayer's places.
 pub fn random_cave(seed: Int) -> Plan {
   var rng = random.new(seed), corners: List<(Int, Int)> = [(1000, 0), (1000, 3000)]

@@ -1,6 +1,9 @@
 import math { tau }
+import random
+import ./climb { Climb }
+import ./crag { Crag }
 import ./face { Face }
-import ./fixtures { is_at, plan_of, random_plan, roof, wall }
+import ./fixtures { is_at, plan_of, random_plan, roof, tight_plan, wall }
 import ./kit { Sling }
 import ./plan { Plan }
 import ./rope { Hanger }
@@ -95,9 +98,15 @@ fn places_in_reach(air: Air, hanger: Hanger) -> List<Vector> {
   places
 }
 
-fn is_shortest(plan: Plan) -> Bool {
-  rigging = rigging_at_anchor(plan)
-  path_length(pulled(rigging).points.map(Vector.of)) <= shortest_by_search(rigging) + 6.0
+fn is_taut(rope: Rope) -> Bool {
+  path_length(rope.points.map(Vector.of)) <= shortest_by_search(rope.rigging) + 6.0
+}
+
+fn is_shortest(plan: Plan) -> Bool { is_taut(pulled(rigging_at_anchor(plan))) }
+
+fn is_taut_at_every_stage(plan: Plan) -> Bool {
+  climb = Climb.of(Crag(plan)) else return false
+  climb.stages.all(stage => is_taut(climb.poses[stage.pose].rope))
 }
 
 test "every route gets a rope, and a search finds none that's shorter" (seed: u16) {
@@ -110,6 +119,27 @@ test "carabiners that meet still settle" {
 
 test "carabiners that meet don't hold each other short of the best place" {
   expect is_shortest(random_plan(each(1285, 8245, 20_650, 22_300, 27_370), most_bolts: 6))
+}
+
+// The bolts are in no order along the rope, so their carabiners keep running into each other.
+test "a search finds no shorter rope through a tangle of slings at a roof's lip" (seed: u16) {
+  set_time_limit(120s)
+  var rng = random.new(seed), hangers = List<Hanger>()
+  for _ in 0..2 + rng.below(5) {
+    eye = Point { x: 5030 + rng.below(1000), y: 3000 + rng.below(2000) }
+    hangers.push(Hanger { eye, sling: Sling.all[rng.below(5)] })
+  }
+
+  expect is_taut(pulled(Rigging { ..rigging_at_anchor(plan_of(roof, [])), hangers }))
+}
+
+test "a search finds no shorter rope at any stage of a route in tight cracks" (seed: u16) {
+  set_time_limit(120s)
+  expect is_taut_at_every_stage(tight_plan(seed))
+}
+
+test "carabiners that meet in a tight crack move on together" {
+  expect is_taut_at_every_stage(tight_plan(each(18_994, 38_986, 62_730, 142_694, 173_015)))
 }
 
 test "a carabiner settles right beside an edge" {
