@@ -47,7 +47,8 @@ where it is, so the next visit says so too, until a save moves it to the key "pl
 - A sling is 18, 30, 60, 120 or 180 cm from bolt to rope. It's never cut, doubled or chained, and
   bolts can only have slings that the kit has.
 - The belayer steps back from the cliff, 10 cm at a time, until all of their figure is clear of the
-  rock and there are 30 cm in front of their hands.
+  rock and there are 30 cm in front of their hands. So they can pass a spot with less than 10 cm to
+  spare, unless they're dragged right to it.
 - Bolts are clipped in their order along the face, so dragging one past another renumbers them.
   A bolt is clipped once it has been passed, so two in one place are clipped together.
 - Advice is found one change at a time, so it may not be the best use of the whole kit. A shorter
@@ -77,9 +78,9 @@ largest size and in low caves.
 - *Only tested.* That the line is the shortest. That the check tells air from rock where the rope
   starts. Where on the cliff a station, the leader's harness and the belayer are put, and that the
   belayer's figure is clear of the rock.
-- *The limit.* Where carabiners meet, as in a tight crack, the search can stop short of the shortest
-  line. In 160,000 drawn routes with crowded bolts, 6 had a stage whose rope was over 8 mm too long.
-  The worst gave 1.8 kg for 0.8 kg. On other drawn routes, one rope was 25 cm too long.
+- *The limit.* In 370,000 drawn routes, of which 300,000 had tight cracks or crowded bolts, no stage's
+  rope was more than about 5 mm longer than a slow search could find. That's as much as rounding to
+  millimeters can add, and it can still tip the rule about bends within 15 mm.
 
 **Suggestions use only whole slings from the kit, and each lowers the drag.**
 

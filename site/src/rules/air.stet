@@ -1,7 +1,7 @@
 // Finds the shortest way through the air between two places, going round the rock.
 import ./cliff { Cliff }
 import ./face { outward_directions }
-import ./vector { Vector, distance }
+import ./vector { Vector, between, distance, nearest_share }
 
 // The middle of the rope stays this many millimeters off each corner.
 const standoff = 20.0
@@ -84,6 +84,19 @@ pub fn Air.path(self, from: Vector, to: Vector) -> List<Vector>? {
 
   path.push(to)
   path
+}
+
+// The nearest point on each side of the rock that's within `range` of a place.
+pub fn Air.rock_near(self, place: Vector, range: F64) -> List<Vector> {
+  var points = List<Vector>()
+  for i in 1..@boundary.size {
+    (from, to) = (@boundary[i - 1], @boundary[i])
+    if place.y + range < min(from.y, to.y) or place.y - range > max(from.y, to.y) { continue }
+    nearest = between(from, to, nearest_share(from, to, place))
+    if distance(nearest, place) < range { points.push(nearest) }
+  }
+
+  points
 }
 
 // The first and the last post of the shortest path.

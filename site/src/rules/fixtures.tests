@@ -130,7 +130,10 @@ pub fn tight_plan(seed: Int) -> Plan {
   }
 
   spacing = [1, 100, 500][rng.below(3)]
-  for _ in 0..3 + rng.below(8) { _ = plan.add_bolt(spacing * rng.below(plan.cliff.anchor() / spacing)) }
+  for _ in 0..3 + rng.below(8) {
+    _ = plan.add_bolt(spacing * rng.below(plan.cliff.anchor() / spacing))
+  }
+
   for position in 0..plan.bolts.size { plan.set_sling(position, Sling.all[rng.below(5)]) }
   plan
 }

@@ -1,11 +1,15 @@
 // Pulls a rope taut: finds the shortest line from the belayer to the climber that stays in the air
 // and comes within reach of each sling. It only proposes that line, and `Rope.checked` decides.
 import ./air { Air }
+import ./crowd { Leash, settle_together }
 import ./geometry { Point }
 import ./rope { Clip, Rigging, Rope }
 import ./vector { Vector, along, between, distance, nearest_share, path_length }
 
-const max_sweeps = 40
+const max_sweeps = 10
+
+// Taut carabiners that are closer than this many millimeters hold each other back.
+const crowding = 30.0
 
 // The rope has settled once no carabiner moves further than this, in millimeters.
 const tolerance = 1.0
@@ -35,7 +39,7 @@ pub fn pull_taut(air: Air, take rigging: Rigging, edit memory: Memory) -> Rope? 
 
   (belayer, climber) = (Vector.of(rigging.belayer), Vector.of(rigging.climber))
   edit tethers = memory.tethers
-  tethers.truncate(if are_crowded(tethers) { 0 } else { rigging.hangers.size })
+  tethers.truncate(rigging.hangers.size)
   for hanger in rigging.hangers[tethers.size..] {
     tethers.push(Tether {
       eye: Vector.of(hanger.eye),
@@ -43,81 +47,86 @@ pub fn pull_taut(air: Air, take rigging: Rigging, edit memory: Memory) -> Rope? 
     })
   }
 
-  try relax(air, belayer, edit tethers, climber, :released)
-  (points, clips) = try thread(air, belayer, tethers, climber)
-  if Rope.checked(rigging, points, clips) is some(rope) { return rope }
+  // One carabiner at a time is quick, and is enough unless they meet or would pass each other.
+  if settle_in_turn(air, belayer, edit tethers, climber)
+      and laid_rope(air, rigging, tethers) is some(rope) {
+    return rope
+  }
 
-  // Two slack slings can each reach the rope, but only in the wrong order. With every carabiner
-  // pinned, the order can't be lost.
-  for edit tether in tethers { tether.neighbors = none }
-  try relax(air, belayer, edit tethers, climber, :pinned)
-  (pinned_points, pinned_clips) = try thread(air, belayer, tethers, climber)
-  tethers.clear()
-  Rope.checked(rigging, pinned_points, pinned_clips)
+  leashes = tethers.map(tether => Leash { eye: tether.eye, reach: tether.reach })
+  places = settle_together(air, belayer, leashes, climber)
+
+  // If the slack ones can't then be hung, pinning them all keeps them in reach and in order.
+  for spare in [tolerance, F64.infinity()] {
+    try pin_at(air, belayer, edit tethers, climber, places, spare)
+    if laid_rope(air, rigging, tethers) is some(rope) { return rope }
+  }
+
+  none
 }
 
-// What becomes of a carabiner that the rope could run straight through.
-type Slack = released | pinned
+fn laid_rope(air: Air, rigging: Rigging, tethers: [Tether]) -> Rope? {
+  claim if result is some(rope) { rope.rigging == rigging }
 
-// Sweeps until the rope has settled. It's none if there was no way through the air.
-//
-// Two carabiners that meet can take turns to go slack and jump past each other for ever. So each
-// sweep allows a shorter step than the last, and they close in on the place between.
-fn relax(
+  (points, clips) = try thread(air, Vector.of(rigging.belayer), tethers, Vector.of(rigging.climber))
+  Rope.checked(rigging, points, clips)
+}
+
+// Pins each carabiner at its place, if its sling has less than `spare` millimeters left there.
+fn pin_at(
   air: Air,
   belayer: Vector,
   edit tethers: List<Tether>,
   climber: Vector,
-  slack: Slack,
+  places: [Vector],
+  spare: F64,
 ) -> ()? {
-  var longest_step = 2000.0
-  for _ in 0..max_sweeps {
-    if try sweep(air, belayer, edit tethers, climber, slack, longest_step) <= tolerance { break }
-    longest_step *= 0.8
+  for i, edit tether in tethers {
+    is_taut = tether.reach - path_length(try air.path(tether.eye, places[i])) < spare
+    tether.pin = if is_taut { places[i] } else { none }
+  }
+
+  // The next sweep leaves them there, unless the rope on either side has moved.
+  var below = belayer
+  for i in 0..tethers.size {
+    tethers[i].neighbors = (below, next_pin(tethers[i + 1..], climber))
+    below = tethers[i].pin else below
   }
 
   ()
 }
 
-// Carabiners that have met hold each other in place, even once the rope would rather they parted.
-// So they're no place to start from.
-fn are_crowded(tethers: [Tether]) -> Bool {
-  pins = tethers.filter_map(tether => tether.pin)
-  any i in 1..pins.size { distance(pins[i - 1], pins[i]) < 100.0 }
+// Sweeps until the rope has settled, and returns false if it won't this way.
+fn settle_in_turn(air: Air, belayer: Vector, edit tethers: List<Tether>, climber: Vector) -> Bool {
+  for _ in 0..max_sweeps {
+    furthest = sweep(air, belayer, edit tethers, climber) else return false
+    if furthest <= tolerance { return true }
+  }
+
+  false
 }
 
 // Lets each carabiner in turn find its place while the others hold still. Returns the furthest that
-// any of them moved.
-fn sweep(
-  air: Air,
-  belayer: Vector,
-  edit tethers: List<Tether>,
-  climber: Vector,
-  slack: Slack,
-  longest_step: F64,
-) -> F64? {
+// any of them moved, or none if one has to move that's crowded by another.
+fn sweep(air: Air, belayer: Vector, edit tethers: List<Tether>, climber: Vector) -> F64? {
   var below = belayer, furthest = 0.0
   for i in 0..tethers.size {
     above = next_pin(tethers[i + 1..], climber)
     if not tethers[i].is_settled(below, above) {
-      settled = try settle(air, tethers[i], try air.path(below, above), slack)
+      if tethers[i].pin is some(pin) {
+        if below != belayer and distance(pin, below) < crowding { return none }
+        if above != climber and distance(pin, above) < crowding { return none }
+      }
+
+      settled = try settle(air, tethers[i], try air.path(below, above))
       furthest = max(furthest, movement(tethers[i].pin, settled.pin))
-      tethers[i] = part_way(air, tethers[i], settled, longest_step)
-        else Tether { ..settled, neighbors: (below, above) }
+      tethers[i] = Tether { ..settled, neighbors: (below, above) }
     }
 
     below = tethers[i].pin else below
   }
 
   furthest
-}
-
-// The tether after one step toward where it would settle. It's none if it can go the whole way.
-fn part_way(air: Air, tether: Tether, settled: Tether, longest_step: F64) -> Tether? {
-  (from, to) = (try tether.pin, try settled.pin)
-  if distance(from, to) <= longest_step { return none }
-  way = try air.path(tether.eye, along([from, to], longest_step))
-  Tether { ..tether, pin: along(way, tether.reach), neighbors: none }
 }
 
 fn Tether.is_settled(self, below: Vector, above: Vector) -> Bool {
@@ -139,13 +148,10 @@ fn next_pin(tethers: [Tether], climber: Vector) -> Vector {
 
 // `free_line` is how the rope would run without this sling. If that's out of its reach, the sling
 // goes taut and drags the rope aside.
-fn settle(air: Air, tether: Tether, free_line: [Vector], slack: Slack) -> Tether? {
+fn settle(air: Air, tether: Tether, free_line: [Vector]) -> Tether? {
   way = (try shortest_tie(air, tether.eye, free_line)).way
-  if path_length(way) > tether.reach + give {
-    return Tether { ..tether, pin: try balanced_pin(air, tether, free_line) }
-  }
-
-  Tether { ..tether, pin: if slack == :pinned { way.last() } else { none } }
+  if path_length(way) <= tether.reach + give { return Tether { ..tether, pin: none } }
+  Tether { ..tether, pin: try balanced_pin(air, tether, free_line) }
 }
 
 // A carabiner slides along the rope until its sling splits the bend in half. This aims the sling at
@@ -183,39 +189,66 @@ fn shortest_tie(air: Air, eye: Vector, path: [Vector]) -> Tie? {
   ties.min_by(tie => path_length(tie.way))
 }
 
-// Lays the rope from pin to pin, and hangs each slack sling on it where it passes closest.
+// Lays the rope from pin to pin, and hangs the slack slings on it.
 fn thread(
   air: Air,
   belayer: Vector,
   tethers: [Tether],
   climber: Vector,
 ) -> (List<Point>, List<Clip>)? {
-  var laid: List<Vector> = [belayer], clips = List<Clip>()
-  var ahead = try air.path(belayer, next_pin(tethers, climber))
-  for i, tether in tethers {
-    var sling = List<Vector>()
-    if tether.pin is some(pin) {
-      sling = try air.path(tether.eye, pin)
-      laid.extend(ahead[1..])
-      ahead = try air.path(pin, next_pin(tethers[i + 1..], climber))
-    } else {
-      Tie { way, piece } = try shortest_tie(air, tether.eye, ahead)
-      carabiner = way[way.size - 1]
-      laid.extend(ahead[1..=piece])
-      laid.push(carabiner)
-      ahead.remove_range(0, piece)
-      (ahead[0], sling) = (carabiner, way)
+  var laid: List<Vector> = [belayer], clipped = List<Size>()
+  for end in 0..=tethers.size {
+    pin = if end < tethers.size { tethers[end].pin else continue } else { climber }
+    line = try air.path(laid[laid.size - 1], pin)
+    var next = 1
+    for length in try hanging_lengths(air, tethers[clipped.size..end], line) {
+      while next < line.size - 1 and path_length(line[..=next]) < length {
+        laid.push(line[next])
+        next += 1
+      }
+
+      clipped.push(laid.size)
+      laid.push(along(line, length))
     }
 
-    clips.push(Clip {
-      point: laid.size - 1,
-      sling: rounded(sling),
-      is_taut: tether.pin is not none,
-    })
+    laid.extend(line[next..])
+    clipped.push(laid.size - 1)
   }
 
-  laid.extend(ahead[1..])
+  var clips = List<Clip>()
+  for i, tether in tethers {
+    sling = rounded(try air.path(tether.eye, laid[clipped[i]]))
+    clips.push(Clip { point: clipped[i], sling, is_taut: tether.pin is not none })
+  }
+
   (rounded(laid), clips)
+}
+
+// How far along the line each slack carabiner hangs. That's where the line passes closest, unless
+// they'd be out of order. Then one is pushed up as far as it reaches, and pushes the others down.
+fn hanging_lengths(air: Air, slack: [Tether], line: [Vector]) -> List<F64>? {
+  var lengths = List<F64>()
+  for tether in slack {
+    Tie { way, piece } = try shortest_tie(air, tether.eye, line)
+    closest = path_length(line[..=piece]) + distance(line[piece], way[way.size - 1])
+    length = try furthest_in_reach(air, tether, line, closest, lengths.last() else 0.0)
+    for edit earlier in lengths { earlier = min(earlier, length) }
+    lengths.push(length)
+  }
+
+  lengths
+}
+
+// How far a slack carabiner can be pushed along the line, from one length toward another.
+fn furthest_in_reach(air: Air, tether: Tether, line: [Vector], from: F64, to: F64) -> F64? {
+  var low = from, high = to, tried = to
+  while high - low > tolerance {
+    is_in_reach = path_length(try air.path(tether.eye, along(line, tried))) <= tether.reach
+    if is_in_reach { low = tried } else { high = tried }
+    tried = (low + high) / 2.0
+  }
+
+  low
 }
 
 fn rounded(path: [Vector]) -> List<Point> { path.map(place => place.rounded()) }

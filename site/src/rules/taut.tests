@@ -139,7 +139,7 @@ test "a search finds no shorter rope at any stage of a route in tight cracks" (s
 }
 
 test "carabiners that meet in a tight crack move on together" {
-  expect is_taut_at_every_stage(tight_plan(each(18_994, 38_986, 62_730, 142_694, 173_015)))
+  expect is_taut_at_every_stage(tight_plan(each(18_994, 38_986, 61_240, 62_730, 142_694, 173_015)))
 }
 
 test "a carabiner settles right beside an edge" {
