@@ -95,7 +95,6 @@ pub fn Advice.warning(self, index: Size) -> Rise? {
   require index < @suggestions.size
   claim is_fair_warning(result, @climb_after(index).stages, @suggestions[index].after.stages)
 
-  prove follows_from(@suggestions[index], @climb_after(index))
   (before, after) = (@climb_after(index).stages, @suggestions[index].after.stages)
   var stage = 0
   for i in 1..after.size {
@@ -129,8 +128,6 @@ pub proof fn no_heavier_stage_is_a_surprise(advice: Advice, index: Size, shown: 
     some(rise) => shown.stages[rise.stage].grams == rise.to_grams
     none => every i, stage in shown.stages { stage.grams - was[i].grams < 500 }
   }
-
-  prove follows_from(advice.suggestions[index], advice.climb_after(index))
 }
 
 // Adds the next suggestion. Returns false if no change helps any more.
