@@ -52,7 +52,8 @@ where it is, so the next visit says so too, until a save moves it to the key "pl
 - Bolts are clipped in their order along the face, so dragging one past another renumbers them.
   A bolt is clipped once it has been passed, so two in one place are clipped together.
 - Advice is found one change at a time, so it may not be the best use of the whole kit. A shorter
-  sling can lower the drag too, but a bolt only gets one in a swap.
+  sling can lower the drag too, but a bolt only gets one in a swap. A swap is tried where the kit
+  has no spare of the longer sling, or last of all if the spare was passed over for a sharp edge.
 - The sketch holds a 15.5 m cliff with 40 corners and 16 bolts. At that many, dragging is jerky and
   the advice takes some seconds. Sharp edges that the rope passes close to make both slower.
 
@@ -78,19 +79,19 @@ largest size and in low caves.
 - *Only tested.* That the line is the shortest. That the check tells air from rock where the rope
   starts. Where on the cliff a station, the leader's harness and the belayer are put, and that the
   belayer's figure is clear of the rock.
-- *The limit.* In 370,000 drawn routes, of which 300,000 had tight cracks or crowded bolts, no stage's
-  rope was more than about 5 mm longer than a slow search could find. That's as much as rounding to
-  millimeters can add, and it can still tip the rule about bends within 15 mm.
+- *The limit.* In 370,000 drawn routes, of which 300,000 had tight cracks or crowded bolts, no
+  stage's rope was more than about 5 mm longer than a slow search could find. Rounding to whole
+  millimeters can add that much, and it can still tip the rule about bends within 15 mm.
 
 **Suggestions use only whole slings from the kit, and each lowers the drag.**
 
 - *Checked on every call.* The whole climb is worked out again before a change is suggested.
 - *Proved.* No plan has more slings of a length on its bolts than its kit has. A suggestion makes
   just the change that it names, lowers the computed worst drag by at least 0.1 kg, and adds no
-  sharp edge to any stage's list, however many are followed. Its figures are those that are worked out for the changed plan. It
-  has a warning just when a stage rises by 500 g or more, with that stage's own figures. Each
-  stage ends at its own bolt, and has the drag that's computed for the rope there. That rope's bends
-  are on it, and none is measured from a stretch under 15 mm.
+  sharp edge to any stage's list, however many are followed. Its figures are those that are worked
+  out for the changed plan. It has a warning just when a stage rises by 500 g or more, with that
+  stage's own figures. Each stage ends at its own bolt, and has the drag that's computed for the
+  rope there. That rope's bends are on it, and none is measured from a stretch under 15 mm.
 - *Only tested.* The drag's arithmetic, and which points count as bends, against a plain model and
   cases worked by hand. That a sling which would help gets found.
 
@@ -107,8 +108,7 @@ largest size and in low caves.
   contact falls between two steps is tested, against a rope laid at every station, and isn't proved.
 - *The limit.* The search usually places a rope to within a few millimeters, so an edge that's
   right at 35 mm can be reported or not, and the test on drawn routes asks for 33 mm. In one run of
-  12,000 routes at every station, the only disagreement was an edge at 34.8 mm from a rope that was
-  laid afresh, and 35.3 mm from the page's own.
+  7,000 routes, with every edge sharp and a rope at every third station, none that close was missed.
 
 Nothing that the page draws or does is proved. Page tests read back its figures and drawings, and
 try dragging, touch, keys, Undo, two tabs and links.
