@@ -16,6 +16,7 @@ It's written in Stet, whose pages are experimental, and it has only been tried i
 - **Place bolts.** Drag a bolt along the rock, click the face to add one, and pick its sling in the
   list. The belayer can be dragged too.
 - **Shape the rock.** Drag corners into ledges, roofs and stalactites, and mark the sharp ones.
+- **Type it in.** **Measurements** shows the route as text, to edit, copy or paste over.
 - **Read the rope.** It turns from green to red as the pull builds, and its bends are labeled with
   what they add. **Climb**, or the slider, takes the leader up the route.
 - **Take the advice.** Each suggestion builds on those above it. Point at one to see its rope.
@@ -54,8 +55,40 @@ where it is, so the next visit says so too, until a save moves it to the key "pl
 - Advice is found one change at a time, so it may not be the best use of the whole kit. A shorter
   sling can lower the drag too, but a bolt only gets one in a swap. A swap is tried where the kit
   has no spare of the longer sling, or last of all if the spare was passed over for a sharp edge.
-- The sketch holds a 15.5 m cliff with 40 corners and 16 bolts. At that many, dragging is jerky and
-  the advice takes some seconds. Sharp edges that the rope passes close to make both slower.
+- The sketch is 40 m high and 20 m wide, with 2 m more for the belayer. It holds 60 corners and 24
+  bolts, and the kit holds 30 slings of each length. A drag stops at the sketch's sides, so to use
+  its whole width, drag the innermost corner in too, or type the route.
+- The picture fits the route and its belayer, with room to drag them further. It's fitted again
+  when a drag ends, and never during one. Whatever fits in 15.5 by 11.9 m, with the belayer up to
+  13.4 m from the innermost corner, has the same scale, and any route can be zoomed as close.
+- A bolt's number moves aside if it would cover another, or be outside the picture.
+
+## Measurements
+
+Lines are in climbing order, and in meters. Spaces or tabs separate words, blank lines are skipped,
+and a decimal comma reads as a point.
+
+| Line | Meaning |
+|-|-|
+| `corner HEIGHT OUT`, then `sharp` if it is | OUT is from the foot, and is negative behind it. The first is `corner 0 0`, and the last is the anchor. |
+| `bolt DISTANCE SLING` | DISTANCE is along the rock from the last corner listed, and can't pass the next. SLING is in centimeters, and is 18 if it's left out. |
+| `belayer OUT` | At most once, and 1.5 if it's left out. They step back from rock as usual. |
+| `kit` and five counts | The shortest sling first, at most once. Without it, the kit stays as it is. |
+
+- **Use these** replaces the route, as one Undo step. Closing changes nothing. Nor does using text
+  that wasn't edited, or that still describes the same route.
+- Corners and the belayer go to the nearest millimeter, with a half going away from zero, and the
+  limits apply to that. A bolt goes to the nearest station, or the later one on a tie. Bolts are
+  sorted along the face, and two at one station keep their written order.
+- Numbers are read to six decimals, and capital letters make no difference.
+- The innermost corner is put 2.4 m from the sketch's side. The route slides in from there if it
+  must, to leave as much room outside it as inside. So where it goes depends on the text alone.
+- The page refuses a line that it can't read, anything over a limit, rock that dragging wouldn't
+  allow, and more slings than the kit has. It never mends a measurement. It gives one mistake at a
+  time, with its line, counting blank ones, and keeps the text. For unsound rock, that's the first
+  corner at which the rock so far is unsound.
+- The page writes every bolt's sling, then the belayer where they stand, then the kit. Each number
+  has the fewest decimals that bring back the same place. A bolt on a corner is after it, at 0.
 
 ## The rules, and how they're kept
 
