@@ -111,6 +111,18 @@ fn open_with_text(text: Str) -> BrowserTab {
   tab
 }
 
+// This is how the page saved `sharp_roof` while the sketch was 15.5 m high, but for the line
+// breaks.
+test "a route that was saved under the old limits opens with the same figures" {
+  tab = open_with_text("""
+    \{"cliff":\{"corners":[\{"at":\{"x":2000,"y":0},"is_sharp":false},
+    \{"at":\{"x":2000,"y":4000},"is_sharp":false},\{"at":\{"x":5000,"y":4000},"is_sharp":true},
+    \{"at":\{"x":5000,"y":8000},"is_sharp":false}]},"bolts":[\{"id":0,"station":750,"sling":"cm18"},
+    \{"id":1,"station":2500,"sling":"cm18"}],"kit":\{"counts":[2,0,0,1,0]},"belay_x":2500}
+    """)
+  expect tab.texts(css(".stages .drag b")) == ["1.8 kg", "1.6 kg", "0.6 kg"]
+}
+
 test "a saved plan that's damaged gives way to the first example, with a notice until a change" {
   tab = open_with_text(`{"cliff": 3}`)
   expect slings(tab).size == 6 and tab.is_visible(notice)

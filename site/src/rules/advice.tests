@@ -1,4 +1,4 @@
-import ./fixtures { all_sharp, high_ledge, plan_of, random_plan, roof, wall }
+import ./fixtures { all_sharp, high_ledge, long_plan, plan_of, random_plan, roof, wall }
 
 fn climb_of(plan: Plan) -> Climb { Climb.of(Crag(plan)) else panic("a rope couldn't be laid") }
 
@@ -101,6 +101,11 @@ fn expect_nothing_left(plan: Plan) {
 test "once the advice is followed, no spare longer sling helps" (seed: u16) {
   set_time_limit(120s)
   expect_nothing_left(random_plan(seed, most_bolts: 3))
+}
+
+test "nor does one on a long route" (seed: u16) {
+  set_time_limit(180s)
+  expect_nothing_left(long_plan(seed, most_bolts: 3, most_corners: 10))
 }
 
 test "a slack sling is lengthened if its carabiner is holding another back" {

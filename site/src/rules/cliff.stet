@@ -2,12 +2,12 @@
 import json { Json }
 import ./geometry { Point, Segment, are_apart, segments }
 
-pub const max_corners = 40
+pub const max_corners = 60
 
 // The corners stay inside this box, in millimeters.
 pub const min_x = 600
-pub const max_x = 12_500
-pub const max_y = 15_500
+pub const max_x = 20_600
+pub const max_y = 40_000
 const lowest_anchor = 3_000
 
 // The rock goes on straight up for this far above the anchor, and is then flat.

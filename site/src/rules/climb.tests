@@ -1,6 +1,6 @@
 import ./fixtures {
-  all_sharp, blind_crack, clearance, curtain, high_ledge, plan_of, random_cave, random_plan, roof,
-  wall,
+  all_sharp, blind_crack, clearance, comb, curtain, high_ledge, long_plan, plan_of, random_cave,
+  random_plan, roof, wall,
 }
 import ./kit { Sling }
 
@@ -133,7 +133,23 @@ test "at every station, a sharp edge that's within 33 mm is reported for its sta
   side: u8,
 ) {
   set_time_limit(120s)
-  plan = all_sharp(random_plan(seed, most_bolts: 4))
+  expect_reported_along_side(all_sharp(random_plan(seed, most_bolts: 4)), side)
+}
+
+test "so is one on a long route, where the steps and the stations are further apart" (
+  seed: u16,
+  side: u8,
+) {
+  set_time_limit(180s)
+  expect_reported_along_side(all_sharp(long_plan(seed, most_bolts: 4)), side)
+}
+
+test "and on a face that's over a kilometer long" {
+  set_time_limit(120s)
+  expect_reported_along_side(all_sharp(comb()), each(0, 2, 4, 56))
+}
+
+fn expect_reported_along_side(plan: Plan, side: u8) {
   (crag, climb) = (Crag(plan), climb_of(plan))
   first = Int(side) % (plan.cliff.corners.size - 1) * 1000
   for station in first..=first + 1000 {
@@ -178,9 +194,14 @@ test "carabiners that have met part again as the leader goes on" {
   }
 }
 
-test "a rope is found at every step of a route of any size" (seed: u16) {
+test "a rope is found at every step of a short route, however crowded" (seed: u16) {
   set_time_limit(120s)
   expect Climb.of(Crag(random_plan(seed, most_bolts: 16, most_corners: 40))) is not none
+}
+
+test "a rope is found at every step of a long route" (seed: u16) {
+  set_time_limit(180s)
+  expect Climb.of(Crag(long_plan(seed))) is not none
 }
 
 test "a belayer who's put right up against hanging rock still has a rope" {

@@ -1,4 +1,4 @@
-import ./fixtures { blind_crack, is_at, plan_of, random_cave, random_plan, roof }
+import ./fixtures { blind_crack, is_at, long_plan, plan_of, random_cave, random_plan, roof }
 
 fn face_of(points: [(Int, Int)]) -> Face { Face(plan_of(points, []).cliff) }
 
@@ -101,6 +101,12 @@ test "the climber only swings in a crack" {
 test "striding over open rock skips no swing" (seed: u16) {
   set_time_limit(120s)
   cliff = random_plan(seed, most_corners: 40).cliff
+  expect Face(cliff).swings() == swings_at_every_station(cliff)
+}
+
+test "nor does it on a long route" (seed: u16) {
+  set_time_limit(120s)
+  cliff = long_plan(seed, most_corners: 20).cliff
   expect Face(cliff).swings() == swings_at_every_station(cliff)
 }
 

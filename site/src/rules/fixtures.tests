@@ -96,6 +96,11 @@ pub fn is_at(found: Vector, x: Int, y: Int, within: F64 = 1.5) -> Bool {
   distance(found, Vector { x: F64(x), y: F64(y) }) <= within
 }
 
+// Tests name awkward routes by their seeds, so those routes mustn't change when the limits do.
+fn within_short_route(point: Point) -> Point {
+  Point { x: min(point.x, 12_500), y: min(point.y, 15_500) }
+}
+
 // A route with ledges, roofs and hanging rock, and bolts that may be far apart or crowded together.
 pub fn random_plan(seed: Int, most_bolts: Int = 10, most_corners: Int = 16) -> Plan {
   var rng = random.new(seed)
@@ -106,7 +111,7 @@ pub fn random_plan(seed: Int, most_bolts: Int = 10, most_corners: Int = 16) -> P
     index = rng.below(corner_count)
     at = plan.cliff.corners[index].at
     to = Point { x: at.x + rng.below(5000) - 2500, y: at.y + rng.below(4000) - 2000 }
-    plan.move_corner(index, to) catch :unsound_rock { continue }
+    plan.move_corner(index, within_short_route(to)) catch :unsound_rock { continue }
     plan.set_sharp(index, rng.below(3) == 0)
   }
 
@@ -114,6 +119,46 @@ pub fn random_plan(seed: Int, most_bolts: Int = 10, most_corners: Int = 16) -> P
   for position in 0..plan.bolts.size { plan.set_sling(position, Sling.all[rng.below(8) % 5]) }
   for sling in Sling.all { plan.set_kit_count(sling, plan.in_use(sling) + rng.below(3)) }
   plan
+}
+
+// A route of any size up to the limits. Its corners stray by a meter, or across the whole sketch,
+// so a side may be anything from 15 cm to over 40 m long.
+pub fn long_plan(seed: Int, most_bolts: Int = 24, most_corners: Int = 60) -> Plan {
+  var rng = random.new(seed)
+  count = if rng.below(4) == 0 { most_corners } else { 2 + rng.below(most_corners - 1) }
+  (x, height) = (600 + rng.below(20_001), min(15_000 + rng.below(35_000), 40_000))
+  straight = List.filled_by(count, i => (x, i * height / (count - 1)))
+  var plan = plan_of(straight, [], belay_x: rng.below(22_601))
+  stray = [1000, 3000, 20_000][rng.below(3)]
+  for _ in 0..3 * count {
+    index = rng.below(count)
+    at = plan.cliff.corners[index].at
+    to = Vector.of(at) + Vector { x: rng.float() - 0.5, y: rng.float() - 0.5 } * F64(2 * stray)
+    plan.move_corner(index, to.rounded()) catch :unsound_rock { continue }
+    plan.set_sharp(index, rng.below(3) == 0)
+  }
+
+  for sling in Sling.all { plan.set_kit_count(sling, 30) }
+  spacing = [1, 1, 250][rng.below(3)]
+  for _ in 0..min(rng.below(most_bolts * 4 / 3 + 1), most_bolts) {
+    _ = plan.add_bolt(spacing * rng.below(plan.cliff.anchor() / spacing + 1))
+  }
+
+  for position in 0..plan.bolts.size { plan.set_sling(position, Sling.all[rng.below(8) % 5]) }
+  for sling in Sling.all { plan.set_kit_count(sling, plan.in_use(sling) + rng.below(3)) }
+  plan
+}
+
+// Fourteen fins stand side by side, each nearly 40 m high. The face is over a kilometer long, so
+// the leader takes steps of more than 5 m.
+pub fn comb() -> Plan {
+  var corners: List<(Int, Int)> = [(20_600, 0)]
+  for fin in 0..14 {
+    x = 20_600 - 1400 * fin
+    corners.extend([(x, 39_000), (x - 700, 39_000), (x - 700, 500), (x - 1400, 500)])
+  }
+
+  plan_of(corners + [(1000, 40_000)], [], belay_x: 22_600)
 }
 
 // A low cliff that's folded into tight cracks, with so many bolts that their carabiners meet.
@@ -126,7 +171,7 @@ pub fn tight_plan(seed: Int) -> Plan {
     index = rng.below(count)
     at = plan.cliff.corners[index].at
     to = Point { x: at.x + rng.below(2000) - 1000, y: at.y + rng.below(2000) - 1000 }
-    plan.move_corner(index, to) catch :unsound_rock { continue }
+    plan.move_corner(index, within_short_route(to)) catch :unsound_rock { continue }
   }
 
   spacing = [1, 100, 500][rng.below(3)]

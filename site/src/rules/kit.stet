@@ -17,7 +17,7 @@ pub fn Sling.reach(self) -> Int { @centimeters * 10 }
 
 pub fn Sling.label(self) -> Text { "{@centimeters} cm" }
 
-pub const max_count = 20
+pub const max_count = 30
 pub type Count = Int where 0 <= it <= max_count
 
 // How many there are of each length, in the table's order.

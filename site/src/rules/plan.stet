@@ -4,8 +4,8 @@ import ./cliff { Cliff, Station, max_corners, stations_per_side }
 import ./geometry { Point }
 import ./kit { Count, Kit, Sling }
 
-pub const max_bolts = 16
-pub const max_belay_x = 14_000
+pub const max_bolts = 24
+pub const max_belay_x = 22_600
 
 pub type BoltId = Int where 0 <= it < max_bolts
 pub type BelayX = Int where 0 <= it <= max_belay_x

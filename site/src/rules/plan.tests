@@ -24,10 +24,22 @@ test "a new bolt gets the shortest spare sling, until the kit is empty" {
   expect plan.spare(:cm18) == 1 and plan.spare(:cm60) == 0
 }
 
-test "there can be sixteen bolts" {
+test "there can be 24 bolts" {
   var plan = plan_of(wall, [])
-  for i in 0..16 { _ = plan.add_bolt(i * 50) }
+  for i in 0..24 { _ = plan.add_bolt(i * 30) }
   expect plan.add_bolt(900) fails Refusal.too_many_bolts
+}
+
+test "there can be 60 corners" {
+  var plan = plan_of(List.filled_by(59, i => (2000, i * 600)), [])
+  plan.split_side(0)
+  expect plan.split_side(9) fails Refusal.too_many_corners
+}
+
+test "the belayer can be 22 m from the innermost corner" {
+  var plan = plan_of([(600, 0), (20_600, 40_000)], [])
+  plan.move_belayer(30_000)
+  expect plan.belay_x == 22_600
 }
 
 test "bolts stay put when their side is split, and when it's joined again" {

@@ -25,7 +25,8 @@ pub fn Swath.may_touch(self, point: Point) -> Bool {
     result == @piece.comes_within(35, point)
   }
 
-  @piece.comes_within(min(@reach_at(point), 5_000), point)
+  // A step is a quarter of a side at most, so nothing moves as far as this.
+  @piece.comes_within(min(@reach_at(point), 15_000), point)
 }
 
 // A point that moves at all is taken to go at least `least` millimeters, and at most `most`.

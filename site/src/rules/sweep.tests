@@ -1,6 +1,6 @@
 import ./climb { Climb, Pose }
 import ./crag { Crag }
-import ./fixtures { clearance, plan_of, random_plan, wall }
+import ./fixtures { clearance, long_plan, plan_of, random_plan, wall }
 import ./plan { Plan }
 import ./rope { Hanger, Rigging }
 
@@ -42,6 +42,12 @@ test "a carabiner that moves further than the leader takes its sling and the rop
   expect is_swept(b, a, at(2765, 2830)) and is_swept(b, a, at(4650, 1870))
 }
 
+test "a step of 6 m sweeps all of that far" {
+  (a, b) =
+    (rope_through(at(3000, 3000), at(9000, 6000)), rope_through(at(3000, 3000), at(9000, 12_000)))
+  expect is_swept(a, b, at(9000, 17_900)) and not is_swept(a, b, at(9000, 18_100))
+}
+
 // A brush within 35 mm is too rare to be drawn by chance. So this asks the same of every corner, at
 // whatever distance up to 30 cm: between two steps, the rope comes no nearer to it than the swaths
 // allow, give or take the 3 mm by which two ropes for one station can differ.
@@ -74,6 +80,11 @@ fn expect_climb_within_swaths(plan: Plan) {
 test "between two steps, a rope stays in its swaths" (seed: u16) {
   set_time_limit(120s)
   expect_climb_within_swaths(random_plan(seed, most_bolts: 4))
+}
+
+test "so does a rope on a long route" (seed: u16) {
+  set_time_limit(180s)
+  expect_climb_within_swaths(long_plan(seed, most_bolts: 4, most_corners: 20))
 }
 
 test "so does a carabiner that rides up with the leader and then slides back" {

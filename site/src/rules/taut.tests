@@ -3,7 +3,7 @@ import random
 import ./climb { Climb }
 import ./crag { Crag }
 import ./face { Face }
-import ./fixtures { is_at, plan_of, random_plan, roof, tight_plan, wall }
+import ./fixtures { is_at, long_plan, plan_of, random_plan, roof, tight_plan, wall }
 import ./kit { Sling }
 import ./plan { Plan }
 import ./rope { Hanger }
@@ -111,6 +111,11 @@ fn is_taut_at_every_stage(plan: Plan) -> Bool {
 
 test "every route gets a rope, and a search finds none that's shorter" (seed: u16) {
   expect is_shortest(random_plan(seed, most_bolts: 6))
+}
+
+test "a search finds no shorter rope on a long route" (seed: u16) {
+  set_time_limit(120s)
+  expect is_shortest(long_plan(seed, most_bolts: 8))
 }
 
 test "carabiners that meet still settle" {
