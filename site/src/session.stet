@@ -6,7 +6,9 @@ import widgets/toasts
 import ./examples { Example }
 import ./rules/climb { Climb }
 import ./rules/crag { Crag }
+import ./rules/face { Face }
 import ./rules/plan { Plan, Refusal }
+import ./rules/sheet { Sheet }
 import ./words
 
 live saved = storage.slot("plan", Example.tufa_roof.plan(), on.outside_change: start_afresh())
@@ -23,6 +25,10 @@ pub live can_redo = @history.can_redo()
 
 pub live crag = Crag(@plan)
 pub live climb = Climb.of(@crag)
+
+// This leaves out the draft, so that the picture holds still during a drag.
+pub live sheet =
+  Sheet.around(@saved.value.cliff, Face(@saved.value.cliff).belay_point(@saved.value.belay_x))
 
 // Whether to say that the page opened on an example because the saved route couldn't be read.
 pub var shows_unreadable_notice = @saved.is_unreadable

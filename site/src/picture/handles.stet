@@ -111,9 +111,9 @@ pub view Ghost(crag: Crag, target: Target, pixel: F64) {
   </g>
 }
 
-// The lowering rings at the top of the route.
-pub view Anchor(at: Vector) {
-  <g class="anchor" transform={paper.move_to(at)}>
+// The lowering rings at the top of the route. They're enlarged where they'd be too small to see.
+pub view Anchor(at: Vector, pixel: F64) {
+  <g class="anchor" transform={paper.pin_to(at, max(pixel / 4.0, 10.0))}>
     <path d="M-34,-34 L-18,0 L-6,-34"/>
     <circle cx="-18" cy="8" r="8"/>
   </g>

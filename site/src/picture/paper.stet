@@ -1,11 +1,16 @@
 // The picture's own coordinates. They're in centimeters, and y runs down from the ground.
 import ../rules/geometry { Point }
+import ../rules/sheet { Sheet }
 import ../rules/vector { Vector }
 
-pub const left = 0.0
-pub const top = -1780.0
-pub const width = 1480.0
-pub const height = 1880.0
+pub fn view_box(sheet: Sheet) -> Text {
+  "{F64(sheet.left) / 10.0} {-sheet.top() / 10} {sheet.width() / 10} {sheet.height() / 10}"
+}
+
+// A transform for scenery that's drawn to fill the smallest sheet.
+pub fn fill(sheet: Sheet) -> Text {
+  "translate({F64(sheet.left) / 10.0} 0) scale({sheet.scale()})"
+}
 
 pub fn x(place: Vector) -> F64 { (place.x / 10.0).round_to(1) }
 pub fn y(place: Vector) -> F64 { (0.0 - place.y / 10.0).round_to(1) }
@@ -24,14 +29,18 @@ pub fn pin_to(place: Vector, pixel: F64) -> Text {
   "{move_to(place)} scale({(pixel / 10.0).round_to(3)})"
 }
 
-// How many millimeters one pixel covers when the whole picture is fitted into this box.
-pub fn pixel_in(box_width: F64, box_height: F64) -> F64 {
-  10.0 * max(width / max(box_width, 1.0), height / max(box_height, 1.0))
+// How many millimeters one pixel covers when the whole sheet is fitted into this box.
+pub fn pixel_in(sheet: Sheet, box_width: F64, box_height: F64) -> F64 {
+  max(F64(sheet.width()) / max(box_width, 1.0), F64(sheet.height()) / max(box_height, 1.0))
 }
 
 // The place on the cliff that a pointer event on the picture is at.
-pub fn place_of(event: PointerEvent) -> Vector {
-  pixel = pixel_in(event.width, event.height)
-  middle = Vector { x: left + width / 2.0, y: -top - height / 2.0 } * 10.0
+pub fn place_of(sheet: Sheet, event: PointerEvent) -> Vector {
+  pixel = pixel_in(sheet, event.width, event.height)
+  middle = Vector {
+    x: F64(sheet.left + sheet.width() / 2),
+    y: F64(sheet.top() - sheet.height() / 2),
+  }
+
   middle + Vector { x: event.x - event.width / 2.0, y: event.height / 2.0 - event.y } * pixel
 }

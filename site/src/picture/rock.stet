@@ -2,6 +2,7 @@
 import random
 import ./paper
 import ../rules/cliff { Cliff }
+import ../rules/sheet { Sheet }
 import ../rules/vector { Vector }
 
 data Blot { x: Int, y: Int, width: Int, height: Int, shade: Int }
@@ -24,22 +25,23 @@ fn scatter(seed: Int, count: Int, widest: Int, tallest: Int) -> List<Blot> {
   blots
 }
 
-pub view Rock(cliff: Cliff) {
+pub view Rock(cliff: Cliff, sheet: Sheet) {
   // The outline's first and last points are far out on the ground and on the top.
   live profile = cliff.outline()[1..=cliff.corners.size + 1].map(Vector.of)
   live summit = @profile[@profile.size - 1]
-  live shape = "-3000,0 {paper.line(@profile)} -3000,{paper.y(@summit)}"
+  live back = sheet.left / 10 - 300 * sheet.size
+  live shape = "{@back},0 {paper.line(@profile)} {@back},{paper.y(@summit)}"
 
   <clipPath id="rock"><polygon points={@shape}/></clipPath>
   <polygon class="limestone" points={@shape}/>
   <g clip-path="url(#rock)">
-    <Texture/>
+    <g transform={paper.fill(sheet)}><Texture/></g>
     for width in [260, 150, 60] {
       <polyline class="weathering" points={paper.line(@profile)} stroke-width={width}/>
     }
   </g>
   <polyline class="face" points={paper.line(@profile)}/>
-  <g transform={paper.move_to(@summit)}><Jungle/></g>
+  <g transform="{paper.move_to(@summit)} scale({sheet.scale()})"><Jungle/></g>
 }
 
 view Texture() {

@@ -1,5 +1,6 @@
 // The valley behind the cliff. It runs well past the picture's edges, to fill a frame of any shape.
 import random
+import ../rules/sheet { Sheet }
 
 const far_towers = towers(seed: 5, tallest: 1150, widest: 720)
 const middle_towers = towers(seed: 12, tallest: 700, widest: 560)
@@ -46,10 +47,26 @@ pub view Ground() {
   <rect class="grass" x="-3000" y="0" width="7000" height="16"/>
 }
 
-// Heights in meters, up the right-hand edge.
-pub view Ruler(pixel: F64) {
-  for meters in 2..=16 by 2 {
-    <line class="level" x1="-3000" x2="4000" y1={-100 * meters} y2={-100 * meters}/>
-    <text class="height" x="1465" y={-100 * meters - 10} font-size={1.1 * pixel}>"{meters} m"</text>
+// Heights in meters, up the right-hand edge. There are fewer where they'd be crowded.
+pub view Ruler(sheet: Sheet, pixel: F64) {
+  (step, edge) = (if pixel <= 85.0 { 2 } else { 5 }, sheet.right() / 10)
+
+  for mark in 1..=(sheet.top() - 100 * sheet.size) / (1000 * step) {
+    meters = mark * step
+    <line
+      class="level"
+      x1={edge - 450 * sheet.size}
+      x2={edge + 250 * sheet.size}
+      y1={-100 * meters}
+      y2={-100 * meters}
+    />
+    <text
+      class="height"
+      x={edge - 3 * sheet.size / 2}
+      y={-100 * meters - 10}
+      font-size={1.1 * pixel}
+    >
+      "{meters} m"
+    </text>
   }
 }

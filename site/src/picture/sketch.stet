@@ -10,6 +10,7 @@ import ./rock { Rock }
 import ./scenery { Ground, Ruler, Valley }
 import ../editing
 import ../leader
+import ../rules/sheet { Sheet }
 import ../rules/vector { Vector }
 import ../session
 import ../suggesting
@@ -17,24 +18,33 @@ import ../targets { Target }
 
 pub view Sketch() {
   var zoom = Zoom()
-  var unzoomed_pixel = 25.0
-  live pixel = @unzoomed_pixel / @zoom.scale
+  var frame = (592.0, 752.0)
+  live pixel = paper.pixel_in(session.sheet, @frame.0, @frame.1) / @zoom.scale
+
+  // On any sheet, the closest view shows as much rock.
+  live most_zoom = 5.0 * session.sheet.scale()
+
+  task limit_zoom {
+    restart on @most_zoom
+
+    if @zoom.scale > @most_zoom { @zoom = Zoom(scale: @most_zoom, x: @zoom.x, y: @zoom.y) }
+  }
 
   task measure {
     await page.watch_rect("#frame", found => if found is some(box) {
-      @unzoomed_pixel = paper.pixel_in(box.width, box.height)
+      @frame = (box.width, box.height)
     })
   }
 
   <div id="frame" class="frame">
-    <Zoomable label="Zoom and pan" zoom={edit @zoom} most={5.0} fills>
-      <Canvas pixel={@pixel}/>
+    <Zoomable label="Zoom and pan" zoom={edit @zoom} most={@most_zoom} fills>
+      <Canvas sheet={session.sheet} pixel={@pixel}/>
     </Zoomable>
   </div>
 }
 
 // `pixel` is how many millimeters of cliff one pixel covers.
-view Canvas(pixel: F64) {
+view Canvas(sheet: Sheet, pixel: F64) {
   var pointer: Vector? = none
   live hovered = if @pointer is some(place) and not editing.is_dragging {
     target_at(place, false)
@@ -49,7 +59,7 @@ view Canvas(pixel: F64) {
   // A press that picks nothing up goes on to the frame, which pans.
   fn press(event: PointerEvent) {
     if event.button != 0 { return }
-    place = paper.place_of(event)
+    place = paper.place_of(sheet, event)
     if editing.is_dragging {
       event.stop_propagation()
     } else if target_at(place, event.touch) is some(target) {
@@ -59,8 +69,8 @@ view Canvas(pixel: F64) {
   }
 
   fn follow(event: PointerEvent) {
-    @pointer = if event.touch { none } else { paper.place_of(event) }
-    editing.drag_to(event.id, paper.place_of(event), 3.0 * pixel)
+    @pointer = if event.touch { none } else { paper.place_of(sheet, event) }
+    editing.drag_to(event.id, paper.place_of(sheet, event), 3.0 * pixel)
   }
 
   <svg
@@ -68,7 +78,7 @@ view Canvas(pixel: F64) {
     class.can-grab={@hovered is some(:piece(_))}
     class.can-add={@hovered is some(:new_bolt(_) | :new_corner(_))}
     class.dragging={editing.is_dragging}
-    viewBox="{paper.left} {paper.top} {paper.width} {paper.height}"
+    viewBox={paper.view_box(sheet)}
     role="group"
     aria-label="The cliff, from the side"
     on.pointerdown={press(event)}
@@ -77,11 +87,11 @@ view Canvas(pixel: F64) {
     on.pointercancel={editing.cancel_drag()}
     on.pointerleave={@pointer = none}
   >
-    <Valley/>
-    <Ruler pixel={pixel}/>
-    <Rock cliff={session.plan.cliff}/>
-    <Ground/>
-    <Anchor at={session.crag.face.point_at(session.plan.cliff.anchor())}/>
+    <g transform={paper.fill(sheet)}><Valley/></g>
+    <Ruler sheet={sheet} pixel={pixel}/>
+    <Rock cliff={session.plan.cliff} sheet={sheet}/>
+    <g transform={paper.fill(sheet)}><Ground/></g>
+    <Anchor at={session.crag.face.point_at(session.plan.cliff.anchor())} pixel={pixel}/>
     <Belayer at={targets.position(session.crag, :belayer)}/>
     <Ascent pixel={pixel}/>
     <SharpSigns crag={session.crag} pixel={pixel}/>

@@ -82,6 +82,19 @@ fn is_needle(side: Segment, next: Point) -> Bool {
   3 * back.side(next).abs() < back.progress(next)
 }
 
+// The innermost corner's x, the outermost one's, and the highest one's y.
+pub fn Cliff.bounds(self) -> (Int, Int, Int) {
+  claim every corner in @corners { result.0 <= corner.at.x <= result.1 and corner.at.y <= result.2 }
+  claim any corner in @corners { corner.at.x == result.0 }
+  claim any corner in @corners { corner.at.x == result.1 }
+  claim any corner in @corners { corner.at.y == result.2 }
+
+  (xs, ys) = (@corners.map(corner => Int(corner.at.x)), @corners.map(corner => Int(corner.at.y)))
+  (some(inner), some(outer), some(highest)) = (xs.min(), xs.max(), ys.max())
+    else panic("a cliff has no corners")
+  (inner, outer, highest)
+}
+
 // The corner is kept inside the box, and the foot is kept on the ground.
 pub fn Cliff.with_corner_at(self, index: Size, to: Point) -> Cliff? {
   claim if result is some(cliff) { cliff.corners.size == @corners.size }

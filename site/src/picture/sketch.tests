@@ -1,0 +1,84 @@
+import json
+import test_tabs { BoundingBox, BrowserTab, css, open_tab, wait }
+import ../pages { drag, hold_and_move, open_with, saved_plan, sharp_roof, shows_handle }
+import ../rules/fixtures { plan_of }
+import ../rules/plan { Plan }
+
+with test_tabs
+
+fn tall_wall() -> Plan {
+  plan_of([(3000, 0), (3000, 40_000)], [(100, :cm18), (550, :cm60)], belay_x: 4500)
+}
+
+fn widest_roof() -> Plan { plan_of([(600, 0), (20_600, 40_000)], [], belay_x: 22_600) }
+
+fn is_in_view(tab: BrowserTab, box: BoundingBox) -> Bool {
+  frame = tab.bounding_box(css("#frame"))
+  frame.x <= box.x
+    and box.x + box.width <= frame.x + frame.width
+    and frame.y <= box.y
+    and box.y + box.height <= frame.y + frame.height
+}
+
+fn view_box(tab: BrowserTab) -> Text? { tab.attribute(css(".sketch"), "viewBox") }
+
+test "the anchor, the belayer and a ruler that reaches 40 m are in view, on a phone too" {
+  tab = open_with(each(tall_wall(), widest_roof()))
+  tab.resize(each(1280, 360), 800)
+  wait(1s)
+  for part in [css(".anchor"), css(".leader"), css(".belayer"), css(".height", text: "40 m")] {
+    expect is_in_view(tab, tab.bounding_box(part))
+  }
+
+  expect not tab.bounding_box(css(".belayer")).overlaps(tab.bounding_box("Show all"))
+  marks = tab.bounding_boxes(css(".height"))
+  for i in 1..marks.size {
+    expect marks[i].height >= 11.0 and not marks[i].overlaps(marks[i - 1])
+  }
+}
+
+test "the first example has the picture that it always had" {
+  tab = open_tab("/")
+  expect view_box(tab) == "0 -1780 1480 1880" and tab.texts(css(".height")).last() == "16 m"
+}
+
+test "the picture holds still during a drag, and makes more room when that ends" {
+  tab = open_with(sharp_roof())
+  tab.click("Shape the rock")
+  before = view_box(tab)
+  hold_and_move(tab, [(5000, 8000), (5000, 12_000), (5000, 17_500)])
+  expect view_box(tab) == before and shows_handle(tab, "Corner 4, 17.5 m up")
+  tab.pointer_up()
+  expect view_box(tab) != before
+  drag(tab, [(5000, 17_500), (5000, 20_500)])
+  expect shows_handle(tab, "Corner 4, 20.5 m up")
+  expect is_in_view(tab, tab.bounding_box(css("#corner-3")))
+}
+
+test "a bolt follows the pointer on a tall route" {
+  tab = open_with(tall_wall())
+  drag(tab, [(3030, 22_000), (3030, 35_000)])
+  expect (saved_plan(tab).bolts[1].station - 875).abs() <= 2
+}
+
+fn zoom_right_in(tab: BrowserTab) {
+  while tab.is_enabled("Zoom in") {
+    tab.click("Zoom in")
+    wait(1s)
+  }
+}
+
+// The belayer is drawn to scale, so their height on the screen shows how close the view is.
+fn belayer_height(tab: BrowserTab) -> F64 { tab.bounding_box(css(".belayer")).height }
+
+test "a tall route zooms as close as a short one, and a short one no closer afterward" {
+  tab = open_with(sharp_roof())
+  zoom_right_in(tab)
+  closest = belayer_height(tab)
+  tab.store(:local, "plan", json.encode(tall_wall()))
+  zoom_right_in(tab)
+  expect belayer_height(tab).is_near(closest, 1.0)
+  tab.store(:local, "plan", json.encode(sharp_roof()))
+  wait(1s)
+  expect belayer_height(tab).is_near(closest, 1.0)
+}
