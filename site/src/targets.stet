@@ -21,14 +21,6 @@ pub table is_for(piece: Piece, tool: Tool) -> Bool {
 // A press picks up a piece, or makes a new one and picks that up.
 pub type Target = piece(Piece) | new_bolt(Station) | new_corner(side: Size)
 
-// A bolt's numbered handle is this many pixels into the rock, where it hides no sling.
-const handle_depth = 21.0
-
-// `pixel` is how many millimeters one pixel covers.
-pub fn bolt_handle(crag: Crag, station: Station, pixel: F64) -> Vector {
-  crag.face.point_at(station) - crag.face.outward_at(station) * (handle_depth * pixel)
-}
-
 pub fn middle_of(crag: Crag, side: Size) -> Vector {
   crag.face.point_at(side * stations_per_side + stations_per_side / 2)
 }
@@ -44,25 +36,37 @@ pub fn roomy_sides(crag: Crag, pixel: F64) -> List<Size> {
   sides
 }
 
-// What a press at this place would get, if it may miss by `reach` pixels.
-pub fn target_at(crag: Crag, tool: Tool, place: Vector, pixel: F64, reach: F64) -> Target? {
-  nearest = handles(crag, tool, pixel).min_by(((_, at)) => distance(at, place))
-  if nearest is some((target, at)) and distance(at, place) <= reach * pixel { return target }
+// What a press at this place would get, if it may miss by `reach` pixels. `numbers` has the place of
+// each bolt's number, and `pixel` is how many millimeters one pixel covers.
+pub fn target_at(
+  crag: Crag,
+  numbers: [Vector],
+  tool: Tool,
+  place: Vector,
+  pixel: F64,
+  reach: F64,
+) -> Target? {
+  // On a long route, all of the belayer may be within reach of the rock, so the nearer one wins.
+  from_hands = place - position(crag, :belayer)
+  to_belayer = distance(from_hands, Vector { x: 225.0, y: -150.0 })
+  limit = min(reach * pixel, to_belayer)
+
+  nearest = handles(crag, numbers, tool, pixel).min_by(((_, at)) => distance(at, place))
+  if nearest is some((target, at)) and distance(at, place) <= limit { return target }
 
   station = crag.face.nearest_station(place)
-  is_on_face = distance(crag.face.point_at(station), place) <= reach * pixel
+  is_on_face = distance(crag.face.point_at(station), place) <= limit
   if tool == :bolts and is_on_face { return :new_bolt(station) }
 
-  from_hands = place - position(crag, :belayer)
   is_on_belayer = -200.0 < from_hands.x < 650.0 and -1100.0 < from_hands.y < 800.0
-  if is_on_belayer { :piece(:belayer) } else { none }
+  if is_on_belayer or to_belayer <= reach * pixel { :piece(:belayer) } else { none }
 }
 
-fn handles(crag: Crag, tool: Tool, pixel: F64) -> List<(Target, Vector)> {
+fn handles(crag: Crag, numbers: [Vector], tool: Tool, pixel: F64) -> List<(Target, Vector)> {
   var found = List<(Target, Vector)>()
   match tool {
-    :bolts => for bolt in crag.plan.bolts {
-      found.push((:piece(:bolt(bolt.id)), bolt_handle(crag, bolt.station, pixel)))
+    :bolts => for i, bolt in crag.plan.bolts {
+      found.push((:piece(:bolt(bolt.id)), numbers[i]))
       found.push((:piece(:bolt(bolt.id)), crag.face.point_at(bolt.station)))
     }
     :rock => {

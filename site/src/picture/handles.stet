@@ -6,24 +6,30 @@ import ../rules/vector { Vector }
 import ../targets { Piece, Target }
 import ../words
 
-pub view Bolts(crag: Crag, pixel: F64) {
-  for position, bolt in crag.plan.bolts {
-    (eye, handle) =
-      (crag.face.point_at(bolt.station), targets.bolt_handle(crag, bolt.station, pixel))
-    <g class="bolt" class.idle={editing.tool != :bolts}>
-      <polyline class="stem" points={paper.line([eye, handle])} stroke-width={pixel / 5.0}/>
+// The stems come first, so that none is drawn over a number.
+pub view Bolts(crag: Crag, numbers: [Vector], pixel: F64) {
+  <g class="bolt-marks" class.idle={editing.tool != :bolts}>
+    for position, bolt in crag.plan.bolts {
+      eye = crag.face.point_at(bolt.station)
+      <polyline
+        class="stem"
+        points={paper.line([eye, numbers[position]])}
+        stroke-width={pixel / 5.0}
+      />
       <circle class="eye" r="3.2" transform={paper.pin_to(eye, pixel)}/>
+    }
+    for position, bolt in crag.plan.bolts {
       <Handle
         piece={:bolt(bolt.id)}
-        label="Bolt {position + 1}, {words.meters(eye.y)} up"
-        at={handle}
+        label="Bolt {position + 1}, {words.meters(crag.face.point_at(bolt.station).y)} up"
+        at={numbers[position]}
         pixel={pixel}
       >
         <circle class="disc" r="10.5"/>
         <text y="4.2">{position + 1}</text>
       </Handle>
-    </g>
-  }
+    }
+  </g>
 }
 
 pub view Corners(crag: Crag, pixel: F64) {

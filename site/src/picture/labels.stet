@@ -1,7 +1,9 @@
 // Chooses which bends get a label, and where it goes.
+import ./numbers
 import ../rules/cliff { stations_per_side }
 import ../rules/crag { Crag }
 import ../rules/friction { Bend }
+import ../rules/sheet { Sheet }
 import ../rules/vector { Vector, between }
 
 // These are in pixels.
@@ -12,16 +14,24 @@ const least_degrees = 5.0
 
 pub data Label { bend: Bend, center: Vector }
 
-// A label hides no other, no corner and no rope. The costliest bends choose first, and one that
-// finds no room is left to the list beside the picture.
-pub fn place_labels(crag: Crag, bends: [Bend], pixel: F64) -> List<Label> {
+// A label is on the sheet, and is clear of the others, the bolts' numbers, the corners and the
+// rope. The costliest bends choose first, and one that finds no room is left to the list of bends.
+pub fn place_labels(
+  crag: Crag,
+  bends: [Bend],
+  sheet: Sheet,
+  bolt_numbers: [Vector],
+  pixel: F64,
+) -> List<Label> {
   landmarks = crag.face.corners + places_on_rope(bends)
   var labels = List<Label>()
   for bend in bends.sorted_by(bend => -bend.factor) {
     if bend.degrees < least_degrees { continue }
     center = places_for(crag, bend, pixel).first_where(place => {
-      not labels.any(other => overlap(place, other.center, pixel))
-        and not landmarks.any(landmark => covers(place, landmark, pixel))
+      sheet.holds(place, Vector { x: width, y: height } * (pixel / 2.0))
+        and not labels.any(other => overlap(place, other.center, pixel))
+        and not landmarks.any(landmark => covers(place, landmark, 6.0, pixel))
+        and not bolt_numbers.any(number => covers(place, number, numbers.radius, pixel))
     })
 
     labels.push(Label { bend, center: center else continue })
@@ -66,7 +76,7 @@ fn overlap(a: Vector, b: Vector, pixel: F64) -> Bool {
   (a.x - b.x).abs() < (width + 2.0) * pixel and (a.y - b.y).abs() < (height + 2.0) * pixel
 }
 
-fn covers(center: Vector, landmark: Vector, pixel: F64) -> Bool {
+fn covers(center: Vector, landmark: Vector, radius: F64, pixel: F64) -> Bool {
   gap = (center - landmark) / pixel
-  gap.x.abs() < width / 2.0 + 6.0 and gap.y.abs() < height / 2.0 + 6.0
+  gap.x.abs() < width / 2.0 + radius and gap.y.abs() < height / 2.0 + radius
 }

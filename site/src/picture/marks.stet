@@ -3,11 +3,12 @@ import ./labels { place_labels }
 import ./paper
 import ../rules/climb { Climb, Pose }
 import ../rules/crag { Crag }
+import ../rules/sheet { Sheet }
 import ../rules/vector { Vector }
 import ../words
 
-pub view BendLabels(crag: Crag, pose: Pose, pixel: F64) {
-  for i, label in place_labels(crag, pose.drag.bends, pixel) key i {
+pub view BendLabels(crag: Crag, pose: Pose, sheet: Sheet, bolt_numbers: [Vector], pixel: F64) {
+  for i, label in place_labels(crag, pose.drag.bends, sheet, bolt_numbers, pixel) key i {
     <g class="bend-label {pose.surface(label.bend).name}">
       <polyline
         points={paper.line([Vector.of(label.bend.at), label.center])}

@@ -4,6 +4,7 @@ import extra/zoomable { Zoom, Zoomable }
 import ./handles { Anchor, BelayerHandle, Bolts, Corners, Ghost }
 import ./lead_rope { LeadRope, Preview }
 import ./marks { BendLabels, EdgeRings, SharpSigns }
+import ./numbers { place_numbers }
 import ./paper
 import ./people { Belayer, Leader }
 import ./rock { Rock }
@@ -46,6 +47,7 @@ pub view Sketch() {
 // `pixel` is how many millimeters of cliff one pixel covers.
 view Canvas(sheet: Sheet, pixel: F64) {
   var pointer: Vector? = none
+  live bolt_numbers = place_numbers(session.crag, sheet, pixel)
   live hovered = if @pointer is some(place) and not editing.is_dragging {
     target_at(place, false)
   } else {
@@ -53,7 +55,8 @@ view Canvas(sheet: Sheet, pixel: F64) {
   }
 
   fn target_at(place: Vector, is_finger: Bool) -> Target? {
-    targets.target_at(session.crag, editing.tool, place, pixel, if is_finger { 22.0 } else { 13.0 })
+    reach = if is_finger { 22.0 } else { 13.0 }
+    targets.target_at(session.crag, @bolt_numbers, editing.tool, place, pixel, reach)
   }
 
   // A press that picks nothing up goes on to the frame, which pans.
@@ -93,10 +96,10 @@ view Canvas(sheet: Sheet, pixel: F64) {
     <g transform={paper.fill(sheet)}><Ground/></g>
     <Anchor at={session.crag.face.point_at(session.plan.cliff.anchor())} pixel={pixel}/>
     <Belayer at={targets.position(session.crag, :belayer)}/>
-    <Ascent pixel={pixel}/>
+    <Ascent sheet={sheet} bolt_numbers={@bolt_numbers} pixel={pixel}/>
     <SharpSigns crag={session.crag} pixel={pixel}/>
     <BelayerHandle crag={session.crag} pixel={pixel}/>
-    <Bolts crag={session.crag} pixel={pixel}/>
+    <Bolts crag={session.crag} numbers={@bolt_numbers} pixel={pixel}/>
     if editing.tool == :rock { <Corners crag={session.crag} pixel={pixel}/> }
     if @hovered is some(target) {
       <Ghost crag={session.crag} target={target} pixel={pixel}/>
@@ -104,7 +107,7 @@ view Canvas(sheet: Sheet, pixel: F64) {
   </svg>
 }
 
-view Ascent(pixel: F64) {
+view Ascent(sheet: Sheet, bolt_numbers: [Vector], pixel: F64) {
   climb = session.climb else return
   pose = leader.pose else return
 
@@ -118,6 +121,12 @@ view Ascent(pixel: F64) {
   if suggesting.preview is some(preview) {
     <Preview rope={preview.rope} present={pose.rope}/>
   } else {
-    <BendLabels crag={session.crag} pose={pose} pixel={pixel}/>
+    <BendLabels
+      crag={session.crag}
+      pose={pose}
+      sheet={sheet}
+      bolt_numbers={bolt_numbers}
+      pixel={pixel}
+    />
   }
 }

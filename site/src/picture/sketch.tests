@@ -1,6 +1,8 @@
 import json
-import test_tabs { BoundingBox, BrowserTab, css, open_tab, wait }
-import ../pages { drag, hold_and_move, open_with, saved_plan, sharp_roof, shows_handle }
+import test_tabs { BoundingBox, BrowserTab, css, open_blank_tab, open_tab, wait }
+import ../pages {
+  drag, hold_and_move, on_paper, open_with, point_at, saved_plan, sharp_roof, shows_handle,
+}
 import ../rules/fixtures { plan_of }
 import ../rules/plan { Plan }
 
@@ -59,6 +61,30 @@ test "a bolt follows the pointer on a tall route" {
   tab = open_with(tall_wall())
   drag(tab, [(3030, 22_000), (3030, 35_000)])
   expect (saved_plan(tab).bolts[1].station - 875).abs() <= 2
+}
+
+test "on a phone, a finger on a tall route's belayer drags them, and adds no bolt" {
+  tab = open_blank_tab()
+  tab.add_touch_screen()
+  tab.resize(360, 800)
+  tab.visit("/")
+  tab.store(:local, "plan", json.encode(tall_wall()))
+  (x, y) = on_paper(each(4700, 6000), 1000)
+  tab.finger_down(css(".sketch"), x, y)
+  tab.finger_move(css(".sketch"), x + 1000.0, y)
+  tab.finger_up()
+  expect saved_plan(tab).bolts == tall_wall().bolts
+  expect (saved_plan(tab).belay_x - 14_500).abs() < 200
+}
+
+test "of two bolts in one place, each is dragged by its own number" {
+  tab = open_with(plan_of([(3000, 0), (3000, 40_000)], [(500, :cm18), (500, :cm60)]))
+  id = each(0, 1)
+  tab.hover(css("#bolt-{id} text"))
+  tab.pointer_down()
+  point_at(tab, 3000, 30_000)
+  tab.pointer_up()
+  expect saved_plan(tab).bolts[0].station == 500 and saved_plan(tab).bolts[1].id == id
 }
 
 fn zoom_right_in(tab: BrowserTab) {

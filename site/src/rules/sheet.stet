@@ -2,6 +2,7 @@
 // so that most drags leave it as it was.
 import ./cliff { Cliff }
 import ./geometry { Point }
+import ./vector { Vector }
 
 // `left` is in millimeters, and `size` is in tenths of the smallest sheet.
 pub data Sheet { left: Int, size: Int }
@@ -17,6 +18,12 @@ pub fn Sheet.top(self) -> Int { @height() - 1_000 - 220 * (@size - least_size) }
 
 // How many times as large it is as the smallest.
 pub fn Sheet.scale(self) -> F64 { F64(@size) / F64(least_size) }
+
+// Whether all of a box is on the sheet, if it reaches this far each way from its center.
+pub fn Sheet.holds(self, center: Vector, reach: Vector) -> Bool {
+  F64(@left) + reach.x <= center.x <= F64(@right()) - reach.x
+    and F64(@top() - @height()) + reach.y <= center.y <= F64(@top()) - reach.y
+}
 
 pub fn Sheet.around(cliff: Cliff, belayer: Point) -> Sheet {
   // All of the route is on it, with room round it.
