@@ -1,6 +1,6 @@
 // The cliff's side profile. The rock is on the left, and its face runs from the foot to the anchor.
 import json { Json }
-import ./geometry { Point, Segment, are_apart, segments }
+import ./geometry { Point, Segment, are_apart, segments, squared_distance }
 
 pub const max_corners = 60
 
@@ -149,4 +149,8 @@ pub fn Cliff.anchor(self) -> Station { (@corners.size - 1) * stations_per_side }
 // The distance from this corner to the next, rounded down to a millimeter.
 pub fn Cliff.side_length(self, index: Size) -> Int {
   Segment { from: @corners[index].at, to: @corners[index + 1].at }.length()
+}
+
+pub fn Cliff.squared_side_length(self, index: Size) -> Int {
+  squared_distance(@corners[index].at, @corners[index + 1].at)
 }
