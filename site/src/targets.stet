@@ -36,8 +36,8 @@ pub fn roomy_sides(crag: Crag, pixel: F64) -> List<Size> {
   sides
 }
 
-// What a press at this place would get, if it may miss by `reach` pixels. `numbers` has the place of
-// each bolt's number, and `pixel` is how many millimeters one pixel covers.
+// What a press at this place would get, if it may miss by `reach` pixels. `numbers` has the place
+// of each bolt's number, and `pixel` is how many millimeters one pixel covers.
 pub fn target_at(
   crag: Crag,
   numbers: [Vector],

@@ -76,6 +76,26 @@ fn has_room_everywhere(sides: [Segment]) -> Bool {
   true
 }
 
+pub type Flaw = crossing | too_thin | needle | low_anchor | no_headwall
+
+// The first corner at which the rock so far is unsound, and why. The corners have to be in the box.
+pub fn first_flaw(corners: [Corner]) -> (Size, Flaw)? {
+  anchor = corners.size - 1
+  if corners[anchor].at.y < lowest_anchor { return (anchor, :low_anchor) }
+
+  // Side `i` ends at corner `i`, and the two after the anchor are the headwall and the top.
+  sides = segments(outline_of(corners))
+  for i in 1..sides.size {
+    if has_room_everywhere(sides[..=i]) { continue }
+    if i > anchor { return (anchor, :no_headwall) }
+    if is_needle(sides[i - 1], sides[i].to) { return (i, :needle) }
+    is_crossing = sides[..i - 1].any(side => not are_apart(side, sides[i]))
+    return (i, if is_crossing { :crossing } else { :too_thin })
+  }
+
+  none
+}
+
 // Whether the outline turns back on itself at less than about 18°, on its way to `next`.
 fn is_needle(side: Segment, next: Point) -> Bool {
   back = Segment { from: side.to, to: side.from }
@@ -84,14 +104,17 @@ fn is_needle(side: Segment, next: Point) -> Bool {
 
 // The innermost corner's x, the outermost one's, and the highest one's y.
 pub fn Cliff.bounds(self) -> (Int, Int, Int) {
-  claim every corner in @corners { result.0 <= corner.at.x <= result.1 and corner.at.y <= result.2 }
+  claim every corner in @corners {
+    result.0 <= corner.at.x <= result.1 and corner.at.y <= result.2
+  }
+
   claim any corner in @corners { corner.at.x == result.0 }
   claim any corner in @corners { corner.at.x == result.1 }
   claim any corner in @corners { corner.at.y == result.2 }
 
   (xs, ys) = (@corners.map(corner => Int(corner.at.x)), @corners.map(corner => Int(corner.at.y)))
-  (some(inner), some(outer), some(highest)) = (xs.min(), xs.max(), ys.max())
-    else panic("a cliff has no corners")
+  (some(inner), some(outer), some(highest)) =
+    (xs.min(), xs.max(), ys.max()) else panic("a cliff has no corners")
   (inner, outer, highest)
 }
 

@@ -56,8 +56,13 @@ fn Plan.unused_id(self) -> BoltId? {
 
 // The new bolt gets the shortest sling that's spare.
 pub fn Plan.add_bolt(edit self, station: Station) -> BoltId {
+  @add_bolt_with(station, Sling.all.first_where(sling => @spare(sling) > 0) else :cm18)
+}
+
+// It comes after any bolts that are already at its station.
+pub fn Plan.add_bolt_with(edit self, station: Station, sling: Sling) -> BoltId {
   id = @unused_id() else fail Refusal.too_many_bolts
-  sling = Sling.all.first_where(sling => @spare(sling) > 0) else fail Refusal.none_spare
+  if @spare(sling) <= 0 { fail Refusal.none_spare }
   @bolts.push(Bolt { id, station: min(station, @cliff.anchor()), sling })
   @bolts.sort_by(bolt => bolt.station)
   id

@@ -1,4 +1,6 @@
 // Why some measurements were refused.
+import ../cliff { Flaw }
+import ../kit { Sling }
 
 // Lines count from 1, with the blank ones.
 pub data Mistake { line: Int?, fault: Fault }
@@ -14,3 +16,14 @@ pub type Fault =
   | too_many_corners
   | too_many_bolts
   | bolt_before_foot
+  | no_cliff
+  | misplaced_foot
+  | below_ground
+  | too_high
+  | too_deep
+  | unsound(Flaw)
+  | belayer_too_far
+  | negative_distance
+  | past_next_corner(millimeters: Int)
+  | past_anchor
+  | short_of(sling: Sling, in_kit: Int)
