@@ -7,6 +7,9 @@ import ./examples { Example }
 import ./rules/climb { Climb }
 import ./rules/crag { Crag }
 import ./rules/face { Face }
+import ./rules/measurements/mistake { Mistake }
+import ./rules/measurements/reading
+import ./rules/measurements/writing
 import ./rules/plan { Plan, Refusal }
 import ./rules/sheet { Sheet }
 import ./words
@@ -67,6 +70,14 @@ pub fn open_route(take next: Plan, question: Text) -> Bool {
   dismiss_notice()
   replace_plan(next)
   true
+}
+
+// Puts the route that the text describes in this one's place, as one step.
+pub fn use_measurements(text: Str) fails Mistake {
+  next = reading.read(text, @saved.value.kit)
+
+  // The same route might only slide across the sketch, which would be a step that does nothing.
+  if writing.write(next) != writing.write(@saved.value) { replace_plan(next) }
 }
 
 // Makes a change as one step, or says why it was refused.

@@ -16,6 +16,11 @@ hgroup p { margin: 0; color: var(--muted-foreground); font-size: 0.875rem; }
 header > .alert { display: flex; flex: 1 0 100%; align-items: center; justify-content: space-between; gap: 0.75rem; order: 0; }
 .alert p { margin: 0; }
 
-@media (width < 62rem) {
+@media (width < 72rem) {
   hgroup p { display: none; }
+}
+
+/* On a tablet, the bar has to stay on one line, since the picture fills the rest of the window. */
+@media (width < 54rem) {
+  .wide-only { display: none; }
 }

@@ -3,6 +3,7 @@ import icons { Icon }
 import widgets/menus
 import widgets/toasts
 import ./help { Help }
+import ./measurements { Measurements }
 import ../examples { Example }
 import ../session
 import ../sharing
@@ -17,6 +18,7 @@ action start_from(example: Example) {
 
 pub view TopBar() {
   var shows_help = false
+  var shows_measurements = false
 
   <header>
     <hgroup>
@@ -50,6 +52,14 @@ pub view TopBar() {
           <menus.MenuItem on.click={start_from(example)}>{example.title}</menus.MenuItem>
         }
       </menus.Menu>
+      <button
+        type="button"
+        class="ghost"
+        aria-label="Measurements"
+        on.click={@shows_measurements = true}
+      >
+        <Icon name={icons.ruler}/><span class="wide-only">"Measurements"</span>
+      </button>
       <button type="button" class="ghost" aria-label="Copy link" on.click={sharing.copy_link()}>
         <Icon name={icons.link}/><span class="wide-only">"Copy link"</span>
       </button>
@@ -63,6 +73,7 @@ pub view TopBar() {
         <button type="button" class="small" on.click={session.dismiss_notice()}>"Dismiss"</button>
       </div>
     }
+    if @shows_measurements { <Measurements on.close={@shows_measurements = false}/> }
     if @shows_help { <Help on.close={@shows_help = false}/> }
   </header>
 }

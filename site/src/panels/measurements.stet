@@ -1,0 +1,95 @@
+// The route as text, to edit, copy or paste over.
+import extra/code_view { CodeField, Mark }
+import widgets/dialog
+import ../mistake_words { explanation }
+import ../rules/measurements/mistake { Mistake }
+import ../rules/measurements/writing
+import ../session
+
+// The text that was last refused, and why.
+data Rejection { text: Text, mistake: Mistake }
+
+pub view Measurements(on.close) {
+  // Another tab may change the route meanwhile, so this is what tells whether there was an edit.
+  var unedited = writing.write(session.plan)
+  var text = copy @unedited
+  var rejection: Rejection? = none
+  live marks = if @rejection is some(it) and it.text == @text { marks_for(it) } else { [] }
+
+  fn use_text() {
+    if @text != @unedited {
+      session.use_measurements(@text) catch mistake {
+        @rejection = Rejection { text: @text, mistake }
+        return
+      }
+    }
+
+    on.close()
+  }
+
+  // A stray click outside doesn't close it, since that would lose what has been typed.
+  <dialog.AlertDialog
+    class="measurements"
+    role="dialog"
+    aria-labelledby="measurements-title"
+    on.close={on.close()}
+  >
+    <h2 id="measurements-title" tabindex="-1" autofocus>"Measurements"</h2>
+    <div class="beside">
+      <div class="entry" on.keydown={leave_by_tab(event)}>
+        <CodeField
+          aria-label="The route, as text"
+          aria-describedby="measurements-mistake"
+          aria-invalid={not @marks.is_empty()}
+          value={edit @text}
+          marks={@marks}
+          indent=""
+        />
+      </div>
+      <Guide/>
+    </div>
+    <footer>
+      <div id="measurements-mistake" role="alert">
+        if @rejection is some(it) { <p class="alert danger">{explanation(it.mistake)}</p> }
+      </div>
+      <button type="button" id="measurements-close" on.click={on.close()}>"Close"</button>
+      <button type="button" id="measurements-use" class="primary" on.click={use_text()}>
+        "Use these"
+      </button>
+    </footer>
+  </dialog.AlertDialog>
+}
+
+// A CodeField keeps Tab to itself until Escape is pressed, but here that would close the dialog.
+fn leave_by_tab(event: KeyEvent) {
+  if event.key != "Tab" { return }
+  event.prevent_default()
+  Window.focus(if event.shift { "measurements-use" } else { "measurements-close" })
+}
+
+fn marks_for(rejection: Rejection) -> List<Mark> {
+  line = rejection.mistake.line else return []
+  [Mark { line, start: 0, end: rejection.text.lines()[line - 1].size }]
+}
+
+view Guide() {
+  <div class="guide">
+    <p>"Write a line for each thing, in climbing order and in meters."</p>
+    <dl>
+      <dt><code>"corner HEIGHT OUT"</code></dt>
+      <dd>
+        "Add " <code>"sharp"</code>
+        " if it is. OUT is from the foot, and negative behind it. The first is "
+        <code>"corner 0 0"</code> ", and the last is the anchor."
+      </dd>
+      <dt><code>"bolt DISTANCE SLING"</code></dt>
+      <dd>
+        "DISTANCE is along the rock from the last corner. SLING is in cm, and 18 if left out."
+      </dd>
+      <dt><code>"belayer OUT"</code></dt>
+      <dd>"It's 1.5 if left out."</dd>
+      <dt><code>"kit 12 2 3 2 1"</code></dt>
+      <dd>"How many slings of 18, 30, 60, 120 and 180 cm. If it's left out, your kit stays."</dd>
+    </dl>
+  </div>
+}

@@ -1,0 +1,191 @@
+// In these texts, a slash stands for a new line.
+import json
+import test_tabs { BrowserTab, css, open_tab, role, wait }
+import ../examples { Example }
+import ../pages { open_with, saved_plan, sharp_roof, slings }
+import ../rules/fixtures { plan_of, stalactite }
+
+with test_tabs
+
+const field = "The route, as text"
+const tall_wall = "corner 0 0 / bolt 4 / bolt 22 60 / corner 40 0"
+const slab = "corner 0 0 / bolt 5 / corner 30 -16"
+
+fn enter(tab: BrowserTab, lines: Str) {
+  tab.press_in(field, "ctrl+a")
+  if lines.is_empty() { tab.press("delete") } else { tab.paste(field, lines.replace(" / ", "\n")) }
+}
+
+fn use_lines(tab: BrowserTab, lines: Str) {
+  tab.click("Measurements")
+  enter(tab, lines)
+  tab.click("Use these")
+}
+
+fn in_field(tab: BrowserTab) -> Text { tab.value(field).replace("\n", " / ") }
+
+fn written(tab: BrowserTab) -> Text {
+  tab.click("Measurements")
+  lines = in_field(tab)
+  tab.click("Close")
+  lines
+}
+
+// These are from the ground up.
+fn drags(tab: BrowserTab) -> List<Text> { tab.texts(css(".stages .drag b")).reversed() }
+
+fn worst(tab: BrowserTab) -> List<Text> { tab.texts(css(".figure strong")) }
+fn mistake_shown(tab: BrowserTab) -> Text { tab.texts(css("dialog .alert")).join(" ") }
+
+test "a 40 m wall replaces the route, and one Undo brings that back" {
+  tab = open_tab("/")
+  use_lines(tab, tall_wall)
+  expect tab.count(css("dialog")) == 0 and drags(tab) == ["0.7 kg", "1.8 kg", "2.9 kg"]
+  expect tab.texts(css(".height")).has("40 m")
+  tab.click("Undo")
+  expect worst(tab) == ["9.0 kg"] and tab.is_disabled("Undo")
+}
+
+test "a typed roof has its sharp edge and its advice, after a reload and through a link too" {
+  tab = open_tab("/")
+  use_lines(
+    tab,
+    "corner 0 0 / bolt 3 / bolt 20 / corner 24 0 / corner 24 3 sharp / bolt 2 / corner 32 3",
+  )
+  tab.click("Copy link")
+  (_, fragment) = (tab.copied() else "").cut('#')
+  tab.reload()
+  for shown in [tab, open_tab("/#{fragment else ""}", browser: "friend")] {
+    wait(1s)
+    expect drags(shown) == ["0.6 kg", "1.7 kg", "2.9 kg", "3.4 kg"]
+    expect shown.texts(css(".sharp-report li span")) == ["At 24.0 m, first on the way to bolt 3"]
+    expect shown.texts(css(".change")) == ["Bolt 2: 18 → 180 cm"]
+    expect shown.texts(css(".result")) == ["2.8 kg"] and written(shown).contains("/ bolt 20 18 /")
+  }
+}
+
+test "a slab slides to fit, and Tufa roof's text can be pasted over it" {
+  tab = open_tab("/")
+  tufa = written(tab)
+  use_lines(tab, slab)
+  expect drags(tab) == ["0.7 kg", "2.3 kg"] and written(tab).contains("/ corner 30 -16 /")
+  use_lines(tab, tufa)
+  expect worst(tab) == ["9.0 kg"] and tab.count(css(".sharp-report li")) == 2
+}
+
+test "a kit line changes the kit, and with none the kit stays" {
+  tab = open_with(sharp_roof())
+  use_lines(tab, slab)
+  expect tab.texts(css(".kit .count")) == ["2", "0", "0", "1", "0"]
+  use_lines(tab, "{slab} / kit 30 1 2 3 4")
+  expect tab.texts(css(".kit .count")) == ["30", "1", "2", "3", "4"]
+  expect tab.is_disabled("One more 18 cm sling")
+}
+
+// Reading the second one's text would slide it, and put its belayer where they've stepped back to.
+test "text that wasn't edited, or only has more space, leaves nothing to undo" {
+  plan = each(Example.tufa_roof.plan(), plan_of(stalactite, [(1500, :cm18)], belay_x: 4950))
+  tab = open_with(plan)
+  tab.click("Measurements")
+  tab.click("Use these")
+  use_lines(tab, "{written(tab)} /  ")
+  expect tab.count(css("dialog")) == 0 and saved_plan(tab) == plan and tab.is_disabled("Undo")
+}
+
+test "text that wasn't edited doesn't undo what another tab has done meanwhile" {
+  tab = open_tab("/")
+  tab.click("Measurements")
+  tab.store(:local, "plan", json.encode(sharp_roof()))
+  tab.click("Use these")
+  expect saved_plan(tab) == sharp_roof() and tab.is_disabled("Undo")
+}
+
+test "closing changes nothing, and the text is the route's own next time" {
+  tab = open_with(sharp_roof())
+  before = written(tab)
+  tab.click("Measurements")
+  enter(tab, tall_wall)
+  if each(true, false) { tab.click("Close") } else { tab.press_in("Close", "escape") }
+
+  expect saved_plan(tab) == sharp_roof() and tab.is_disabled("Undo") and written(tab) == before
+}
+
+test "keys that are pressed in the text don't reach the route" {
+  tab = open_with(sharp_roof())
+  tab.click("120 cm on bolt 1")
+  tab.click("Measurements")
+  for key in ["backspace", "delete", "r", "ctrl+z"] { tab.press_in(field, key) }
+  tab.click("Close")
+  expect slings(tab) == ["120", "18"]
+}
+
+test "the keyboard alone gets from the text to Use these" {
+  tab = open_tab("/")
+  tab.click("Measurements")
+  tab.press("tab")
+  expect tab.is_focused(field)
+  enter(tab, tall_wall)
+  for key in ["ctrl+a", "tab", "tab"] { tab.press(key) }
+  expect in_field(tab) == tall_wall
+  tab.press("enter")
+  expect worst(tab) == ["2.9 kg"]
+}
+
+test "a mistake is explained, the text stays to be corrected, and the route is untouched" {
+  set_time_limit(120s)
+  tab = open_tab("/")
+  tab.click("Measurements")
+  for (lines, start) in [
+    ("corner 0 0 /  / corner 40.001 0", "Line 3: This corner is too high. A cliff can be 40 m"),
+    (
+      "corner 0 0 / corner 10 -5 / corner 30 15.001",
+      "Line 3: The cliff is too deep here. It can be 20 m",
+    ),
+    (
+      "corner 0 0 / bolt 2 / bolt 10.5 / corner 10 0",
+      "Line 3: This bolt is past the next corner, which is 10 m",
+    ),
+    ("corner 0 0 / bolt 2 / bolt 5 45 / corner 10 0", "Line 3: There's no such sling."),
+    ("corner 0 0 / bolt 2 / corner ten 0", "Line 3: This can't be read. A corner has"),
+    (
+      "corner 0 0 / corner 5 0 / corner 5 2 / corner 5.1 2 / corner 5.1 0 / corner 10 0",
+      "Line 4: The rock, or a gap in it, is too thin",
+    ),
+    ("", "There's no cliff."),
+    (
+      "corner 0 0 / bolt 2 180 / bolt 5 180 / corner 10 0",
+      "Line 3: This bolt needs one more 180 cm sling",
+    ),
+  ] {
+    enter(tab, lines)
+    tab.click("Use these")
+    expect mistake_shown(tab).starts_with(start) and in_field(tab) == lines
+    expect worst(tab) == ["9.0 kg"]
+      and tab.is_disabled("Undo")
+      and tab.stored(:local, "plan") is none
+  }
+
+  enter(tab, "{in_field(tab)} / kit 0 0 0 0 2")
+  tab.click("Use these")
+  expect tab.count(role(:dialog)) == 0 and slings(tab) == ["180", "180"]
+}
+
+test "on a phone, the button, the text, a mistake and Use these are all on the screen" {
+  tab = open_tab("/")
+  tab.resize(320, 600)
+  expect not tab.overflows_horizontally(css("html"))
+  use_lines(tab, "corner 0 0 / corner 9 0 / corner 9 3 / corner 5 5")
+  for part in [css("dialog .entry"), css("dialog .alert"), role(:button, "Use these")] {
+    box = tab.bounding_box(part)
+    expect box.x >= 0.0
+      and box.x + box.width <= 320.0
+      and box.y >= 0.0
+      and box.y + box.height <= 600.0
+  }
+}
+
+test "on a tablet, the top bar still takes one line" {
+  tab = open_tab("/")
+  tab.resize(each(768, 865, 1000, 1153), 700)
+  expect tab.bounding_box(css("header:has(h1)")).height < 50.0
+}
