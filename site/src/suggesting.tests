@@ -143,6 +143,19 @@ test "the examples have their usual drag and advice, with no warning" {
   expect tab.texts(css(".result")).join(" ").replace(" kg", "") == results
 }
 
+test "Long tufa line has its drag, its sharp edges and its advice" {
+  set_time_limit(120s)
+  tab = open_tab("/")
+  tab.click("Start from")
+  tab.click("Long tufa line")
+  expect slings(tab).size == 12 and tab.texts(css(".figure strong")) == ["17.6 kg"]
+  expect tab.has_text(css(".figure"), "at the anchor")
+  expect tab.texts(css(".sharp-report li span"))
+    == ["At 27.5 m, first on the way to bolt 12", "At 12.6 m, first on the way to bolt 6"]
+  expect changes(tab)[0] == "Bolt 5: 18 → 120 cm" and tab.texts(css(".result"))[0] == "11.3 kg"
+  expect tab.texts(css(".kit .count")) == ["14", "2", "3", "2", "1"]
+}
+
 test "advice for an earlier plan can't be applied" {
   tab = open_with(sharp_roof())
   expect changes(tab).size == 1 and tab.is_enabled("Apply")

@@ -4,7 +4,7 @@ import ../rules/climb { Pose }
 import ../rules/fixtures { long_plan }
 
 test "labels never overlap, and the costliest bend always has one" {
-  crag = Crag(each(Example.tufa_roof, Example.ledges, Example.cave).plan())
+  crag = Crag(each(Example.tufa_roof, Example.ledges, Example.cave, Example.long_tufa_line).plan())
   pixel = each(10.0, 25.0, 40.0)
   bends = (Pose.at(crag, crag.plan.cliff.anchor()) else panic("no rope")).drag.bends
   sheet = Sheet.around(crag.plan.cliff, crag.belayer)
