@@ -8,12 +8,18 @@ import ../rules/vector { Vector }
 import ../words
 
 pub view BendLabels(crag: Crag, pose: Pose, sheet: Sheet, bolt_numbers: [Vector], pixel: F64) {
-  for i, label in place_labels(crag, pose.drag.bends, sheet, bolt_numbers, pixel) key i {
+  live placed = place_labels(crag, pose.drag.bends, sheet, bolt_numbers, pixel)
+
+  // The lines come first, so that none is drawn over a label.
+  for i, label in @placed key i {
+    <polyline
+      class="label-line"
+      points={paper.line([Vector.of(label.bend.at), label.center])}
+      stroke-width={pixel / 10.0}
+    />
+  }
+  for i, label in @placed key i {
     <g class="bend-label {pose.surface(label.bend).name}">
-      <polyline
-        points={paper.line([Vector.of(label.bend.at), label.center])}
-        stroke-width={pixel / 10.0}
-      />
       <g transform={paper.pin_to(label.center, pixel)}>
         <rect
           x={-labels.width / 2.0}
