@@ -7,7 +7,11 @@ import ./rules/measurements/reading { max_belay_depth, max_cliff_depth }
 import ./rules/plan { max_bolts }
 
 pub fn explanation(mistake: Mistake) -> Text {
-  if mistake.line is some(line) { "Line {line}: {reason(mistake.fault)}" } else { reason(mistake.fault) }
+  if mistake.line is some(line) {
+    "Line {line}: {reason(mistake.fault)}"
+  } else {
+    reason(mistake.fault)
+  }
 }
 
 fn meters(millimeters: Int) -> Text { "{write_millimeters(millimeters)} m" }
@@ -22,7 +26,8 @@ fn reason(fault: Fault) -> Text {
     :too_many_corners => "A cliff can have at most {max_corners} corners."
     :too_many_bolts => "A route can have at most {max_bolts} bolts."
     :bolt_before_foot => "A bolt is measured from a corner, so “corner 0 0” has to come first."
-    :no_cliff => "There's no cliff. It needs “corner 0 0” for its foot, and a corner for its anchor."
+    :no_cliff =>
+      "There's no cliff. It needs “corner 0 0” for its foot, and a corner for its anchor."
     :misplaced_foot => "The first corner is the foot, so it has to be “corner 0 0”."
     :below_ground => "This corner is below the ground."
     :too_high => "This corner is too high. A cliff can be {meters(max_y)} high at most."
@@ -30,7 +35,8 @@ fn reason(fault: Fault) -> Text {
     :unsound(flaw) => trouble_with(flaw)
     :belayer_too_far => "The belayer is too far out. They can be {meters(max_belay_depth)} at most from the innermost corner."
     :negative_distance => "A bolt's distance from its corner can't be negative."
-    :past_next_corner(length) => "This bolt is past the next corner, which is {meters(length)} along the rock."
+    :past_next_corner(length) =>
+      "This bolt is past the next corner, which is {meters(length)} along the rock."
     :past_anchor => "This bolt is past the anchor. After the last corner, a bolt can only be at 0."
     :short_of(sling, in_kit) => "This bolt needs one more {sling.label()} sling than the kit has, which is {in_kit}. A kit line can give more."
   }

@@ -73,7 +73,7 @@ fn Air.link_posts(self) -> List<List<Link>> {
 
 // The path starts with `from` and ends with `to`. It's none if just one of them is in the rock.
 pub fn Air.path(self, from: Vector, to: Vector) -> List<Vector>? {
-  if @is_clear(from, to) { return [from, to] }
+  if @side_in_the_way(from, to) is none { return [from, to] }
 
   (first, last) = try @best_posts(@posts_seen_from(from), @posts_seen_from(to))
   var path: List<Vector> = [from, @posts[first].at], post = first
@@ -113,9 +113,13 @@ fn Air.best_posts(self, firsts: [Sighting], lasts: [Sighting]) -> (Size, Size)? 
 }
 
 fn Air.posts_seen_from(self, place: Vector) -> List<Sighting> {
-  var seen = List<Sighting>()
+  // The side that hid one post usually hides the next, so it's tried before all the others.
+  var seen = List<Sighting>(), hiding = 1
   for index, post in @posts {
-    if not post.faces(place) and @is_clear(place, post.at) {
+    if post.faces(place) or @is_in_the_way(hiding, place, post.at) { continue }
+    if @side_in_the_way(place, post.at) is some(side) {
+      hiding = side
+    } else {
       seen.push(Sighting { post: index, length: distance(place, post.at) })
     }
   }
@@ -128,16 +132,22 @@ fn Post.faces(self, place: Vector) -> Bool {
   (place - @at).cross(@arriving) > 1.0 and (place - @at).cross(@leaving) > 1.0
 }
 
-fn Air.is_clear(self, from: Vector, to: Vector) -> Bool {
+// A side is known by the position of its end in the boundary.
+fn Air.side_in_the_way(self, from: Vector, to: Vector) -> Int? {
   run = to - from
   var was_left = run.cross(@boundary[0] - from) > 0.0
   for i in 1..@boundary.size {
     is_left = run.cross(@boundary[i] - from) > 0.0
-    if is_left != was_left and straddles(@boundary[i - 1], @boundary[i], from, to) { return false }
+    if is_left != was_left and straddles(@boundary[i - 1], @boundary[i], from, to) { return i }
     was_left = is_left
   }
 
-  true
+  none
+}
+
+fn Air.is_in_the_way(self, side: Int, from: Vector, to: Vector) -> Bool {
+  (start, end) = (@boundary[side - 1], @boundary[side])
+  straddles(from, to, start, end) and straddles(start, end, from, to)
 }
 
 // Whether `from` and `to` are on opposite sides of the line through `a` and `b`.
