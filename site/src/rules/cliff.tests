@@ -31,7 +31,7 @@ test "the face can't cross itself, pinch, touch the ground or come to a needle" 
 
 test "a corner stays in the box, and the foot stays on the ground" {
   expect roof().with_corner_at(0, Point { x: 0, y: 700 })?.corners[0].at == Point { x: 600, y: 0 }
-  expect roof().with_corner_at(3, Point { x: 30_000, y: 45_000 })?.corners[3].at
+  expect roof().with_corner_at(3, Point { x: 25_000, y: 45_000 })?.corners[3].at
     == Point { x: 20_600, y: 40_000 }
 }
 

@@ -2,12 +2,13 @@
 // tests never round.
 import json { Json }
 
-// This leaves a wide margin round the sketch, and keeps every product below within an Int.
-pub type Coordinate = Int where -5_000 <= it <= 45_000
+// These leave a margin round the sketch, and keep every product below within an Int.
+pub type Coordinate = Int where -5_000 <= it <= 25_000
+pub type Height = Int where -5_000 <= it <= 45_000
 pub type Distance = Int where 0 <= it <= 15_000
 
 // `x` runs out from the cliff, and `y` up from the ground.
-pub data Point is Json { x: Coordinate, y: Coordinate }
+pub data Point is Json { x: Coordinate, y: Height }
 pub data Segment { from: Point, to: Point }
 
 pub fn squared_distance(a: Point, b: Point) -> Int {

@@ -8,7 +8,7 @@ pub fn Vector.of(point: Point) -> Vector { Vector { x: F64(point.x), y: F64(poin
 
 pub fn Vector.rounded(self) -> Point {
   Point {
-    x: @x.round().to_int_clamped(-5_000, 45_000),
+    x: @x.round().to_int_clamped(-5_000, 25_000),
     y: @y.round().to_int_clamped(-5_000, 45_000),
   }
 }
