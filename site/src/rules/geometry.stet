@@ -57,5 +57,14 @@ pub fn Segment.comes_within(self, distance: Distance, point: Point) -> Bool {
   squared_length = squared_distance(@from, @to)
   if @progress(point) <= 0 { return squared_distance(@from, point) <= limit }
   if @progress(point) >= squared_length { return squared_distance(@to, point) <= limit }
-  @side(point) * @side(point) <= limit * squared_length
+  squared(@side(point)) <= limit * squared_length
+}
+
+// This is the largest product here, and it only just fits in an Int.
+fn squared(n: Int) -> Int {
+  proved require -3_000_000_000 <= n <= 3_000_000_000
+  claim never panics
+  claim result == n * n
+
+  n * n
 }
