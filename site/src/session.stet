@@ -74,6 +74,10 @@ pub fn open_route(take next: Plan, question: Text) -> Bool {
 
 // Puts the route that the text describes in this one's place, as one step.
 pub fn use_measurements(text: Str) fails Mistake {
+  // Text that's refused changes nothing.
+  claim if fails { replace_plan never called }
+  claim before replace_plan(route) { reading.read(text) returned route }
+
   next = reading.read(text, @saved.value.kit)
 
   // The same route might only slide across the sketch, which would be a step that does nothing.

@@ -61,6 +61,14 @@ pub fn Plan.add_bolt(edit self, station: Station) -> BoltId {
 
 // It comes after any bolts that are already at its station.
 pub fn Plan.add_bolt_with(edit self, station: Station, sling: Sling) -> BoltId {
+  claim @cliff == old @cliff and @kit == old @kit and @belay_x == old @belay_x
+  claim if succeeds {
+    is_permutation(
+      @bolts,
+      old @bolts + [Bolt { id: result, station: min(station, @cliff.anchor()), sling }],
+    )
+  }
+
   id = @unused_id() else fail Refusal.too_many_bolts
   if @spare(sling) <= 0 { fail Refusal.none_spare }
   @bolts.push(Bolt { id, station: min(station, @cliff.anchor()), sling })

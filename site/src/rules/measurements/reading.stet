@@ -20,6 +20,17 @@ const usual_room = 2_400
 pub fn read(text: Str, kit: Kit) -> Plan fails Mistake { route_from(Notes.read(text), kit) }
 
 fn route_from(notes: Notes, kit: Kit) -> Plan fails Mistake {
+  // Nothing is trimmed or mended to make it fit.
+  claim if succeeds { has_corners(result.cliff, notes.corners) }
+  claim if succeeds {
+    result.bolts.size == notes.bolts.size and every note in notes.bolts { has_bolt(result, note) }
+  }
+
+  claim if succeeds { result.kit == (notes.kit else kit) }
+  claim if succeeds {
+    result.belay_x == max(result.cliff.corners[0].at.x + (notes.belayer?.out else 1_500), 0)
+  }
+
   (inner, outer) = extent(notes.corners)
   belayer = notes.belayer?.out else usual_belayer
   if belayer - inner > max_belay_depth {
@@ -31,7 +42,12 @@ fn route_from(notes: Notes, kit: Kit) -> Plan fails Mistake {
 
   // From anywhere behind the foot, the belayer steps back to the same place.
   var plan = Plan(cliff_from(notes.corners, foot), notes.kit else kit, max(foot + belayer, 0))
-  for note in notes.bolts {
+  spec bare = plan
+  for done, note in notes.bolts {
+    invariant plan.cliff == bare.cliff and plan.kit == bare.kit and plan.belay_x == bare.belay_x
+    invariant plan.bolts.size == done
+      and every earlier in notes.bolts[..done] { has_bolt(plan, earlier) }
+
     station = station_for(note, plan.cliff)
     _ = plan.add_bolt_with(station, note.sling) catch refusal {
       if refusal != :none_spare { panic("there are more bolts than the notes allow") }
@@ -40,6 +56,31 @@ fn route_from(notes: Notes, kit: Kit) -> Plan fails Mistake {
   }
 
   plan
+}
+
+spec fn has_corners(cliff: Cliff, notes: [CornerNote]) -> Bool {
+  cliff.corners.size == notes.size and every i, corner in cliff.corners {
+    corner.at.y == notes[i].height
+      and corner.at.x - cliff.corners[0].at.x == notes[i].out
+      and corner.is_sharp == notes[i].is_sharp
+  }
+}
+
+spec fn has_bolt(plan: Plan, note: BoltNote) -> Bool {
+  any bolt in plan.bolts {
+    bolt.sling == note.sling and is_station_of(bolt.station, note, plan.cliff)
+  }
+}
+
+// It's the nearest station, and the distance doesn't pass the next corner.
+spec fn is_station_of(station: Int, note: BoltNote, cliff: Cliff) -> Bool {
+  count = station - 1_000 * note.after
+  if note.distance == 0 { return count == 0 }
+  if note.distance < 0 or note.after + 1 >= cliff.corners.size { return false }
+  side = cliff.squared_side_length(note.after)
+  note.distance * note.distance <= 1_000_000 * side
+    and 0 <= count <= 1_000
+    and tape.is_nearest(count, note.distance, side)
 }
 
 // How far out from the foot the innermost and the outermost corners are, if they're within limits.
@@ -73,6 +114,11 @@ fn cliff_from(notes: [CornerNote], foot: Int) -> Cliff fails Mistake {
 }
 
 fn station_for(note: BoltNote, cliff: Cliff) -> Station fails Mistake {
+  require note.after < cliff.corners.size
+  claim if succeeds {
+    result <= cliff.anchor() and is_station_of(result, note, cliff)
+  }
+
   (line, start) = (note.line, note.after * stations_per_side)
   if note.distance < 0 { fail Mistake { line, fault: :negative_distance } }
   if note.distance == 0 { return start }
