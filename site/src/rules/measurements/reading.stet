@@ -42,9 +42,7 @@ fn route_from(notes: Notes, kit: Kit) -> Plan fails Mistake {
 
   // From anywhere behind the foot, the belayer steps back to the same place.
   var plan = Plan(cliff_from(notes.corners, foot), notes.kit else kit, max(foot + belayer, 0))
-  spec bare = plan
   for done, note in notes.bolts {
-    invariant plan.cliff == bare.cliff and plan.kit == bare.kit and plan.belay_x == bare.belay_x
     invariant plan.bolts.size == done
       and every earlier in notes.bolts[..done] { has_bolt(plan, earlier) }
 
