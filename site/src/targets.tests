@@ -9,8 +9,8 @@ test "one arrow key takes the belayer as far as a drag does, and never the wrong
 ) {
   var plan = random_cave(seed)
   (way, length) = (if goes_in { -1.0 } else { 1.0 }, if is_long { 500.0 } else { 100.0 })
-  plan = moved(Crag(plan), :belayer, Vector { x: -way * 20_000.0 })
-  furthest = belayer_x(moved(Crag(plan), :belayer, Vector { x: way * 20_000.0 }))
+  plan = moved(Crag(plan), :belayer, Vector { x: -way * 25_000.0 })
+  furthest = belayer_x(moved(Crag(plan), :belayer, Vector { x: way * 25_000.0 }))
   while belayer_x(plan) != furthest {
     was = belayer_x(plan)
     plan = nudged(Crag(plan), :belayer, Vector { x: way * length })
