@@ -61,7 +61,11 @@ where it is, so the next visit says so too, until a save moves it to the key "pl
 - The picture fits the route and its belayer, with room to drag them further. It's fitted again
   when a drag ends, and never during one. Whatever fits in 15.5 by 11.9 m, with the belayer up to
   13.4 m from the innermost corner, has the same scale, and any route can be zoomed as close.
-- A bolt's number moves aside if it would cover another, or be outside the picture.
+- A bolt's number moves aside if it would cover another, or be outside the picture. A bend's label
+  is left to the list of bends if there's no room for it, until the picture is zoomed. Where a press
+  is within reach of both the rock and the belayer, the nearer one gets it.
+- The drag stops counting at a billion kilograms, which a saw blade of 60 corners can reach. Such a
+  route gets no advice.
 
 ## Measurements
 
@@ -76,7 +80,7 @@ and a decimal comma reads as a point.
 | `kit` and five counts | The shortest sling first, at most once. Without it, the kit stays as it is. |
 
 - **Use these** replaces the route, as one Undo step. Closing changes nothing. Nor does using text
-  that wasn't edited, or that still describes the same route.
+  that wasn't edited, or that still describes the same route. A click outside doesn't close it.
 - Corners and the belayer go to the nearest millimeter, with a half going away from zero, and the
   limits apply to that. A bolt goes to the nearest station, or the later one on a tie. Bolts are
   sorted along the face, and two at one station keep their written order.
@@ -140,14 +144,49 @@ largest size and in low caves.
 - *Only tested.* Finding the swings, and that the rope stays in the estimated area. So that no
   contact falls between two steps is tested, against a rope laid at every station, and isn't proved.
 - *The limit.* The search usually places a rope to within a few millimeters, so an edge that's
-  right at 35 mm can be reported or not, and the test on drawn routes asks for 33 mm. In one run of
-  7,000 routes, with every edge sharp and a rope at every third station, none that close was missed.
+  right at 35 mm can be reported or not, and the test on drawn routes asks for 33 mm. In runs of
+  7,000 short routes and 2,400 long ones, with every edge sharp and a rope at every third station,
+  none that close was missed. The leader is only ever at a station, and on the longest side that the
+  sketch holds those are 45 mm apart.
 
-Nothing that the page draws or does is proved. Page tests read back its figures and drawings, and
-try dragging, touch, keys, Undo, two tabs and links.
+**The text that the page writes gives exactly that route, and refused text changes nothing.**
+
+- *Proved.* Once its lines have been read, text that's accepted gives just its corners, sharp edges
+  and kit, and puts the belayer where it says, before they step back. There are as many bolts as
+  bolt lines. For each line there's a bolt with its sling at the nearest station, and no distance
+  passes the next corner. The distance that's worked out for a station leads back to that station.
+  Using text only calls for the route to be replaced if it's accepted, and with the route it gave.
+- *Only tested.* Reading and writing the words and numbers, which uses no floats and no locale. That
+  the whole text of any route is accepted and gives that route, on drawn routes up to the largest
+  size. That a distance has the fewest decimals, and two bolts in one place keep their order. Which
+  mistake is given, and its line.
+
+It's proved that the part of the sketch which is chosen for the picture has every corner on it, with
+room round them and beyond the belayer, and is no larger than before for a route that the old 15.5 m
+sketch could hold. Nothing else that the page draws or does is proved. Page tests read back its
+figures and drawings, and try dragging, touch, keys, Undo, two tabs, links and measurements.
+
+## Speed
+
+These are from the built site in headless Chromium, on four cores with no GPU. A move is the main
+thread's time for one move of the pointer, with drawing. A bolt, the belayer and a corner were each
+dragged through 40 moves, and the range is of their medians.
+
+| Route | A move | The slowest move | All of the advice |
+|-|-|-|-|
+| Tufa roof | 12 to 14 ms | 25 ms | 0.2 s |
+| Long tufa line | 13 to 18 ms | 32 ms | 0.4 s |
+| A wavy overhang at every limit: 40 m by 20 m, 60 corners, 24 bolts, a full kit | 77 to 87 ms | 190 ms | 8 s |
+| One of the two costliest of 1,000 drawn routes, with 60 corners and 24 bolts | 150 to 175 ms | 200 ms | 8 s |
+
+The machine was shared, and at its busiest all of these were up to twice as long: Long tufa line
+then took 29 to 37 ms a move, and 82 ms at the slowest. At the limits, dragging is jerky, and the page
+stalls for up to about a second at a time while it works out the advice. Sharp edges that the rope
+passes close to make both slower.
 
 ## Stet's parts
 
-It uses the starter's look, data_table, zoomable, undo, icons, dialog, toasts, tabs, menus, tooltips
-and shortcuts. It leaves out extra/gestures, since Zoomable already pans and zooms and a handle only
-needs one pointer, and uploads, since a plan travels in a link and not in a file.
+It uses the starter's look, data_table, zoomable, code_view, undo, icons, dialog, toasts, tabs,
+menus, tooltips and shortcuts. It leaves out extra/gestures, since Zoomable already pans and zooms
+and a handle only needs one pointer, and uploads, since a plan travels in a link or as text, and not
+in a file.
