@@ -53,19 +53,43 @@ where it is, so the next visit says so too, until a save moves it to the key "pl
 - Bolts are clipped in their order along the face, so dragging one past another renumbers them.
   A bolt is clipped once it has been passed, so two in one place are clipped together.
 - Advice is found one change at a time, so it may not be the best use of the whole kit. A shorter
-  sling can lower the drag too, but a bolt only gets one in a swap. A swap is tried where the kit
-  has no spare of the longer sling, or last of all if the spare was passed over for a sharp edge.
+  sling can lower the drag too, but the search only tries one in a swap. A swap is tried where the
+  kit has no spare of the longer sling, or last of all if the spare was passed over for a sharp edge.
+  The changes that are found are then folded, as below.
 - The sketch is 40 m high and 20 m wide, with 2 m more for the belayer. It holds 60 corners and 24
   bolts, and the kit holds 30 slings of each length. A drag stops at the sketch's sides, so to use
   its whole width, drag the innermost corner in too, or type the route.
 - The picture fits the route and its belayer, with room to drag them further. It's fitted again
   when a drag ends, and never during one. Whatever fits in 15.5 by 11.9 m, with the belayer up to
   13.4 m from the innermost corner, has the same scale, and any route can be zoomed as close.
-- A bolt's number moves aside if it would cover another, or be outside the picture. A bend's label
-  is left to the list of bends if there's no room for it, until the picture is zoomed. Where a press
-  is within reach of both the rock and the belayer, the nearer one gets it.
+- A bolt's number moves aside if it would cover another or a sharp edge's warning sign, or be
+  outside the picture. A bend's label is left to the list of bends if there's no room for it, until
+  the picture is zoomed. Where a press is within reach of both the rock and the belayer, the nearer
+  one gets it.
 - The drag stops counting at a billion kilograms, which a saw blade of 60 corners can reach. Such a
   route gets no advice.
+
+## One line for each bolt
+
+The search may change a bolt's sling more than once. Its list is folded before it's shown.
+
+- A bolt's one line stands where the search first named it, and goes straight from the sling that it
+  has to the one that it ends up with. If those are the same, it has no line.
+- A swap names both of its bolts, and stays as it is if neither has another line. Otherwise each
+  bolt gets its own line, so a line that's no swap may give a shorter sling.
+- A line's drag, notes, rope and button go by the folded list, with the lines above it followed.
+- The folded list ends with the same slings as the search's, and is never longer. One that names no
+  bolt twice is unchanged.
+- **A bolt keeps its separate lines if folding them would break a rule.** Every line still has to
+  find its sling in the kit, lower the worst drag by 0.1 kg, and bring no sharp edge into a stage.
+  So after "Bolt 1: 18 → 180 cm, swapped with bolt 4", bolt 4 may still go from 18 to 60 cm: taking
+  its 180 cm off first would add drag. The other bolts are still folded.
+- Where two lines of their own would break a rule, two other ways are tried. If they're next to each
+  other and just trade slings, they become one swap. Or the bolt that gave its sling up in a swap
+  goes before the one that took it.
+- All the bolts are tried at once, then those that swaps tie together, then each swap's two, and then
+  each alone, until none of those folds. Other combinations aren't tried.
+- After a line is applied, the advice is worked out afresh, so the rest of it may differ.
 
 ## Measurements
 
