@@ -1,4 +1,4 @@
-.bolt-marks.idle { opacity: 0.45; }
+.bolt-marks.idle, .stems.idle { opacity: 0.45; }
 .stem { stroke: light-dark(#27313a, #e8edf0); }
 .eye { fill: #fff; stroke: #27313a; stroke-width: 1.5; }
 .disc { fill: light-dark(#27313a, #e8edf0); stroke: light-dark(#fff, #27313a); stroke-width: 1.5; }

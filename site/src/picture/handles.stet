@@ -6,17 +6,27 @@ import ../rules/vector { Vector }
 import ../targets { Piece, Target }
 import ../words
 
-// The stems come first, so that none is drawn over a number.
-pub view Bolts(crag: Crag, numbers: [Vector], pixel: F64) {
-  <g class="bolt-marks" class.idle={editing.tool != :bolts}>
+// The lines from the bolts to their numbers. They're apart so that they can go under the signs.
+pub view Stems(crag: Crag, numbers: [Vector], pixel: F64) {
+  <g class="stems" class.idle={editing.tool != :bolts}>
     for position, bolt in crag.plan.bolts {
-      eye = crag.face.point_at(bolt.station)
       <polyline
         class="stem"
-        points={paper.line([eye, numbers[position]])}
+        points={paper.line([crag.face.point_at(bolt.station), numbers[position]])}
         stroke-width={pixel / 5.0}
       />
-      <circle class="eye" r="3.2" transform={paper.pin_to(eye, pixel)}/>
+    }
+  </g>
+}
+
+pub view Bolts(crag: Crag, numbers: [Vector], pixel: F64) {
+  <g class="bolt-marks" class.idle={editing.tool != :bolts}>
+    for bolt in crag.plan.bolts {
+      <circle
+        class="eye"
+        r="3.2"
+        transform={paper.pin_to(crag.face.point_at(bolt.station), pixel)}
+      />
     }
     for position, bolt in crag.plan.bolts {
       <Handle

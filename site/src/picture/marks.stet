@@ -1,6 +1,7 @@
 // What's marked on the picture: the bends, and the edges that rub or are sharp.
 import ./labels { place_labels }
 import ./paper
+import ./signs { place_signs }
 import ../rules/climb { Climb, Pose }
 import ../rules/crag { Crag }
 import ../rules/sheet { Sheet }
@@ -55,17 +56,9 @@ pub view EdgeRings(climb: Climb, pose: Pose, pixel: F64) {
   }
 }
 
-// Each corner that's marked sharp has a warning sign, just inside the rock.
 pub view SharpSigns(crag: Crag, pixel: F64) {
-  for index, corner in crag.plan.cliff.corners key index {
-    if not corner.is_sharp { continue }
-    <g
-      class="sharp-sign"
-      transform={paper.pin_to(
-        Vector.of(corner.at) - crag.face.outward[index] * (22.0 * pixel),
-        pixel,
-      )}
-    >
+  for i, place in place_signs(crag, pixel) key i {
+    <g class="sharp-sign" transform={paper.pin_to(place, pixel)}>
       <polygon points="0,-8 8,6 -8,6"/>
       <text y="5">"!"</text>
     </g>

@@ -1,4 +1,5 @@
 // Chooses where each bolt's number goes, which is also the handle that it's dragged by.
+import ./signs { place_signs }
 import ../rules/crag { Crag }
 import ../rules/sheet { Sheet }
 import ../rules/vector { Vector, distance }
@@ -20,10 +21,11 @@ fn offsets_by_preference() -> List<Vector> {
     .map(((depth, angle)) => Vector { x: angle.cos(), y: angle.sin() } * depth)
 }
 
-// A number is on the sheet, and covers no other and no bolt. `pixel` is how many millimeters one
-// pixel covers.
+// A number is on the sheet, and covers no other, no bolt and no warning sign. `pixel` is how many
+// millimeters one pixel covers.
 pub fn place_numbers(crag: Crag, sheet: Sheet, pixel: F64) -> List<Vector> {
   eyes = crag.plan.bolts.map(bolt => crag.face.point_at(bolt.station))
+  warnings = place_signs(crag, pixel)
   var numbers = List<Vector>()
   for i, bolt in crag.plan.bolts {
     inward = crag.face.outward_at(bolt.station) * -pixel
@@ -32,6 +34,7 @@ pub fn place_numbers(crag: Crag, sheet: Sheet, pixel: F64) -> List<Vector> {
       sheet.holds(place, Vector { x: radius, y: radius } * pixel)
         and numbers.all(other => distance(other, place) >= 2.0 * radius * pixel)
         and eyes.all(eye => distance(eye, place) >= (radius + 3.0) * pixel)
+        and warnings.all(sign => distance(sign, place) >= (radius + signs.radius) * pixel)
     })
 
     numbers.push(eyes[i] + turned(free else offsets[0], inward))

@@ -1,7 +1,7 @@
 // The picture of the route, in a frame where it can be zoomed.
 import page
 import extra/zoomable { Zoom, Zoomable }
-import ./handles { Anchor, BelayerHandle, Bolts, Corners, Ghost }
+import ./handles { Anchor, BelayerHandle, Bolts, Corners, Ghost, Stems }
 import ./lead_rope { LeadRope, Preview }
 import ./marks { BendLabels, EdgeRings, SharpSigns }
 import ./numbers { place_numbers }
@@ -97,6 +97,7 @@ view Canvas(sheet: Sheet, pixel: F64) {
     <Anchor at={session.crag.face.point_at(session.plan.cliff.anchor())} pixel={pixel}/>
     <Belayer at={targets.position(session.crag, :belayer)}/>
     <Ascent sheet={sheet} bolt_numbers={@bolt_numbers} pixel={pixel}/>
+    <Stems crag={session.crag} numbers={@bolt_numbers} pixel={pixel}/>
     <SharpSigns crag={session.crag} pixel={pixel}/>
     <BelayerHandle crag={session.crag} pixel={pixel}/>
     <Bolts crag={session.crag} numbers={@bolt_numbers} pixel={pixel}/>

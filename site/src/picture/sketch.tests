@@ -1,10 +1,12 @@
 import json
 import test_tabs { BoundingBox, BrowserTab, css, open_blank_tab, open_tab, wait }
+import ../examples { Example }
 import ../pages {
   drag, hold_and_move, on_paper, open_with, point_at, saved_plan, sharp_roof, shows_handle,
 }
 import ../rules/fixtures { plan_of }
 import ../rules/plan { Plan }
+import ../rules/vector { Vector, distance }
 
 with test_tabs
 
@@ -37,6 +39,28 @@ test "the anchor, the belayer and a ruler that reaches 40 m are in view, on a ph
   for i in 1..marks.size {
     expect marks[i].height >= 11.0 and not marks[i].overlaps(marks[i - 1])
   }
+}
+
+fn center(box: BoundingBox) -> Vector {
+  Vector { x: box.x + box.width / 2.0, y: box.y + box.height / 2.0 }
+}
+
+test "on Long tufa line, both warning signs and all twelve numbers are whole" {
+  tab = open_with(Example.long_tufa_line.plan())
+  (width, height) = each((390, 800), (1400, 900))
+  tab.resize(width, height)
+  wait(1s)
+  (signs, discs) =
+    (tab.bounding_boxes(css(".sharp-sign polygon")), tab.bounding_boxes(css(".disc")))
+  expect signs.size == 2 and discs.size == 12 and not signs[0].overlaps(signs[1])
+  expect (signs + discs).all(box => is_in_view(tab, box))
+  for i, disc in discs {
+    expect not signs.any(sign => sign.overlaps(disc))
+    expect discs[..i].all(other => distance(center(other), center(disc)) >= 21.9)
+  }
+
+  // Bolt 11's stem passes the upper sign on a phone, so it has to be drawn first.
+  expect tab.count(css(".stems ~ .sharp-sign")) == 2
 }
 
 test "the first example has the picture that it always had" {
