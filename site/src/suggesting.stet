@@ -2,6 +2,7 @@
 import ./leader
 import ./rules/advice { Advice }
 import ./rules/climb { Pose }
+import ./rules/folding { Folding }
 import ./session
 
 // The last advice stays, faded, until there's new, so that the panel doesn't jump during a drag.
@@ -22,7 +23,9 @@ task advise {
 
   // Each pause lets the page answer the person, and start over if they've changed something.
   while found.add_suggestion() { await sleep(1ms) }
-  @advice = found
+  var folding = Folding(found)
+  while folding.advance() { await sleep(1ms) }
+  @advice = folding.advice
 }
 
 fn preview_pose() -> Pose? {

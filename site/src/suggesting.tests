@@ -133,8 +133,8 @@ test "a rise of about 350 g gets no warning" {
 test "the examples have their usual drag and advice, with no warning" {
   set_time_limit(120s)
   (example, worst, results) = each(
-    (Example.tufa_roof, "9.0 kg", "5.8 3.8 2.9 2.5 2.4 2.2 2.1 2.0"),
-    (Example.ledges, "14.6 kg", "11.3 7.9 4.2 3.1 2.8 2.6 2.3 2.1"),
+    (Example.tufa_roof, "9.0 kg", "5.8 3.8 2.9 2.5 2.3 2.0"),
+    (Example.ledges, "14.6 kg", "11.4 8.0 4.3 3.2 2.6 2.1"),
     (Example.cave, "36.5 kg", "14.2 6.5 3.5 2.9 2.8"),
   )
   tab = open_with(example.plan())
@@ -220,4 +220,95 @@ test "a step that's said to clear a sharp edge does so" {
   expect tab.count(css(".sharp-report li")) == 2
   tab.click("Apply all")
   expect tab.is_visible("Nothing touches an edge that's marked sharp.")
+}
+
+// Each line as "3: 18 → 180 (5.8)", followed by its notes.
+fn lines(tab: BrowserTab) -> List<Text> {
+  (texts, results) = (changes(tab), tab.texts(css(".result")))
+  List.filled_by(texts.size, i => {
+    change =
+      texts[i].strip_prefix(if i == 0 { "Bolt " } else { "Then bolt " }) else panic("reworded")
+    notes = tab.texts(css(".suggestions li:nth-child({i + 1}) :is(.clears, .heavier)"))
+    line = "{change.replace(" cm", "")} ({results[i].replace(" kg", "")})"
+    ([line] + notes).join(" ")
+  })
+}
+
+const tufa_roof_lines: List<Text> = [
+  "3: 18 → 180 (5.8)",
+  "1: 18 → 120 (3.8)",
+  "5: 18 → 60 (2.9)",
+  "6: 18 → 60 (2.5) Clears the sharp edge at 13.9 m",
+  "4: 18 → 30 (2.3)",
+  "2: 18 → 120 (2.0) Clears the sharp edge at 7.7 m",
+]
+
+test "Tufa roof has one line for each bolt, and Apply all leaves the slings that it always did" {
+  set_time_limit(120s)
+  tab = open_tab("/")
+  expect lines(tab) == tufa_roof_lines
+  tab.click("Apply all")
+  expect slings(tab) == ["120", "120", "180", "30", "60", "60"]
+  expect tab.texts(css(".figure strong")) == ["2.0 kg"] and lines(tab).is_empty()
+}
+
+test "a folded line's rope and button go by the folded list" {
+  set_time_limit(120s)
+  tab = open_tab("/")
+  wait(1s)
+  tab.hover(css(".suggestions li:nth-child(1) .change"))
+  expect tab.count(css(".new-sling")) == 1 and tab.count(css(".new-sling.cm180")) == 1
+  proposed = tab.attribute(css(".proposed"), "points")
+  tab.click("Apply")
+  expect slings(tab) == ["18", "18", "180", "18", "18", "18"]
+  expect tab.attribute(css(".rope"), "points") == proposed
+  tab.click("Undo")
+  wait(1s)
+
+  tab.click("Apply first 2")
+  expect slings(tab) == ["120", "18", "180", "18", "18", "18"]
+  expect tab.texts(css(".figure strong")) == ["3.8 kg"]
+  tab.click("Undo")
+  expect tab.texts(css(".figure strong")) == ["9.0 kg"] and lines(tab) == tufa_roof_lines
+}
+
+test "Long tufa line no longer hangs a sling on bolt 9 and takes it away" {
+  set_time_limit(120s)
+  expect lines(open_with(Example.long_tufa_line.plan())) == [
+    "5: 18 → 120 (11.3)", "9: 18 → 60 (9.3)", "4: 18 → 180 (7.8)", "3: 18 → 120 (6.7)",
+    "6: 18 → 30 (6.2)", "8: 18 → 60 (5.6)", "7: 18 → 60 (4.9)", "11: 18 → 30 (4.6)",
+  ]
+}
+
+test "Ledges has six lines" {
+  set_time_limit(120s)
+  expect lines(open_with(Example.ledges.plan())) == [
+    "6: 18 → 60 (11.4)", "4: 18 → 180 (8.0)", "5: 18 → 60 (4.3)", "1: 18 → 120 (3.2)",
+    "2: 18 → 120 (2.6)", "3: 18 → 60 (2.1)",
+  ]
+}
+
+test "a bolt that would get the long sling and lose it again has no line" {
+  var plan = Example.ledges.plan()
+  for i, count in [12, 0, 0, 1, 0] { plan.set_kit_count(Sling.all[i], count) }
+  expect lines(open_with(plan)) == ["1: 18 → 120 (10.5)"]
+}
+
+test "Stalactite cave names no bolt twice, and keeps its lines" {
+  set_time_limit(120s)
+  expect lines(open_with(Example.cave.plan())) == [
+    "5: 18 → 120 (14.2)", "4: 18 → 180 (6.5)", "3: 18 → 120 (3.5)", "7: 18 → 60 (2.9)",
+    "2: 18 → 60 (2.8)",
+  ]
+}
+
+test "a swap stays if neither of its bolts has another line" {
+  set_time_limit(120s)
+  var plan = Example.long_tufa_line.plan()
+  plan.set_sling(0, :cm120)
+  expect lines(open_with(plan)) == [
+    "5: 18 → 120 (11.0)", "9: 18 → 60 (9.1)", "4: 18 → 120, swapped with bolt 1 (7.8)",
+    "3: 18 → 180 (6.6)", "6: 18 → 30 (6.1)", "8: 18 → 60 (5.6)", "7: 18 → 60 (4.9)",
+    "11: 18 → 30 (4.6)",
+  ]
 }

@@ -14,6 +14,11 @@ const warning_grams = 500
 // which gets the other's in exchange.
 pub data Change { position: Size, sling: Sling, donor: Size? = none }
 
+// The positions of the bolts that its line names.
+pub fn Change.bolts(self) -> List<Size> {
+  if @donor is some(donor) { [@position, donor] } else { [@position] }
+}
+
 // `after` is the climb once this change and all the earlier ones have been made.
 pub data Suggestion { change: Change, after: Climb }
 
@@ -66,6 +71,9 @@ pub fn Advice.new(take start: Climb) -> Advice {
 pub fn Advice.climb_after(self, count: Size) -> read Climb {
   if count == 0 { @start } else { @suggestions[count - 1].after }
 }
+
+// The climb once all of them have been.
+pub fn Advice.end(self) -> read Climb { @climb_after(@suggestions.size) }
 
 // However many are followed, the route and the kit are the same, no stage touches a sharp edge that
 // it was clear of, and each has taken at least 0.1 kg off the drag.
@@ -134,9 +142,33 @@ pub proof fn no_heavier_stage_is_a_surprise(advice: Advice, index: Size, shown: 
 pub fn Advice.add_suggestion(edit self) -> Bool {
   claim identical(@start, old @start)
 
-  suggestion = best_suggestion(@climb_after(@suggestions.size)) else return false
+  suggestion = best_suggestion(@end()) else return false
   @suggestions.push(suggestion)
   true
+}
+
+// Adds this change as the next suggestion, or returns false if it would break a rule. A climb that
+// `known` has isn't worked out again.
+pub fn Advice.add_change(edit self, change: Change, known: Advice) -> Bool {
+  claim identical(@start, old @start)
+  claim @suggestions.size == old @suggestions.size + if result { 1 } else { 0 }
+
+  before = @end()
+  plan = changed(before.plan, change) else return false
+  after = known.climb_for(plan) else return false
+  if not (is_enough_gain(before, after) and adds_no_contact(before, after)) { return false }
+  @suggestions.push(Suggestion { change, after })
+  true
+}
+
+// Whether one of the suggestions leaves just this plan.
+pub fn Advice.reaches(self, plan: Plan) -> Bool { @suggestions.any(it => it.after.plan == plan) }
+
+fn Advice.climb_for(self, plan: Plan) -> Climb? {
+  claim identical(result, Climb.of(Crag(plan)))
+
+  if @suggestions.first_where(it => it.after.plan == plan) is some(found) { return found.after }
+  Climb.of(Crag(plan))
 }
 
 fn best_suggestion(before: Climb) -> Suggestion? {
@@ -147,7 +179,7 @@ fn best_suggestion(before: Climb) -> Suggestion? {
     change = untried.remove(0)
     plan = changed(before.plan, change) else continue
     after = Climb.of(Crag(plan)) else continue
-    if after.worst_grams() + least_gain_grams > before.worst_grams() { continue }
+    if not is_enough_gain(before, after) { continue }
     if adds_no_contact(before, after) { return Suggestion { change, after } }
 
     // A swap also shortens another sling, which may keep the rope clear where a spare doesn't.
@@ -157,6 +189,10 @@ fn best_suggestion(before: Climb) -> Suggestion? {
   }
 
   none
+}
+
+fn is_enough_gain(before: Climb, after: Climb) -> Bool {
+  after.worst_grams() + least_gain_grams <= before.worst_grams()
 }
 
 fn adds_no_contact(before: Climb, after: Climb) -> Bool {
@@ -169,7 +205,8 @@ fn adds_no_contact(before: Climb, after: Climb) -> Bool {
     }
 }
 
-fn changed(before: Plan, change: Change) -> Plan? {
+// This is none if the kit or the donor hasn't got the sling.
+pub fn changed(before: Plan, change: Change) -> Plan? {
   claim if result is some(after) {
     after.is_same_route(before) and is_carried_out(change, before, after)
   }

@@ -1,8 +1,8 @@
 import ./fixtures { all_sharp, high_ledge, long_plan, plan_of, random_plan, roof, wall }
 
-fn climb_of(plan: Plan) -> Climb { Climb.of(Crag(plan)) else panic("a rope couldn't be laid") }
+pub fn climb_of(plan: Plan) -> Climb { Climb.of(Crag(plan)) else panic("a rope couldn't be laid") }
 
-fn advice_for(plan: Plan) -> Advice {
+pub fn advice_for(plan: Plan) -> Advice {
   var advice = Advice(climb_of(plan))
   while advice.add_suggestion() {}
   advice
@@ -79,7 +79,7 @@ test "a swap is offered where the spare sling would put a stage on a sharp edge"
   expect changes_for(plan).first() == Change { position: 1, sling: :cm180, donor: 0 }
 }
 
-fn is_better(plan: Plan, than: Climb) -> Bool {
+pub fn is_better(plan: Plan, than: Climb) -> Bool {
   climb = climb_of(plan)
   climb.worst_grams() <= than.worst_grams() - 100
     and contacts(climb).all(contact => contacts(than).has(contact))

@@ -1,0 +1,41 @@
+// Folds the advice, so that each bolt has one line wherever the rules of a suggestion allow it. A
+// fold is followed line by line, and only takes the list's place if every line keeps those rules.
+import ./advice { Advice }
+import ./folds { Fold, folds_of }
+
+// `found` is the search's own list, and `trial` has the lines of the first untried fold that have
+// passed so far.
+pub type Folding { found: Advice, pub readonly advice: Advice, untried: List<Fold>, trial: Advice }
+  // It starts from the same climb, ends with the same slings, and is never longer.
+  claim identical(@advice.start, @found.start) and identical(@trial.start, @found.start)
+  claim @advice.end().plan == @found.end().plan
+  claim @advice.suggestions.size <= @found.suggestions.size
+  claim every fold in @untried { fold.changes.size <= @found.suggestions.size }
+
+pub fn Folding.new(found: Advice) -> Folding {
+  claim identical(result.found, found)
+
+  Folding { found, advice: found, untried: folds_of(found), trial: Advice(found.start) }
+}
+
+// Works out one more climb at most, so that the page can pause between calls. Returns false once
+// there's nothing left to try.
+pub fn Folding.advance(edit self) -> Bool {
+  claim identical(@found, old @found)
+
+  changes = copy (@untried.first() else return false).changes
+  while changes.get(@trial.suggestions.size) is some(change) {
+    if not @trial.add_change(change, known: @advice) { break }
+    if not @advice.reaches(@trial.end().plan) { return true }
+  }
+
+  if @trial.suggestions.size == changes.size and @trial.end().plan == @found.end().plan {
+    @advice = @trial
+    @untried = folds_of(@advice)
+  } else {
+    _ = @untried.remove(0)
+  }
+
+  @trial = Advice(@found.start)
+  true
+}
