@@ -31,7 +31,10 @@ pub fn Folding.advance(edit self) -> Bool {
 
   if @trial.suggestions.size == changes.size and @trial.end().plan == @found.end().plan {
     @advice = @trial
+
+    // What was refused may pass now, but it's less likely to than what's still waiting its turn.
     @untried = folds_of(@advice)
+      .sorted_by(fold => @untried.find_where(it => it.bolts == fold.bolts) else @untried.size)
   } else {
     _ = @untried.remove(0)
   }

@@ -1,7 +1,8 @@
 import ./advice { Change, advice_for, climb_of, is_better }
-import ./fixtures { random_plan }
+import ./fixtures { all_sharp, random_plan }
 import ./kit { Sling }
 import ./plan { Plan }
+import ../examples { Example }
 
 fn folded(found: Advice) -> Advice {
   var folding = Folding(found)
@@ -22,20 +23,26 @@ fn unracked(seed: Int) -> Plan {
 
 fn names(change: Change, bolt: Size) -> Bool { change.position == bolt or change.donor == bolt }
 
-// A plain model of the list with every bolt folded, whatever that does to the drag.
-fn fully_folded(found: Advice) -> List<Change> {
+// A plain model of the list with the chosen bolts folded, whatever that does to the drag.
+fn model(found: Advice, is_chosen: fn(Size) -> Bool) -> List<Change> {
   (today, start, end) = (changes_of(found), found.start.plan.bolts, found.end().plan.bolts)
   var lines = List<Change>()
   for i, change in today {
     bolts = [some(change.position), change.donor].filter_map(it => it)
-    if bolts.all(bolt => today.count(it => names(it, bolt)) == 1) {
+    if bolts.all(bolt => not is_chosen(bolt) or today.count(it => names(it, bolt)) == 1) {
       lines.push(change)
       continue
     }
 
     for bolt in bolts {
-      if today[..i].any(it => names(it, bolt)) or start[bolt].sling == end[bolt].sling { continue }
-      lines.push(Change { position: bolt, sling: end[bolt].sling })
+      if not is_chosen(bolt) {
+        lines.push(Change {
+          position: bolt,
+          sling: found.climb_after(i + 1).plan.bolts[bolt].sling,
+        })
+      } else if not today[..i].any(it => names(it, bolt)) and start[bolt].sling != end[bolt].sling {
+        lines.push(Change { position: bolt, sling: end[bolt].sling })
+      }
     }
   }
 
@@ -61,14 +68,24 @@ fn drags_by_hand(start: Plan, lines: [Change]) -> List<Int>? {
   drags
 }
 
+fn could_replace(lines: [Change], advice: Advice) -> Bool {
+  lines.size <= advice.suggestions.size and drags_by_hand(advice.start.plan, lines) is not none
+}
+
 fn expect_well_folded(plan: Plan) {
   found = advice_for(plan)
-  (advice, model) = (folded(found), fully_folded(found))
-  expect advice.end().plan == found.end().plan and advice.suggestions.size <= found.suggestions.size
-  expect drags_by_hand(plan, changes_of(advice))
-    == advice.suggestions.map(it => it.after.worst_grams())
-  if model.size <= found.suggestions.size and drags_by_hand(plan, model) is not none {
-    expect changes_of(advice) == model
+  (advice, ideal) = (folded(found), model(found, _ => true))
+  lines = changes_of(advice)
+  expect advice.end().plan == found.end().plan and lines.size <= found.suggestions.size
+  expect drags_by_hand(plan, lines) == advice.suggestions.map(it => it.after.worst_grams())
+  if could_replace(ideal, found) { expect lines == ideal }
+
+  // A bolt has one line at most, unless it can't be folded, and then it has as many as it had.
+  for bolt in 0..plan.bolts.size {
+    count = lines.count(it => names(it, bolt))
+    if count <= 1 { continue }
+    expect count == changes_of(found).count(it => names(it, bolt))
+    expect not could_replace(model(advice, it => it == bolt), advice)
   }
 }
 
@@ -80,4 +97,72 @@ test "the advice is folded as a plain model says, wherever that keeps the rules"
 test "so it is with slings already on the bolts, and few to spare" (seed: u16) {
   set_time_limit(300s)
   expect_well_folded(random_plan(seed))
+}
+
+// The lines, as in "3: 120 → 180 from 1" for a swap with bolt 1.
+fn listed(advice: Advice) -> Text {
+  lines = List.filled_by(advice.suggestions.size, i => {
+    change = advice.suggestions[i].change
+    was = advice.climb_after(i).plan.bolts[change.position].sling
+    donor = if change.donor is some(bolt) { " from {bolt + 1}" } else { "" }
+    "{change.position + 1}: {was.centimeters} → {change.sling.centimeters}{donor}"
+  })
+
+  lines.join(", ")
+}
+
+fn expect_folds(plan: Plan, from: Str, to: Str) {
+  found = advice_for(plan)
+  expect listed(found) == from and listed(folded(found)) == to
+  expect_well_folded(plan)
+}
+
+fn expect_stays(plan: Plan, lines: Str) { expect_folds(plan, from: lines, to: lines) }
+
+fn with_sling(example: Example, bolt: Size, sling: Sling) -> Plan {
+  var plan = example.plan()
+  plan.set_sling(bolt - 1, sling)
+  plan
+}
+
+test "a bolt keeps its lines if its last sling is still on another bolt at the first of them" {
+  expect_stays(
+    with_sling(:cave, 5, :cm180),
+    "4: 18 → 120, 3: 18 → 120, 7: 18 → 60, 2: 18 → 60, 3: 120 → 180 from 5",
+  )
+}
+
+test "a bolt keeps its lines if folding them would leave a line that saves under 0.1 kg" {
+  expect_stays(
+    with_sling(:tufa_roof, 3, :cm120),
+    "1: 18 → 120, 5: 18 → 60, 6: 18 → 60, 4: 18 → 30, 2: 18 → 60, 3: 120 → 180, 2: 60 → 120",
+  )
+}
+
+test "two swaps that share a bolt stay, since three bolts would need three lines" {
+  expect_stays(random_plan(3402), "5: 18 → 180 from 2, 7: 120 → 180 from 5")
+}
+
+test "a bolt keeps its lines if folding them would put a stage on a sharp edge, and others fold" {
+  expect_folds(
+    all_sharp(unracked(997)),
+    from: "9: 18 → 30, 8: 18 → 30, 9: 30 → 60, 2: 18 → 30, 3: 18 → 60, 2: 30 → 120, 3: 60 → 120, 4: 18 → 60, 2: 120 → 180",
+    to: "9: 18 → 30, 8: 18 → 30, 9: 30 → 60, 2: 18 → 180, 3: 18 → 120, 4: 18 → 60",
+  )
+}
+
+test "the two bolts of a swap fold together, where neither could alone" {
+  expect_folds(
+    with_sling(:long_tufa_line, 6, :cm180),
+    from: "5: 18 → 120, 9: 18 → 120, 3: 18 → 60, 8: 18 → 60, 7: 18 → 60, 4: 18 → 180 from 6, 6: 18 → 30, 11: 18 → 30, 3: 60 → 120 from 9",
+    to: "5: 18 → 120, 9: 18 → 60, 3: 18 → 120, 8: 18 → 60, 7: 18 → 60, 4: 18 → 180 from 6, 6: 18 → 30, 11: 18 → 30",
+  )
+}
+
+test "three bolts that a chain of swaps ties together fold as one" {
+  expect_folds(
+    random_plan(1990),
+    from: "5: 18 → 180, 2: 30 → 120, 7: 30 → 180, 3: 60 → 120, 2: 120 → 180 from 1, 3: 120 → 180 from 5, 5: 120 → 180 from 7",
+    to: "5: 18 → 180, 2: 30 → 120, 7: 30 → 120, 3: 60 → 180, 2: 120 → 180 from 1",
+  )
 }
