@@ -166,3 +166,17 @@ test "three bolts that a chain of swaps ties together fold as one" {
     to: "5: 18 → 180, 2: 30 → 120, 7: 30 → 120, 3: 60 → 180, 2: 120 → 180 from 1",
   )
 }
+
+test "a sling that's passed on through a bolt goes straight to the last one, in one swap" {
+  var plan = with_sling(:ledges, 3, :cm120)
+  for i, count in [12, 0, 0, 1, 0] { plan.set_kit_count(Sling.all[i], count) }
+  expect_folds(plan, from: "6: 18 → 120 from 3, 1: 18 → 120 from 6", to: "1: 18 → 120 from 3")
+}
+
+test "the bolt that gives up a sling goes first, if the other has to wait for it" {
+  expect_folds(
+    random_plan(289),
+    from: "4: 30 → 60 from 1, 1: 30 → 180",
+    to: "1: 60 → 180, 4: 30 → 60",
+  )
+}
