@@ -1,7 +1,7 @@
 // Folds the advice, so that each bolt has one line wherever the rules of a suggestion allow it. A
 // fold is followed line by line, and only takes the list's place if every line keeps those rules.
 import ./advice { Advice }
-import ./folds { Fold, folds_of }
+import ./folds { Fold, folds_of, names_no_bolt_twice }
 
 // `found` is the search's own list, and `trial` has the lines of the first untried fold that have
 // passed so far.
@@ -11,6 +11,8 @@ pub type Folding { found: Advice, pub readonly advice: Advice, untried: List<Fol
   claim @advice.end().plan == @found.end().plan
   claim @advice.suggestions.size <= @found.suggestions.size
   claim every fold in @untried { fold.changes.size <= @found.suggestions.size }
+  // A list with nothing to fold is unchanged.
+  claim if names_no_bolt_twice(@found) { identical(@advice, @found) and @untried.is_empty() }
 
 pub fn Folding.new(found: Advice) -> Folding {
   claim identical(result.found, found)

@@ -6,10 +6,21 @@ import ./plan { Plan }
 // The whole list as it would be with these bolts folded.
 pub data Fold { bolts: List<Size>, changes: List<Change> }
 
+pub spec fn names_no_bolt_twice(advice: Advice) -> Bool {
+  every bolt in 0..advice.start.plan.bolts.size {
+    advice.suggestions.count(it => it.change.position == bolt or it.change.donor == bolt) <= 1
+  }
+}
+
 // The folds that the kit allows and that make the list no longer, with the widest first.
 pub fn folds_of(advice: Advice) -> List<Fold> {
+  claim every fold in result { fold.changes.size <= advice.suggestions.size }
+  claim if names_no_bolt_twice(advice) { result.is_empty() }
+
+  repeated = repeated_bolts(advice)
+  if repeated.is_empty() { return [] }
   var folds = List<Fold>()
-  for bolts in groups_to_fold(advice) {
+  for bolts in groups_to_fold(advice, repeated) {
     plain = folded(advice, bolts)
     joined = with_trades_joined(advice.start.plan, plain)
     for changes in [plain, joined, folded(advice, bolts, donor_first: true)] {
@@ -24,8 +35,7 @@ pub fn folds_of(advice: Advice) -> List<Fold> {
 
 // A bolt that has passed a sling to another may only fold along with it. So of the bolts that have
 // several lines, these are all, then those that swaps tie together, each line's, and each alone.
-fn groups_to_fold(advice: Advice) -> List<List<Size>> {
-  repeated = repeated_bolts(advice)
+fn groups_to_fold(advice: Advice, repeated: List<Size>) -> List<List<Size>> {
   lines = advice.suggestions.map(it => it.change.bolts())
   var groups: List<List<Size>> = [repeated]
   for bolt in repeated { groups.push(tied_to(bolt, lines)) }
@@ -46,9 +56,12 @@ fn tied_to(bolt: Size, lines: [List<Size>]) -> List<Size> {
 }
 
 fn repeated_bolts(advice: Advice) -> List<Size> {
+  claim result.is_empty() == names_no_bolt_twice(advice)
+
   var bolts = List<Size>()
   for bolt in 0..advice.start.plan.bolts.size {
-    if advice.suggestions.count(it => it.change.bolts().has(bolt)) > 1 { bolts.push(bolt) }
+    lines = advice.suggestions.count(it => it.change.position == bolt or it.change.donor == bolt)
+    if lines > 1 { bolts.push(bolt) }
   }
 
   bolts
