@@ -1,7 +1,7 @@
 import test_tabs { BrowserTab, css, open_tab, wait }
 import ./examples { Example }
 import ./pages { open_with, saved_plan, sharp_roof, slings }
-import ./rules/fixtures { high_ledge, plan_of, with_one_long_sling }
+import ./rules/fixtures { high_ledge, plan_of, random_plan, with_one_long_sling }
 import ./rules/kit { Sling }
 import ./rules/plan { Plan }
 
@@ -311,4 +311,36 @@ test "a swap stays if neither of its bolts has another line" {
     "3: 18 → 180 (6.6)", "6: 18 → 30 (6.1)", "8: 18 → 60 (5.6)", "7: 18 → 60 (4.9)",
     "11: 18 → 30 (4.6)",
   ]
+}
+
+// Before folding, the last line took 180 cm from bolt 10, and warned of the anchor a second time.
+test "a warning goes by the folded list" {
+  set_time_limit(120s)
+  tab = open_with(random_plan(3838))
+  expect changes(tab)[2..] == [
+    "Then bolt 6: 30 → 120 cm, swapped with bolt 10",
+    "Then bolt 2: 30 → 180 cm",
+    "Then bolt 3: 30 → 180 cm",
+  ]
+  expect tab.count(css(".heavier")) == 1
+  expect tab.texts(css("li:nth-child(3) .heavier")) == ["Heavier at the anchor: 6.7 kg → 11.1 kg"]
+  tab.click("Apply first 3")
+  expect stage_drag(tab, "Anchor") == "11.1 kg"
+}
+
+// Taking 180 cm off bolt 6 before bolt 4 has it wouldn't lower the drag.
+test "in a list that's only partly folded, each line gives the drag that it promised" {
+  set_time_limit(180s)
+  var plan = Example.long_tufa_line.plan()
+  plan.set_sling(5, :cm180)
+  tab = open_with(plan)
+  expect changes(tab)[1..3] == ["Then bolt 9: 18 → 60 cm", "Then bolt 3: 18 → 120 cm"]
+  expect changes(tab)[5..7]
+    == ["Then bolt 4: 18 → 180 cm, swapped with bolt 6", "Then bolt 6: 18 → 30 cm"]
+  for i, promised in tab.texts(css(".result")) {
+    tab.click(if i == 0 { "Apply" } else { "Apply first {i + 1}" })
+    expect tab.texts(css(".figure strong")) == [promised]
+    tab.click("Undo")
+    wait(1s)
+  }
 }
