@@ -19,7 +19,8 @@ It's written in Stet, whose pages are experimental, and it has only been tried i
 - **Type it in.** **Measurements** shows the route as text, to edit, copy or paste over.
 - **Read the rope.** It turns from green to red as the pull builds, and its bends are labeled with
   what they add. **Climb**, or the slider, takes the leader up the route.
-- **Take the advice.** Each suggestion builds on those above it. Point at one to see its rope.
+- **Take the advice.** Each suggestion builds on those above it, and a bolt has one line wherever it
+  can. Point at one to see its rope.
 
 The plan is saved in the browser, and **Copy link** puts all of it in a link. A link or an example
 asks before it replaces a route of your own. If the saved route can't be read, the page opens on an
@@ -54,8 +55,8 @@ where it is, so the next visit says so too, until a save moves it to the key "pl
   A bolt is clipped once it has been passed, so two in one place are clipped together.
 - Advice is found one change at a time, so it may not be the best use of the whole kit. A shorter
   sling can lower the drag too, but the search only tries one in a swap. A swap is tried where the
-  kit has no spare of the longer sling, or last of all if the spare was passed over for a sharp edge.
-  The changes that are found are then folded, as below.
+  kit has no spare of the longer sling, or last of all if the spare was passed over for a sharp
+  edge. The changes that are found are then folded, as below.
 - The sketch is 40 m high and 20 m wide, with 2 m more for the belayer. It holds 60 corners and 24
   bolts, and the kit holds 30 slings of each length. A drag stops at the sketch's sides, so to use
   its whole width, drag the innermost corner in too, or type the route.
@@ -82,13 +83,14 @@ The search may change a bolt's sling more than once. Its list is folded before i
   bolt twice is unchanged.
 - **A bolt keeps its separate lines if folding them would break a rule.** Every line still has to
   find its sling in the kit, lower the worst drag by 0.1 kg, and bring no sharp edge into a stage.
-  So after "Bolt 1: 18 → 180 cm, swapped with bolt 4", bolt 4 may still go from 18 to 60 cm: taking
-  its 180 cm off first would add drag. The other bolts are still folded.
+  The other bolts are still folded. So with 180 cm on bolt 6 of Long tufa line, that bolt swaps with
+  bolt 4 and then gets 30 cm, since a line that only took its 180 cm off wouldn't help. This is rare
+  with short slings on the bolts and the examples' kit, and common with long ones already hung.
 - Where two lines of their own would break a rule, two other ways are tried. If they're next to each
   other and just trade slings, they become one swap. Or the bolt that gave its sling up in a swap
   goes before the one that took it.
-- All the bolts are tried at once, then those that swaps tie together, then each swap's two, and then
-  each alone, until none of those folds. Other combinations aren't tried.
+- All the bolts are tried at once, then those that swaps tie together, then each swap's two, and
+  then each alone, until none of those folds. Other combinations aren't tried.
 - After a line is applied, the advice is worked out afresh, so the rest of it may differ.
 
 ## Measurements
@@ -156,6 +158,16 @@ largest size and in low caves.
 - *Only tested.* The drag's arithmetic, and which points count as bends, against a plain model and
   cases worked by hand. That a sling which would help gets found.
 
+**Folding the advice changes its lines, and not where they lead.**
+
+- *Checked on every call.* A fold is only used if it's no longer, ends with the same slings, and
+  every line of it passes the checks of a suggestion.
+- *Proved.* Nothing gets round those checks: the folded list starts from the same route as the
+  search's, ends with the same slings and is never longer, and all that's proved above of a
+  suggestion holds for each of its lines. A list that names no bolt twice is unchanged.
+- *Only tested.* That anything is folded at all, and where its line stands. On drawn routes, the
+  list is a plain model's wherever that keeps the rules, and no bolt that's left could fold alone.
+
 **Any contact with a sharp edge is reported.**
 
 - *Proved.* The steps go from the foot to the anchor. There's one at every corner, and one just
@@ -207,6 +219,11 @@ The machine was shared, and at its busiest all of these were up to twice as long
 then took 29 to 37 ms a move, and 82 ms at the slowest. At the limits, dragging is jerky, and the page
 stalls for up to about a second at a time while it works out the advice. Sharp edges that the rope
 passes close to make both slower.
+
+The last two rows' advice was timed before it was folded. On seven other large routes, whose search
+took 2 to 14 s, folding added 0.4 to 1.4 s to five. It added 4 and 5 s to two where one bolt of a
+long list couldn't be folded, so that the rest were tried in turn. The stalls are about as long as
+they were.
 
 ## Stet's parts
 
