@@ -124,23 +124,26 @@ and a decimal comma reads as a point.
 
 The rules are in site/src/rules, which has no state and no views.
 
-The leader can be at 1,000 *stations* along each side of the profile. A *climb* lays a rope at some
-of them, its *steps*. The page draws only those, and a suggestion's rope at the leader's station.
-The proofs are about a climb that was worked out. If no rope passed the check at some step, the page
-would say so and show no figures. That this never happens is only tested, on drawn routes up to the
-largest size and in low caves.
+The leader can be at 1,000 *stations* along each side of the profile. The page lays a rope at some
+of them, the *steps*, and draws only those. A suggestion's rope is laid where the leader is shown.
+
+Two gaps apply to every rule below.
+
+- The proofs cover what's worked out, and not what's then shown or saved. So the figures and
+  warnings on the screen, the "Clears" notes, the Apply buttons, dragging, touch, keys, Undo, two
+  tabs and links are only tested.
+- It isn't proved that a rope can always be laid. If one couldn't be, the page would say so and show
+  no figures. That's tested on drawn routes up to the largest size, and in low caves.
 
 **The rope passes through the clips in order, and never through rock.**
 
-- *Checked on every call.* The search that pulls the rope taut only proposes a line, and a check
-  decides.
-- *Proved.* Whatever passes the check runs from the belayer to the leader through each clip in order,
-  and has no point of rope or sling on the rock's outline, which goes through every corner. It
-  stretches no sling, with each straight piece measured in whole millimeters. At each step it has
-  the plan's rock and belayer, and a clip for just the bolts that the leader has passed, each with
-  its own sling.
-- *Only tested.* That the line is the shortest. That the check tells air from rock where the rope
-  starts. Where on the cliff a station, the leader's harness and the belayer are put, and that the
+- *Checked on every call.* A search proposes how the taut rope lies, and a check decides.
+- *Proved.* A rope that passes the check runs from the belayer to the leader through each clip in
+  order. It's clipped to just the bolts that the leader has passed, each with its own sling. Neither
+  it nor a sling touches or crosses the outline of the route's rock. No sling is stretched, with
+  each straight piece measured in whole millimeters.
+- *Only tested.* That the rope takes the shortest way. That the check tells air from rock where the
+  rope starts. Where on the cliff the bolts, the leader and the belayer are put, and that the
   belayer's figure is clear of the rock.
 - *The limit.* In 370,000 drawn routes, of which 300,000 had tight cracks or crowded bolts, no
   stage's rope was more than about 5 mm longer than a slow search could find. Rounding to whole
@@ -149,36 +152,42 @@ largest size and in low caves.
 **Suggestions use only whole slings from the kit, and each lowers the drag.**
 
 - *Checked on every call.* The whole climb is worked out again before a change is suggested.
-- *Proved.* No plan has more slings of a length on its bolts than its kit has. A suggestion makes
-  just the change that it names, lowers the computed worst drag by at least 0.1 kg, and adds no
-  sharp edge to any stage's list, however many are followed. Its figures are those that are worked
-  out for the changed plan. It has a warning just when a stage rises by 500 g or more, with that
-  stage's own figures. Each stage ends at its own bolt, and has the drag that's computed for the
-  rope there. That rope's bends are on it, and none is measured from a stretch under 15 mm.
-- *Only tested.* The drag's arithmetic, and which points count as bends, against a plain model and
-  cases worked by hand. That a sling which would help gets found.
+- *Proved of the kit.* The bolts never have more slings of a length than the kit has.
+- *Proved of each suggestion.* It makes just the change that it names. It lowers the computed worst
+  drag by at least 0.1 kg, and its figures are those of the changed route. It adds no sharp edge to
+  any stage's list, however many suggestions are followed. It has a warning just when it makes a
+  stage 500 g heavier or more, with that stage's own figures.
+- *Proved of the drag.* A stage's drag is the one that's computed for the rope at its own bolt. Each
+  bend that's counted is on that rope, and none is measured from a stretch under 15 mm.
+- *Only tested.* That the computed drag is right, and that no bend is left out, against a plain
+  model and cases worked by hand. That a spare longer sling gets found if it would help.
+- *The limit.* A swap that would help can be missed when the kit has a spare of that sling, and the
+  page may then say that no longer sling helps. The rope may bend harder over a sharp edge that a
+  stage already lists, and nothing says so.
 
 **Folding the advice changes its lines, and not where they lead.**
 
 - *Checked on every call.* A fold is only used if it's no longer, ends with the same slings, and
   every line of it passes the checks of a suggestion.
-- *Proved.* Nothing gets round those checks: the folded list starts from the same route as the
-  search's, ends with the same slings and is never longer, and all that's proved above of a
-  suggestion holds for each of its lines. A list that names no bolt twice is unchanged.
+- *Proved.* Nothing gets round those checks. Following the whole folded list gives the same slings
+  as the unfolded one, and it's never longer. All that's proved above of a suggestion holds for each
+  of its lines. A list that names no bolt twice is unchanged.
 - *Only tested.* That anything is folded at all, and where its line stands. On drawn routes, the
   list is a plain model's wherever that keeps the rules, and no bolt that's left could fold alone.
 
-**Any contact with a sharp edge is reported.**
+**Any contact with a sharp edge is reported.** That's proved at the steps, and only tested between
+them.
 
-- *Proved.* The steps go from the foot to the anchor. There's one at every corner, and one just
-  before and just after every clip and every swing that was found, which is where the leader pulls
-  in or hangs out again in a crack. The stations between two steps span 20 cm at most, or a 200th
-  of a face that's over 40 m long. A climb lists just the sharp edges that the rope or a sling
-  touches at some step, anywhere along its length, and each stage lists just those of its own steps.
-  Wherever there's a station between two steps, each sharp edge in the area that the rope is
-  estimated to sweep there is already listed for that stage. Steps are halved until that's so.
-- *Only tested.* Finding the swings, and that the rope stays in the estimated area. So that no
-  contact falls between two steps is tested, against a rope laid at every station, and isn't proved.
+- *Proved at the steps.* A sharp edge is listed just when the rope or a sling comes within 35 mm of
+  it at some step. That holds for the whole climb, and for each stage.
+- *Proved of their spacing.* The steps go from the foot to the anchor. There's one at every corner,
+  and one just before and just after every clip and every *swing* that was found. A swing is where
+  the leader pulls in or hangs out again in a crack. The stations between two steps span 20 cm at
+  most, or a 200th of a face that's over 40 m long.
+- *Proved of extra steps.* The page estimates the area that the rope sweeps between two steps. It
+  adds steps until every sharp edge in that area is listed for the stage, or no station is skipped.
+- *Only tested.* Finding the swings, and that the rope stays in the estimated area. The tests
+  compare the lists with a rope laid at every station.
 - *The limit.* The search usually places a rope to within a few millimeters, so an edge that's
   right at 35 mm can be reported or not, and the test on drawn routes asks for 33 mm. In runs of
   7,000 short routes and 2,400 long ones, with every edge sharp and a rope at every third station,
@@ -187,20 +196,21 @@ largest size and in low caves.
 
 **The text that the page writes gives exactly that route, and refused text changes nothing.**
 
-- *Proved.* Once its lines have been read, text that's accepted gives just its corners, sharp edges
-  and kit, and puts the belayer where it says, before they step back. There are as many bolts as
-  bolt lines. For each line there's a bolt with its sling at the nearest station, and no distance
-  passes the next corner. The distance that's worked out for a station leads back to that station.
-  Using text only calls for the route to be replaced if it's accepted, and with the route it gave.
+- *Proved.* Refused text never replaces the route, and accepted text replaces it only with the route
+  that it gave. That route has just the corners, sharp edges and kit that were read, and the belayer
+  where they were put, before they step back. It has as many bolts as there are bolt lines. For each
+  line there's a bolt with its sling at the nearest station, and no distance passes the next corner.
+  The distance that's worked out for a bolt leads back to the same station.
 - *Only tested.* Reading and writing the words and numbers, which uses no floats and no locale. That
-  the whole text of any route is accepted and gives that route, on drawn routes up to the largest
-  size. That a distance has the fewest decimals, and two bolts in one place keep their order. Which
-  mistake is given, and its line.
+  good text is accepted, and that the page's own text gives back the whole route, on drawn routes up
+  to the largest size. That a distance has the fewest decimals, and two bolts in one place keep
+  their order. Which mistake is given, and its line.
 
-It's proved that the part of the sketch which is chosen for the picture has every corner on it, with
-room round them and beyond the belayer, and is no larger than before for a route that the old 15.5 m
-sketch could hold. Nothing else that the page draws or does is proved. Page tests read back its
-figures and drawings, and try dragging, touch, keys, Undo, two tabs, links and measurements.
+**The picture fits the route.**
+
+- *Proved.* The part of the sketch that's chosen for the picture holds every corner, with room round
+  them and beyond the belayer. It's the same size for all routes up to 15.5 m high whose rock is
+  within 12.5 m of the sketch's inner side, and whose belayer is within 14 m.
 
 ## Speed
 
