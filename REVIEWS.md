@@ -89,3 +89,57 @@ C:
     corner 0 0; corner 1.937 1.43; corner 5 2.384; bolt 3.79 60; bolt 5.85 180;
     corner 10.64 -0.164 sharp; bolt 2.7 30; corner 8.379 3.064; bolt 3.12 60; bolt 5.345 180;
     corner 13.988 1.033; corner 15.5 4.816 sharp; belayer 4.297; kit 3 4 3 0 2
+
+## 2027-01-09, second review, at 1163ef2
+
+Two more bugs. The code hasn't changed since the review above, so its two still stand.
+
+**Tried in the built page, in Chromium:** pinches and swipes with emulated touch, phones either way
+up, dark mode, sorted tables, a drag let go outside the picture, Undo after the focus is lost, links
+that were re-encoded or break a plan's rules, and a second tab while the first is open, frozen or
+gone back to.
+
+**Tried on the rules, built natively:** 46,700 routes in round numbers, with flat roofs and bolts on
+corners, as people would type them. Each got a rope. On 6,000 of them, with every edge sharp and a
+rope at every station, no contact under 35 mm was missing from its stage. On 3,000, no spare longer
+sling that would help was missed. On 6,700 drawn routes and edited examples, going through
+Measurements changed no drag, and each stage was within 1% of a separate sum over its rope's bends.
+
+### Bugs
+
+1. **Pinching to zoom on the rock changes the route.** On a 390 by 800 touch screen, open Tufa roof.
+   Put one finger in the open air, 80 pixels out from the ledge at 4 m, then a second on that ledge,
+   and spread them. The picture should zoom and the route stay as it was, as happens with both
+   fingers in the air. It didn't zoom. A seventh bolt was added, the worst drag went from 9.0 to
+   11.4 kg, and that was saved with no message. Undo takes it back, but not after a reload. Of 40
+   pinches centered on corners of Tufa roof and Long tufa line, with the fingers 80 pixels apart,
+   37 changed the saved route and 3 zoomed. Those include ones where the first finger lands on the
+   rock, and there a test asks that the second be ignored.
+2. **Advice says it clears "the sharp edge at 5.0 m", and the rope still rubs a sharp edge at
+   5.0 m** (small). Use route D, a tufa with a flat bottom and two sharp corners. A reader should be
+   able to tell which edge is meant, and that one is left, since the advice is copied into a
+   notebook. The report has the same line twice: "At 5.0 m, first on the way to bolt 2". The only
+   suggestion says "Clears the sharp edge at 5.0 m", and after Apply the report still has that line.
+
+### For the owner to decide
+
+- **The drag between clips can be well over the worst that's listed.** Ledges leads with 14.6 kg,
+  and the slider shows 19.5 kg on the way to the anchor. It was over a quarter higher on 19% of
+  2,900 edited examples, and 74% at most. Following all the advice never made that peak worse.
+- **The jump for a carabiner beside an edge can be had on an example.** On Stalactite cave, move
+  bolt 4's line to after `corner 8.7 4.9`. `bolt 0.342 60` gives 18.3 kg, and `bolt 0.343 60` gives
+  16.3 kg. On the routes in round numbers, moving corners by a millimeter took one stage from 2.4
+  to 0.9 kg, which is a larger share than README.md's worst.
+- **"Undo brings back what you had" can stop being true.** Edit a route, and start from an example.
+  Then open a link in a second tab. It asks nothing, both tabs show the link's route, and neither
+  can undo to yours. The arrow keys can lose it too: each repeat of a held key is one of Undo's 200
+  steps.
+- **A swipe on the picture doesn't scroll the page,** though on a phone the picture fills most of
+  the screen. One that starts on the rock's face adds a bolt.
+
+### Routes
+
+D:
+
+    corner 0 0; bolt 5.5; corner 6 0; corner 6 1; corner 5 1 sharp; corner 5 1.5 sharp; bolt 1;
+    corner 10 1.5; belayer 1.5; kit 2 0 0 1 0
