@@ -1,4 +1,5 @@
 import test_tabs { BrowserTab, css, open_tab, wait }
+import ./pages { start_from, use_lines }
 
 with test_tabs
 
@@ -34,4 +35,25 @@ test "moving the slider stops the climb" {
   tab.type("Leader's progress", "20")
   wait(2s)
   expect tab.value("Leader's progress") == "20" and tab.is_visible("Climb")
+}
+
+fn expect_climbs_from_the_ground(tab: BrowserTab) {
+  tab.click("Climb")
+  expect tab.is_visible("Pause") and tab.value("Leader's progress") == "0"
+  wait(200ms)
+  expect tab.is_visible("Pause") and tab.value("Leader's progress") != "0"
+}
+
+test "one press of Climb starts a leader whom a shorter route has left at its anchor" {
+  tab = open_tab("/")
+  start_from(tab, "Long tufa line")
+  tab.click("Bolt 11")
+  if each(true, false) {
+    start_from(tab, "Blank wall")
+  } else {
+    use_lines(tab, "corner 0 0 / bolt 4 / corner 12 0")
+  }
+
+  expect place(tab) == ["At the anchor"]
+  expect_climbs_from_the_ground(tab)
 }

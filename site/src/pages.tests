@@ -16,6 +16,25 @@ pub fn saved_plan(tab: BrowserTab) -> Plan {
   json.try_decode<Plan>(tab.stored(:local, "plan") else "") else panic("no plan is saved")
 }
 
+pub fn start_from(tab: BrowserTab, example: Str) {
+  tab.click("Start from")
+  tab.click(example)
+}
+
+pub const field = "The route, as text"
+
+// Replaces the text in Measurements. A slash stands for a new line.
+pub fn enter(tab: BrowserTab, lines: Str) {
+  tab.press_in(field, "ctrl+a")
+  if lines.is_empty() { tab.press("delete") } else { tab.paste(field, lines.replace(" / ", "\n")) }
+}
+
+pub fn use_lines(tab: BrowserTab, lines: Str) {
+  tab.click("Measurements")
+  enter(tab, lines)
+  tab.click("Use these")
+}
+
 // The slings that the list shows, from the ground up.
 pub fn slings(tab: BrowserTab) -> List<Text> {
   tab.texts(css(".slings [aria-pressed=true]")).reversed()

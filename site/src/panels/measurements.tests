@@ -2,25 +2,13 @@
 import json
 import test_tabs { BrowserTab, css, open_tab, role, wait }
 import ../examples { Example }
-import ../pages { open_with, saved_plan, sharp_roof, slings }
+import ../pages { enter, field, open_with, saved_plan, sharp_roof, slings, use_lines }
 import ../rules/fixtures { plan_of, stalactite }
 
 with test_tabs
 
-const field = "The route, as text"
 const tall_wall = "corner 0 0 / bolt 4 / bolt 22 60 / corner 40 0"
 const slab = "corner 0 0 / bolt 5 / corner 30 -16"
-
-fn enter(tab: BrowserTab, lines: Str) {
-  tab.press_in(field, "ctrl+a")
-  if lines.is_empty() { tab.press("delete") } else { tab.paste(field, lines.replace(" / ", "\n")) }
-}
-
-fn use_lines(tab: BrowserTab, lines: Str) {
-  tab.click("Measurements")
-  enter(tab, lines)
-  tab.click("Use these")
-}
 
 fn in_field(tab: BrowserTab) -> Text { tab.value(field).replace("\n", " / ") }
 
