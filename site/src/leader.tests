@@ -1,3 +1,4 @@
+import random
 import test_tabs { BrowserTab, css, open_tab, wait }
 import ./pages { start_from, use_lines }
 
@@ -56,4 +57,41 @@ test "one press of Climb starts a leader whom a shorter route has left at its an
 
   expect place(tab) == ["At the anchor"]
   expect_climbs_from_the_ground(tab)
+}
+
+// A wall with a corner every 3 m. The leader's place is kept by the side that they're on.
+fn wall_of(sides: Int) -> Text {
+  List.filled_by(sides + 1, i => "corner {3 * i} 0").join(" / ")
+}
+
+fn move_leader_or_route(tab: BrowserTab, edit rng: random.Rng) {
+  last = tab.attribute("Leader's progress", "max")?.to_int() else panic("the slider has no end")
+  match rng.below(6) {
+    0 | 1 => tab.type("Leader's progress", "{last * rng.below(5) / 4}")
+    2 => if tab.is_enabled("Undo") { tab.click("Undo") }
+    3 => {
+      tab.click("Climb")
+      wait(1s)
+      if tab.is_visible("Pause") { tab.click("Pause") }
+    }
+    else => use_lines(tab, wall_of(1 + rng.below(5)))
+  }
+}
+
+test "Climb goes by where the leader is shown, however they came there" {
+  set_time_limit(180s)
+  tab = open_tab("/")
+  var rng = random.new(each(1, 2, 3))
+  for _ in 0..10 {
+    for _ in 0..3 { move_leader_or_route(tab, edit rng) }
+    if place(tab) == ["At the anchor"] {
+      expect_climbs_from_the_ground(tab)
+    } else {
+      before = tab.value("Leader's progress")
+      tab.click("Climb")
+      expect tab.is_visible("Pause") and tab.value("Leader's progress") == before
+    }
+
+    tab.click("Pause")
+  }
 }
