@@ -18,7 +18,8 @@ It's written in Stet, whose pages are experimental, and it has only been tried i
 - **Shape the rock.** Drag corners into ledges, roofs and stalactites, and mark the sharp ones.
 - **Type it in.** **Measurements** shows the route as text, to edit, copy or paste over.
 - **Read the rope.** It turns from green to red as the pull builds, and its bends are labeled with
-  what they add. **Climb**, or the slider, takes the leader up the route.
+  what they add. **Climb**, or the slider, takes the leader up the route. If they're shown at the
+  anchor, Climb starts them from the ground.
 - **Take the advice.** Each suggestion builds on those above it, and a bolt has one line wherever it
   can. Point at one to see its rope.
 

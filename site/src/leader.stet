@@ -2,11 +2,13 @@
 import ./rules/cliff { Station }
 import ./session
 
-// While this is none, the leader is at the anchor, wherever that's moved to.
+// While this is none, the leader is at the anchor, wherever that's moved to. They're also there if
+// the route has become too short for it.
 var wanted: Station? = none
 
 pub live pose_index = session.climb?.pose_from(@wanted else session.plan.cliff.anchor()) else 0
 pub live pose = session.climb?.poses.get(@pose_index)
+live is_at_top = session.climb?.poses.get(@pose_index + 1) is none
 
 pub live stage = session.climb?.stage_of(@pose_index) else 0
 
@@ -24,8 +26,8 @@ fn show(index: Int) {
 pub action play() {
   skip if running
 
-  if @wanted is none { show(0) }
-  while @wanted is not none {
+  if @is_at_top { show(0) }
+  while not @is_at_top {
     is_clipping = session.climb?.stages.any(stage => stage.pose == @pose_index) else return
     await sleep(if is_clipping { 450ms } else { 55ms })
     show(@pose_index + 1)
