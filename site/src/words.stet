@@ -17,6 +17,16 @@ pub fn increase(factor: F64) -> Text { "+{((factor - 1.0) * 100.0).to_fixed(0)}%
 
 pub fn corner_height(cliff: Cliff, index: Size) -> Text { meters(F64(cliff.corners[index].at.y)) }
 
+// What follows "the edge at", wherever the rope is said to meet one.
+pub fn edge_name(cliff: Cliff, index: Size) -> Text { corner_height(cliff, index) }
+
+// So what's said of one sharp edge can't be taken to be about another.
+pub proof fn no_two_sharp_edges_share_a_name(cliff: Cliff, one: Size, other: Size) {
+  require one < other < cliff.corners.size
+  require cliff.corners[one].is_sharp and cliff.corners[other].is_sharp
+  claim edge_name(cliff, one) != edge_name(cliff, other)
+}
+
 // Where a stage ends.
 pub fn goal(plan: Plan, stage: Size) -> Text {
   if stage < plan.bolts.size { "Bolt {stage + 1}" } else { "Anchor" }

@@ -1,5 +1,36 @@
 import test_tabs { BrowserTab, css, open_tab, wait }
 import ./pages { use_lines }
+import ./rules/fixtures { cliff_through }
+
+// A staircase of flat ledges. Each ledge's back is up to 12 cm above or below its lip.
+fn staircase(ledges: [(u8, Bool, Bool)]) -> Cliff {
+  var points: List<(Int, Int)> = [(20_000, 0)], sharp: List<Bool> = [false]
+  for i, (tilt, is_lip_sharp, is_back_sharp) in ledges[..min(ledges.size, 25)] {
+    (x, y) = (20_000 - 700 * i, 1000 + 1010 * i)
+    points.extend([(x, y), (x - 700, y + Int(tilt) - 128)])
+    sharp.extend([is_lip_sharp, is_back_sharp])
+  }
+
+  var cliff = cliff_through(points + [(points[points.size - 1].0, 40_000)])
+  for index, is_sharp in sharp { cliff = cliff?.with_sharpness(index, is_sharp) }
+  cliff else panic("the staircase isn't sound")
+}
+
+test "an edge has its corner's number just when it's sharp and reads like another that is" (
+  ledges: List<(u8, Bool, Bool)>,
+) {
+  cliff = staircase(ledges)
+  heights = List.filled_by(cliff.corners.size, i => corner_height(cliff, i))
+  var sharp_counts = Map<Text, Int>()
+  for i, corner in cliff.corners {
+    if corner.is_sharp { sharp_counts.get_or_insert(heights[i], 0) += 1 }
+  }
+
+  for i, height in heights {
+    is_shared = cliff.corners[i].is_sharp and sharp_counts.get(height) != 1
+    expect edge_name(cliff, i) == if is_shared { "{height} (corner {i + 1})" } else { height }
+  }
+}
 
 // A tufa with a flat bottom. Its outer corner is sharp and 5 m up, and this is its inner one.
 fn open_tufa(inner_corner: Str) -> BrowserTab {

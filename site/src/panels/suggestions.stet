@@ -62,7 +62,7 @@ view Step(advice: Advice, index: Size) {
       for edge in before.sharp_edges {
         if after.sharp_edges.has(edge) { continue }
         <p class="clears">
-          "Clears the sharp edge at {words.corner_height(before.plan.cliff, edge)}"
+          "Clears the sharp edge at {words.edge_name(before.plan.cliff, edge)}"
         </p>
       }
     </div>

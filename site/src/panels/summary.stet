@@ -44,16 +44,16 @@ view SharpEdges(climb: Climb) {
 }
 
 view SharpEdge(climb: Climb, edge: Size) {
-  height = words.corner_height(climb.plan.cliff, edge)
+  name = words.edge_name(climb.plan.cliff, edge)
   first_pose = climb.poses.find_where(pose => pose.sharp_edges.has(edge)) else return
   stage = climb.stage_of(first_pose)
 
   <li>
-    <span>"At {height}, first on the way to {words.the_goal(climb.plan, stage)}"</span>
+    <span>"At {name}, first on the way to {words.the_goal(climb.plan, stage)}"</span>
     <button
       type="button"
       class="link"
-      aria-label="Show the contact at {height}"
+      aria-label="Show the contact at {name}"
       on.click={leader.go_to(first_pose)}
     >
       "Show"

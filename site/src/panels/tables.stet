@@ -122,7 +122,7 @@ fn bend_rows(climb: Climb, pose: Pose) -> List<BendRow> {
     surface = pose.surface(bend)
     place = match bend.cause {
       :clip(position) => "Clip {position + 1}"
-      :edge(index) => "{if surface == :sharp_rock { "Sharp edge" } else { "Edge" }} at {words.corner_height(climb.plan.cliff, index)}"
+      :edge(index) => "{if surface == :sharp_rock { "Sharp edge" } else { "Edge" }} at {words.edge_name(climb.plan.cliff, index)}"
     }
 
     BendRow { order: i, place, surface, degrees: bend.degrees, factor: bend.factor }
