@@ -33,6 +33,9 @@ where it is, so the next visit says so too, until a save moves it to the key "pl
 
 - An *edge* is a corner of the profile. *Contact* is the rope or a sling coming within 35 mm of it.
   A near miss isn't reported.
+- An edge is named by its height. Where the heights of two or more sharp edges read the same,
+  touched or not, each is followed by its corner's number, as in "5.0 m (corner 4)". Corners count
+  from 1 at the foot.
 - A *stage* ends where the leader pulls up rope to clip a bolt or the anchor. The drag that a
   suggestion has to lower is the worst of the stages, so another stage may get heavier.
 - If a suggestion makes any stage 500 g heavier or more, it says so, as in "Heavier at bolt 5:
@@ -194,6 +197,12 @@ them.
   7,000 short routes and 2,400 long ones, with every edge sharp and a rope at every third station,
   none that close was missed. The leader is only ever at a station, and on the longest side that the
   sketch holds those are 45 mm apart.
+
+**No two sharp edges of a route have the same name.**
+
+- *Proved.* The names that are made for any two of them differ.
+- *Only tested.* Which names have a number, and that the report, its Show buttons, the "Clears" notes
+  and the list of bends use them.
 
 **The text that the page writes gives exactly that route, and refused text changes nothing.**
 

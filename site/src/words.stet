@@ -18,7 +18,16 @@ pub fn increase(factor: F64) -> Text { "+{((factor - 1.0) * 100.0).to_fixed(0)}%
 pub fn corner_height(cliff: Cliff, index: Size) -> Text { meters(F64(cliff.corners[index].at.y)) }
 
 // What follows "the edge at", wherever the rope is said to meet one.
-pub fn edge_name(cliff: Cliff, index: Size) -> Text { corner_height(cliff, index) }
+pub fn edge_name(cliff: Cliff, index: Size) -> Text {
+  require index < cliff.corners.size
+
+  height = corner_height(cliff, index)
+  is_shared = cliff.corners[index].is_sharp and any other, corner in cliff.corners {
+    other != index and corner.is_sharp and corner_height(cliff, other) == height
+  }
+
+  if is_shared { "{height} (corner {index + 1})" } else { height }
+}
 
 // So what's said of one sharp edge can't be taken to be about another.
 pub proof fn no_two_sharp_edges_share_a_name(cliff: Cliff, one: Size, other: Size) {

@@ -81,3 +81,12 @@ test "nor do two edges at one height, if only one is sharp" with test_tabs {
   expect report(tab) == ["At 5.0 m, first on the way to bolt 2"]
   expect bends(tab)[..2] == ["Sharp edge at 5.0 m", "Edge at 5.0 m"]
 }
+
+test "the list of bends doesn't cut off a corner's number, on a phone either" with test_tabs {
+  tab = open_tufa("corner 5 1 sharp")
+  tab.resize(each(360, 1400), 800)
+  wait(1s)
+  cell = tab.bounding_boxes(css(".bends td:has(.sharp_rock)"))[0]
+  name = tab.bounding_boxes(css(".bends .sharp_rock"))[0]
+  expect name.x + name.width <= cell.x + cell.width and name.y + name.height <= cell.y + cell.height
+}

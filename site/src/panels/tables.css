@@ -4,7 +4,7 @@
 
 .sharp { position: relative; z-index: 1; margin-inline-start: 0.35rem; }
 .sharp, .sharp_rock { color: light-dark(var(--sharp), #ff9a9a); }
-.sharp_rock { font-weight: 600; }
+.sharp_rock { font-weight: 600; white-space: normal; }
 .rock { color: light-dark(#8a5200, #ffd591); }
 
 .drag { display: flex; align-items: center; justify-content: end; gap: 0.4rem; }
