@@ -98,6 +98,40 @@ test "closing changes nothing, and the text is the route's own next time" {
   expect saved_plan(tab) == sharp_roof() and tab.is_disabled("Undo") and written(tab) == before
 }
 
+const reminder = "Press Use these to keep your changes, or Close to drop them."
+
+test "Escape leaves edited text whole, to be used or dropped" {
+  tab = open_tab("/")
+  tufa = written(tab)
+  tab.click("Measurements")
+  enter(tab, tall_wall)
+  expect not tab.is_visible(reminder)
+  for _ in 0..3 { tab.press("escape") }
+  expect tab.is_visible(reminder) and in_field(tab) == tall_wall and tab.is_focused(field)
+  expect worst(tab) == ["9.0 kg"] and tab.stored(:local, "plan") is none
+
+  if each(true, false) {
+    tab.click("Use these")
+    expect drags(tab) == ["0.7 kg", "1.8 kg", "2.9 kg"]
+  } else {
+    tab.click("Close")
+    expect worst(tab) == ["9.0 kg"] and written(tab) == tufa
+  }
+}
+
+test "one Escape closes text that wasn't edited, or was typed back to what it was" {
+  tab = open_tab("/")
+  tab.click("Measurements")
+  if each(true, false) {
+    tab.press_in(field, "x")
+    tab.press_in(field, "backspace")
+  }
+
+  expect tab.count(css("dialog")) == 1
+  tab.press("escape")
+  expect tab.count(css("dialog")) == 0
+}
+
 test "keys that are pressed in the text don't reach the route" {
   tab = open_with(sharp_roof())
   tab.click("120 cm on bolt 1")
