@@ -1,5 +1,6 @@
 // In these texts, a slash stands for a new line.
 import json
+import random
 import test_tabs { BrowserTab, css, open_tab, role, wait }
 import ../examples { Example }
 import ../pages { enter, field, open_with, saved_plan, sharp_roof, slings, use_lines }
@@ -130,6 +131,35 @@ test "one Escape closes text that wasn't edited, or was typed back to what it wa
   expect tab.count(css("dialog")) == 1
   tab.press("escape")
   expect tab.count(css("dialog")) == 0
+}
+
+type Stray = escape | escape_on_a_button | tab_away | click_outside | refused_use
+
+test "nothing but its two buttons closes the dialog on edited text, or changes that text" {
+  set_time_limit(120s)
+  tab = open_tab("/")
+  tab.click("Measurements")
+  var rng = random.new(each(1, 2, 3))
+
+  // None of these is a route.
+  for lines in ["", "{in_field(tab)} / x", "corner 0 0 / bolt 4"] {
+    enter(tab, lines)
+    for _ in 0..8 {
+      match Stray.all[rng.below(Stray.all.size)] {
+        :escape => for _ in 0..=rng.below(4) { tab.press("escape") }
+        :escape_on_a_button => tab.press_in(["Close", "Use these"][rng.below(2)], "escape")
+        :tab_away => tab.press("tab")
+        :click_outside => {
+          tab.point_at(css("dialog"), -20.0, 20.0)
+          tab.pointer_down()
+          tab.pointer_up()
+        }
+        :refused_use => tab.click("Use these")
+      }
+
+      expect tab.count(css("dialog")) == 1 and in_field(tab) == lines
+    }
+  }
 }
 
 test "keys that are pressed in the text don't reach the route" {
