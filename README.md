@@ -111,6 +111,8 @@ and a decimal comma reads as a point.
 
 - **Use these** replaces the route, as one Undo step. Closing changes nothing. Nor does using text
   that wasn't edited, or that still describes the same route. A click outside doesn't close it.
+- While the text differs from what the dialog opened with, Escape leaves it open, and says "Press
+  Use these to keep your changes, or Close to drop them." Otherwise Escape closes it.
 - Corners and the belayer go to the nearest millimeter, with a half going away from zero, and the
   limits apply to that. A bolt goes to the nearest station, or the later one on a tie. Bolts are
   sorted along the face, and two at one station keep their written order.

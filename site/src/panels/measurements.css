@@ -13,6 +13,7 @@ code { white-space: nowrap; }
 footer { position: sticky; bottom: 0; flex-wrap: wrap; background: inherit; }
 [role="alert"] { flex: 1 0 100%; }
 .alert { margin: 0; }
+.alert + .alert { margin-top: 0.5rem; }
 
 @media (width < 40rem) {
   .beside { grid-template-columns: minmax(0, 1fr); }

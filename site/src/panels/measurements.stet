@@ -14,10 +14,13 @@ pub view Measurements(on.close) {
   var unedited = writing.write(session.plan)
   var text = copy @unedited
   var rejection: Rejection? = none
+  var was_kept_open = false
+  live is_edited = @text != @unedited
   live marks = if @rejection is some(it) and it.text == @text { marks_for(it) } else { [] }
 
   fn use_text() {
-    if @text != @unedited {
+    @was_kept_open = false
+    if @is_edited {
       session.use_measurements(@text) catch mistake {
         @rejection = Rejection { text: @text, mistake }
         return
@@ -27,12 +30,16 @@ pub view Measurements(on.close) {
     on.close()
   }
 
+  fn escape() {
+    if @is_edited { @was_kept_open = true } else { on.close() }
+  }
+
   // A stray click outside doesn't close it, since that would lose what has been typed.
   <dialog.AlertDialog
     class="measurements"
     role="dialog"
     aria-labelledby="measurements-title"
-    on.close={on.close()}
+    on.close={escape()}
   >
     <h2 id="measurements-title" tabindex="-1" autofocus>"Measurements"</h2>
     <div class="beside">
@@ -51,6 +58,11 @@ pub view Measurements(on.close) {
     <footer>
       <div id="measurements-mistake" role="alert">
         if @rejection is some(it) { <p class="alert danger">{explanation(it.mistake)}</p> }
+        if @was_kept_open and @is_edited {
+          <p class="alert warning">
+            "Press Use these to keep your changes, or Close to drop them."
+          </p>
+        }
       </div>
       <button type="button" id="measurements-close" on.click={on.close()}>"Close"</button>
       <button type="button" id="measurements-use" class="primary" on.click={use_text()}>
@@ -60,7 +72,7 @@ pub view Measurements(on.close) {
   </dialog.AlertDialog>
 }
 
-// A CodeField keeps Tab to itself until Escape is pressed, but here that would close the dialog.
+// A CodeField keeps Tab to itself until Escape is pressed, but here that's the dialog's key.
 fn leave_by_tab(event: KeyEvent) {
   if event.key != "Tab" { return }
   event.prevent_default()

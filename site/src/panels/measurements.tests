@@ -94,7 +94,8 @@ test "closing changes nothing, and the text is the route's own next time" {
   before = written(tab)
   tab.click("Measurements")
   enter(tab, tall_wall)
-  if each(true, false) { tab.click("Close") } else { tab.press_in("Close", "escape") }
+  if each(true, false) { tab.press_in("Close", "escape") }
+  tab.click("Close")
 
   expect saved_plan(tab) == sharp_roof() and tab.is_disabled("Undo") and written(tab) == before
 }
