@@ -184,6 +184,20 @@ test "the keyboard alone gets from the text to Use these" {
   expect worst(tab) == ["2.9 kg"]
 }
 
+test "leaving the text by Tab changes none of it, wherever the caret is" {
+  tab = open_tab("/")
+  tab.click("Measurements")
+  lines = "corner 0 0 /   bolt 4 / corner 40 15"
+  for keys in ["end", "left", "shift+left", "up", "ctrl+home", "ctrl+a"] {
+    for (key, button) in [("tab", "Close"), ("shift+tab", "Use these")] {
+      enter(tab, lines)
+      tab.press(keys)
+      tab.press(key)
+      expect in_field(tab) == lines and tab.is_focused(button)
+    }
+  }
+}
+
 test "a mistake is explained, the text stays to be corrected, and the route is untouched" {
   set_time_limit(120s)
   tab = open_tab("/")
