@@ -1,4 +1,5 @@
 // The route as text, to edit, copy or paste over.
+import browser
 import extra/code_view { CodeField, Mark }
 import widgets/dialog
 import ../mistake_words { explanation }
@@ -43,7 +44,7 @@ pub view Measurements(on.close) {
   >
     <h2 id="measurements-title" tabindex="-1" autofocus>"Measurements"</h2>
     <div class="beside">
-      <div class="entry" on.keydown={leave_by_tab(event)}>
+      <div class="entry" on.mount={element.on_keydown(event => leave_by_tab(event), capture: true)}>
         <CodeField
           aria-label="The route, as text"
           aria-describedby="measurements-mistake"
@@ -73,10 +74,12 @@ pub view Measurements(on.close) {
 }
 
 // A CodeField keeps Tab to itself until Escape is pressed, but here that's the dialog's key.
-fn leave_by_tab(event: KeyEvent) {
+// The field mustn't hear Tab at all, since with no indent to add it deletes a character.
+fn leave_by_tab(event: KeyboardEvent) {
   if event.key != "Tab" { return }
   event.prevent_default()
-  Window.focus(if event.shift { "measurements-use" } else { "measurements-close" })
+  event.stop_propagation()
+  Window.focus(if event.shift_key { "measurements-use" } else { "measurements-close" })
 }
 
 fn marks_for(rejection: Rejection) -> List<Mark> {
