@@ -1,3 +1,4 @@
+import random
 import test_tabs { BrowserTab, css, wait }
 import ../examples { Example }
 import ../pages { open_phone, saved_plan, shows_handle }
@@ -82,4 +83,64 @@ test "a second finger takes a drag back, and the first doesn't take it up again"
   expect shows_handle(tab, "Bolt 3, 7.0 m up")
   tab.click("Undo")
   expect saved_plan(tab) == Example.tufa_roof.plan() and tab.is_disabled("Undo")
+}
+
+// Half of them are on something that one finger would pick up.
+fn any_spot(tab: BrowserTab, edit rng: random.Rng) -> Vector {
+  if rng.below(2) == 0 {
+    piece: Piece = [Piece.bolt(rng.below(6)), :corner(1 + rng.below(14)), :belayer][rng.below(3)]
+    at = on_screen(tab, place_of(piece))
+    if 5.0 < at.x < 385.0 and 5.0 < at.y < 430.0 { return at }
+  }
+
+  Vector { x: 5.0 + 380.0 * rng.float(), y: 5.0 + 425.0 * rng.float() }
+}
+
+// Up to three fingers land, move and lift in any order. Two are down together at some time.
+fn touch_with_several(tab: BrowserTab, edit rng: random.Rng) {
+  var down: List<Int> = [1], has_had_two = false
+  put_down(tab, 1, any_spot(tab, edit rng))
+  while not down.is_empty() {
+    finger = 1 + rng.below(3)
+    if not down.has(finger) {
+      if has_had_two and rng.below(2) == 0 { continue }
+      put_down(tab, finger, any_spot(tab, edit rng))
+      down.push(finger)
+      has_had_two = true
+    } else if not has_had_two or rng.below(2) == 0 {
+      move(tab, finger, any_spot(tab, edit rng))
+    } else if rng.below(8) == 0 {
+      tab.cancel_touch()
+      down.clear()
+    } else {
+      tab.finger_up(finger: finger)
+      down.retain(it => it != finger)
+    }
+
+    if has_had_two { expect tab.texts(css(".figure strong")) == ["9.0 kg"] }
+  }
+}
+
+test "no touch that ever has two fingers changes the route, or what Undo and Redo do" {
+  set_time_limit(180s)
+  (seed, tool) = each((1, Tool.bolts), (2, Tool.bolts), (3, Tool.rock), (4, Tool.rock))
+  var rng = random.new(seed)
+  tab = open_phone()
+  tab.click("One more 18 cm sling")
+  tab.click("Undo")
+  tab.click(tool.title)
+  for _ in 0..8 {
+    touch_with_several(tab, edit rng)
+    expect saved_plan(tab) == Example.tufa_roof.plan()
+    expect tab.is_disabled("Undo") and tab.is_enabled("Redo")
+    if rng.below(2) == 0 and tab.is_enabled("Show all") { tab.click("Show all") }
+  }
+
+  // Afterward, one finger edits as usual.
+  if tab.is_enabled("Show all") { tab.click("Show all") }
+  wait(1s)
+  put_down(tab, 1, on_screen(tab, belayer()))
+  move(tab, 1, on_screen(tab, belayer()) + right(50.0))
+  tab.finger_up()
+  expect saved_plan(tab).belay_x > 7000 and magnification(tab) == 1.0
 }
