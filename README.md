@@ -16,6 +16,9 @@ It's written in Stet, whose pages are experimental, and it has only been tried i
 - **Place bolts.** Drag a bolt along the rock, click the face to add one, and pick its sling in the
   list. The belayer can be dragged too.
 - **Shape the rock.** Drag corners into ledges, roofs and stalactites, and mark the sharp ones.
+- **Zoom.** Two fingers on the picture zoom and pan, wherever they land and with either tool. A
+  second finger takes back whatever the first had added or moved, and no finger edits again until
+  all have lifted. So a touch that ever has two fingers on the picture never changes the route.
 - **Type it in.** **Measurements** shows the route as text, to edit, copy or paste over.
 - **Read the rope.** It turns from green to red as the pull builds, and its bends are labeled with
   what they add. **Climb**, or the slider, takes the leader up the route. If they're shown at the
@@ -250,6 +253,5 @@ they were.
 ## Stet's parts
 
 It uses the starter's look, data_table, zoomable, code_view, undo, icons, dialog, toasts, tabs,
-menus, tooltips and shortcuts. It leaves out extra/gestures, since Zoomable already pans and zooms
-and a handle only needs one pointer, and uploads, since a plan travels in a link or as text, and not
-in a file.
+menus, tooltips and shortcuts, and extra/gestures for a pinch whose first finger picked something
+up. It leaves out uploads, since a plan travels in a link or as text, and not in a file.

@@ -83,7 +83,7 @@ test "a drag is dropped if another tab changes the plan meanwhile" {
   expect saved_plan(tab) == other
 }
 
-test "a finger drags a bolt, a second one is ignored, and a canceled touch changes nothing" {
+test "a finger drags a bolt, a second one takes that back, and a canceled touch changes nothing" {
   tab = open_blank_tab()
   tab.add_touch_screen()
   tab.visit("/")
@@ -102,6 +102,11 @@ test "a finger drags a bolt, a second one is ignored, and a canceled touch chang
   tab.finger_down(css(".sketch"), other_x, other_y, finger: 2)
   tab.finger_move(css(".sketch"), other_x, other_y - 30.0, finger: 2)
   tab.finger_up(finger: 2)
+  tab.finger_move(css(".sketch"), x, lower)
+  tab.finger_up()
+  expect saved_plan(tab) == sharp_roof() and tab.is_disabled("Undo")
+
+  tab.finger_down(css(".sketch"), x, y)
   tab.finger_move(css(".sketch"), x, lower)
   tab.finger_up()
   expect shows_handle(tab, "Bolt 1, 2.0 m up") and shows_handle(tab, "Bolt 2, 6.0 m up")
