@@ -24,3 +24,8 @@ header > .alert { display: flex; flex: 1 0 100%; align-items: center; justify-co
 @media (width < 54rem) {
   .wide-only { display: none; }
 }
+
+/* A finger's buttons are larger, and only just fit across a phone. */
+@media (width < 27rem) {
+  .row { --gap: 0; margin-inline: -0.5rem; }
+}
