@@ -1,0 +1,139 @@
+#!/usr/bin/env node
+// Gives the built site its slowest known routes in Chromium, and fails if the page ever answers
+// nothing for a second. A page test can't see that, since its clock stands still during work.
+import { spawn } from "node:child_process"
+import fs from "node:fs"
+import http from "node:http"
+import os from "node:os"
+import path from "node:path"
+import { setTimeout as sleep } from "node:timers/promises"
+
+const longestStall = 1000
+
+// It has 60 corners and 24 bolts. Many changes look promising on it, and none passes.
+const routeA = `
+  corner 0 0; corner 0.6 -0.1; corner 1.3 0.8 sharp; bolt 0.14 180; corner 2 0.8 sharp;
+  corner 2.7 1.3; bolt 0.3606 30; corner 3.3 1.7 sharp; corner 4 2 sharp; bolt 0.774 60;
+  corner 4.7 2.5; corner 5.4 2.5 sharp; corner 6.1 3 sharp; bolt 0.24 30; corner 6.7 3 sharp;
+  corner 7.4 3; corner 8.1 3.8; bolt 0 60; corner 8.8 4; corner 9.4 4 sharp; bolt 0 18;
+  corner 10.1 3.9 sharp; corner 10.8 4.5; bolt 0.161 60; corner 11.5 4.9;
+  corner 12.2 4.7 sharp; corner 12.8 5.5; bolt 0.076 30; corner 13.5 5.8;
+  corner 14.2 5.7 sharp; bolt 0 60; corner 14.9 6.7 sharp; corner 15.5 7.1 sharp;
+  bolt 0.457 30; corner 16.2 7.4 sharp; corner 16.9 7.2 sharp; corner 17.6 7.8 sharp;
+  bolt 0 30; corner 18.3 8 sharp; corner 18.9 8.7; bolt 0.1414 60; corner 19.6 8.8 sharp;
+  corner 20.3 9.3; bolt 0.3536 180; corner 21 9.4; corner 21.6 9.8 sharp; bolt 0.566 60;
+  corner 22.3 9.9 sharp; corner 23 10.4 sharp; corner 23.7 10.5 sharp; bolt 0.516 120;
+  corner 24.4 11; corner 25 10.9 sharp; bolt 0.283 120; corner 25.7 11; corner 26.4 11.1;
+  corner 27.1 11.3 sharp; bolt 0 120; corner 27.7 11.9 sharp; corner 28.4 11.9 sharp;
+  bolt 0.344 60; corner 29.1 12.4 sharp; corner 29.8 12.9 sharp; corner 30.5 13.4; bolt 0 30;
+  corner 31.1 13.9 sharp; corner 31.8 14; bolt 0.1414 60; corner 32.5 14.1 sharp;
+  corner 33.2 14.8 sharp; bolt 0.216 60; corner 33.8 15.2 sharp; corner 34.5 15.1;
+  bolt 0.645 60; corner 35.2 15.5; corner 35.9 16.3 sharp; corner 36.6 16.3; bolt 0.2884 18;
+  corner 37.2 16.7 sharp; corner 37.9 17.1; bolt 0.43 30; corner 38.6 16.6 sharp;
+  corner 39.3 17.5 sharp; corner 40 17.4 sharp; belayer 1.5; kit 6 7 10 3 3
+`
+
+// With short slings and a full kit, the same rock has a long list of advice to fold.
+const unracked = routeA.replace(/(bolt \S+) \d+/g, "$1").replace(/kit.*/, "kit 30 30 30 30 30")
+
+const server = http.createServer((request, response) => {
+  const file = path.join(process.env.SITE, request.url === "/" ? "index.html" : request.url)
+  if (!fs.existsSync(file)) return response.writeHead(404).end()
+  const type = file.endsWith(".js") ? "text/javascript" : "text/html"
+  response.writeHead(200, { "content-type": type }).end(fs.readFileSync(file))
+})
+server.listen(process.env.PORT, "127.0.0.1")
+
+const profile = fs.mkdtempSync(path.join(os.tmpdir(), "stalls-"))
+const chromium = spawn(
+  process.env.CHROME_PATH ?? "chromium",
+  ["--headless", "--no-sandbox", "--remote-debugging-pipe", `--user-data-dir=${profile}`],
+  { stdio: ["ignore", "ignore", "ignore", "pipe", "pipe"] },
+)
+chromium.on("exit", () => {
+  fs.rmSync(profile, { recursive: true, force: true, maxRetries: 10 })
+  process.exit()
+})
+process.exitCode = 1
+setTimeout(() => chromium.kill(), 300_000)
+
+// Chromium's messages are JSON, and each ends in a zero byte.
+const waiting = []
+let unread = "", sessionId
+chromium.stdio[4].setEncoding("utf8").on("data", text => {
+  const messages = (unread + text).split("\0")
+  unread = messages.pop()
+  for (const { id, result } of messages.map(it => JSON.parse(it))) waiting[id]?.(result)
+})
+
+function send(method, params = {}) {
+  return new Promise(resolve => {
+    const id = waiting.push(resolve) - 1
+    chromium.stdio[3].write(JSON.stringify({ id, method, params, sessionId }) + "\0")
+  })
+}
+
+// Calls a function in the page.
+async function inPage(f, ...values) {
+  const expression = `(${f})(...${JSON.stringify(values)})`
+  const answer = await send("Runtime.evaluate", { expression, returnByValue: true })
+  if (answer?.exceptionDetails) throw new Error(answer.result.description)
+  return answer?.result.value
+}
+
+async function until(condition) {
+  while (!await inPage(condition)) await sleep(20)
+}
+
+// The click gets a task of its own, so that the browser times it.
+const click = label => inPage(label => {
+  const buttons = [...document.querySelectorAll("button")]
+  const button = buttons.find(it => (it.ariaLabel ?? it.textContent) === label)
+  setTimeout(() => button.click())
+}, label)
+
+async function useMeasurements(route) {
+  await click("Measurements")
+  await until(() => document.querySelector("textarea") !== null)
+  await inPage(() => document.querySelector("textarea").select())
+  await send("Input.insertText", { text: route.replace(/;\s*/g, "\n") })
+  await click("Use these")
+}
+
+const hasAdvice = () => document.querySelector(".suggestions")?.ariaBusy === "false"
+
+async function expectNoStall(name, step) {
+  await inPage(() => { stalls.length = 0 })
+  await step()
+  await until(() => document.querySelector(".suggestions")?.ariaBusy === "true")
+  const start = Date.now()
+  await until(hasAdvice)
+  const total = Date.now() - start
+  await sleep(200)
+  const stall = await inPage(() => Math.round(Math.max(0, ...stalls)))
+  console.log(`${name}: the advice took ${total} ms, and the longest stall was ${stall} ms`)
+  if (stall > longestStall) throw new Error("the page stalled for too long")
+}
+
+try {
+  const { targetId } = await send("Target.createTarget", { url: "about:blank" })
+  sessionId = (await send("Target.attachToTarget", { targetId, flatten: true })).sessionId
+  await send("Page.enable")
+  await send("Page.addScriptToEvaluateOnNewDocument", {
+    source: `var stalls = []
+      new PerformanceObserver(tasks => stalls.push(...tasks.getEntries().map(it => it.duration)))
+        .observe({ type: "longtask" })`,
+  })
+  await send("Page.navigate", { url: `http://127.0.0.1:${process.env.PORT}/` })
+  await until(hasAdvice)
+
+  await expectNoStall("route A", () => useMeasurements(routeA))
+  await expectNoStall("one more sling", () => click("One more 18 cm sling"))
+  await expectNoStall("a reload", () => send("Page.reload"))
+  await expectNoStall("short slings and a full kit", () => useMeasurements(unracked))
+  process.exitCode = 0
+} catch (error) {
+  console.error(error.message)
+}
+
+chromium.kill()
