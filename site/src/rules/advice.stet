@@ -141,6 +141,8 @@ pub proof fn no_heavier_stage_is_a_surprise(advice: Advice, index: Size, shown: 
 // Adds the next suggestion. Returns false if no change helps any more.
 pub fn Advice.add_suggestion(edit self) -> Bool {
   claim identical(@start, old @start)
+  // The page can't answer during a call.
+  claim Climb.of.calls.size <= 1 and Pose.at.calls.size <= 24
 
   suggestion = best_suggestion(@end()) else return false
   @suggestions.push(suggestion)

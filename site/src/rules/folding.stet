@@ -1,6 +1,7 @@
 // Folds the advice, so that each bolt has one line wherever the rules of a suggestion allow it. A
 // fold is followed line by line, and only takes the list's place if every line keeps those rules.
 import ./advice { Advice }
+import ./climb { Climb }
 import ./folds { Fold, folds_of, names_no_bolt_twice }
 
 // `found` is the search's own list, and `trial` has the lines of the first untried fold that have
@@ -24,6 +25,7 @@ pub fn Folding.new(found: Advice) -> Folding {
 // there's nothing left to try.
 pub fn Folding.advance(edit self) -> Bool {
   claim identical(@found, old @found)
+  claim Climb.of.calls.size <= 1
 
   changes = copy (@untried.first() else return false).changes
   while changes.get(@trial.suggestions.size) is some(change) {
