@@ -8,6 +8,7 @@ It's written in Stet, whose pages are experimental, and it has only been tried i
 
     stet run --watch    # serves it at http://127.0.0.1:8080, with Node 22.15 or later
     stet test           # runs the tests, most of the page's in Chromium
+    stet test --scripts # also times the built page on two routes at the limits
     stet prove          # proves the claims
     stet release        # writes the site to site/dist
 
@@ -184,6 +185,14 @@ Two gaps apply to every rule below.
 - *Only tested.* That anything is folded at all, and where its line stands. On drawn routes, the
   list is a plain model's wherever that keeps the rules, and no bolt that's left could fold alone.
 
+**The page answers within about a second while it works out the advice.** It starts over if the
+route changes.
+
+- *Proved.* One step of the search or of folding works out one whole climb at most, and a step of
+  the search makes 24 quick estimates at most.
+- *Only tested.* That the page pauses between steps and starts over, and how long a step takes. The
+  times are under Speed.
+
 **Any contact with a sharp edge is reported.** That's proved at the steps, and only tested between
 them.
 
@@ -233,22 +242,29 @@ These are from the built site in headless Chromium, on four cores with no GPU. A
 thread's time for one move of the pointer, with drawing. A bolt, the belayer and a corner were each
 dragged through 40 moves, and the range is of their medians.
 
-| Route | A move | The slowest move | All of the advice |
-|-|-|-|-|
-| Tufa roof | 12 to 14 ms | 25 ms | 0.2 s |
-| Long tufa line | 13 to 18 ms | 32 ms | 0.4 s |
-| A wavy overhang at every limit: 40 m by 20 m, 60 corners, 24 bolts, a full kit | 77 to 87 ms | 190 ms | 8 s |
-| One of the two costliest of 1,000 drawn routes, with 60 corners and 24 bolts | 150 to 175 ms | 200 ms | 8 s |
+| Route | A move | The slowest move |
+|-|-|-|
+| Tufa roof | 12 to 14 ms | 25 ms |
+| Long tufa line | 13 to 18 ms | 32 ms |
+| A wavy overhang at every limit: 40 m by 20 m, 60 corners, 24 bolts, a full kit | 77 to 87 ms | 190 ms |
+| One of the two costliest of 1,000 drawn routes, with 60 corners and 24 bolts | 150 to 175 ms | 200 ms |
 
 The machine was shared, and at its busiest all of these were up to twice as long: Long tufa line
-then took 29 to 37 ms a move, and 82 ms at the slowest. At the limits, dragging is jerky, and the page
-stalls for up to about a second at a time while it works out the advice. Sharp edges that the rope
-passes close to make both slower.
+then took 29 to 37 ms a move, and 82 ms at the slowest. At the limits, dragging is jerky.
 
-The last two rows' advice was timed before it was folded. On seven other large routes, whose search
-took 2 to 14 s, folding added 0.4 to 1.4 s to five. It added 4 and 5 s to two where one bolt of a
-long list couldn't be folded, so that the rest were tried in turn. The stalls are about as long as
-they were.
+The advice is timed from the change of route until it's shown, with folding. A stall is the longest
+that the page answered nothing meanwhile.
+
+| Route | All of the advice | The longest stall |
+|-|-|-|
+| Tufa roof | 0.3 s | under 0.05 s |
+| Long tufa line | 0.6 s | under 0.05 s |
+| Route A of test/stalls.mjs, with 60 corners and 24 bolts, where no sling helps | 6 to 7 s | 0.2 to 0.3 s |
+| The same with short slings and a full kit, which has nine lines | 6 to 7 s | 0.1 to 0.2 s |
+| Six of the costliest of 1,100 drawn routes, with every edge sharp | 15 to 34 s | 0.2 to 0.5 s |
+
+Sharp edges that the rope passes close to make both dragging and the advice slower. A browser draws
+out the pauses of a tab that's hidden, so the advice can take longer there.
 
 ## Stet's parts
 

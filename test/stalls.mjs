@@ -1,5 +1,5 @@
 #!/usr/bin/env node
-// Gives the built site its slowest known routes in Chromium, and fails if the page ever answers
+// Gives the built site two routes at the limits in Chromium, and fails if the page ever answers
 // nothing for a second. A page test can't see that, since its clock stands still during work.
 import { spawn } from "node:child_process"
 import fs from "node:fs"

@@ -3,6 +3,7 @@ import ./leader
 import ./rules/advice { Advice }
 import ./rules/climb { Pose }
 import ./rules/folding { Folding }
+import ./rules/search { Search }
 import ./session
 
 // The last advice stays, faded, until there's new, so that the panel doesn't jump during a drag.
@@ -19,11 +20,11 @@ task advise {
 
   @previewed = 0
   await sleep(100ms)
-  var found = Advice(session.climb else return)
+  var search = Search(session.climb else return)
 
   // Each pause lets the page answer the person, and start over if they've changed something.
-  while found.add_suggestion() { await sleep(1ms) }
-  var folding = Folding(found)
+  while search.advance() { await sleep(1ms) }
+  var folding = Folding(search.advice)
   while folding.advance() { await sleep(1ms) }
   @advice = folding.advice
 }

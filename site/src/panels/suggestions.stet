@@ -61,9 +61,7 @@ view Step(advice: Advice, index: Size) {
       </p>
       for edge in before.sharp_edges {
         if after.sharp_edges.has(edge) { continue }
-        <p class="clears">
-          "Clears the sharp edge at {words.edge_name(before.plan.cliff, edge)}"
-        </p>
+        <p class="clears">"Clears the sharp edge at {words.edge_name(before.plan.cliff, edge)}"</p>
       }
     </div>
     <span class="result">{words.kilograms(after.worst_grams())}</span>

@@ -1,6 +1,5 @@
-// Suggests longer slings, one change after another. A quick estimate ranks the changes, and then
-// the whole climb is worked out again before one is suggested.
-import ./climb { Climb, Pose, Stage }
+// A list of changes of sling, in which each builds on those before it, and the rules for them.
+import ./climb { Climb, Stage }
 import ./crag { Crag }
 import ./kit { Sling }
 import ./plan { Plan }
@@ -138,15 +137,22 @@ pub proof fn no_heavier_stage_is_a_surprise(advice: Advice, index: Size, shown: 
   }
 }
 
-// Adds the next suggestion. Returns false if no change helps any more.
-pub fn Advice.add_suggestion(edit self) -> Bool {
-  claim identical(@start, old @start)
-  // The page can't answer during a call.
-  claim Climb.of.calls.size <= 1 and Pose.at.calls.size <= 24
+pub type Verdict = added | no_help | adds_contact
 
-  suggestion = best_suggestion(@end()) else return false
-  @suggestions.push(suggestion)
-  true
+// Works out the whole climb with this change, and adds it as the next suggestion if it keeps the
+// rules.
+pub fn Advice.try_change(edit self, change: Change) -> Verdict {
+  claim identical(@start, old @start)
+  claim @suggestions.size == old @suggestions.size + if result == :added { 1 } else { 0 }
+  claim Climb.of.calls.size <= 1
+
+  before = @end()
+  plan = changed(before.plan, change) else return :no_help
+  after = Climb.of(Crag(plan)) else return :no_help
+  if not is_enough_gain(before, after) { return :no_help }
+  if not adds_no_contact(before, after) { return :adds_contact }
+  @add(Suggestion { change, after })
+  :added
 }
 
 // Adds this change as the next suggestion, or returns false if it would break a rule. A climb that
@@ -154,13 +160,22 @@ pub fn Advice.add_suggestion(edit self) -> Bool {
 pub fn Advice.add_change(edit self, change: Change, known: Advice) -> Bool {
   claim identical(@start, old @start)
   claim @suggestions.size == old @suggestions.size + if result { 1 } else { 0 }
+  claim Climb.of.calls.size <= if result and known.reaches(@end().plan) { 0 } else { 1 }
 
   before = @end()
   plan = changed(before.plan, change) else return false
   after = known.climb_for(plan) else return false
   if not (is_enough_gain(before, after) and adds_no_contact(before, after)) { return false }
-  @suggestions.push(Suggestion { change, after })
+  @add(Suggestion { change, after })
   true
+}
+
+fn Advice.add(edit self, take suggestion: Suggestion) {
+  proved require follows_from(suggestion, @end())
+  claim identical(@start, old @start) and @suggestions.size == old @suggestions.size + 1
+  claim identical(@end(), (old suggestion).after)
+
+  @suggestions.push(suggestion)
 }
 
 // Whether one of the suggestions leaves just this plan.
@@ -168,29 +183,10 @@ pub fn Advice.reaches(self, plan: Plan) -> Bool { @suggestions.any(it => it.afte
 
 fn Advice.climb_for(self, plan: Plan) -> Climb? {
   claim identical(result, Climb.of(Crag(plan)))
+  claim Climb.of.calls.size <= if @reaches(plan) { 0 } else { 1 }
 
   if @suggestions.first_where(it => it.after.plan == plan) is some(found) { return found.after }
   Climb.of(Crag(plan))
-}
-
-fn best_suggestion(before: Climb) -> Suggestion? {
-  claim if result is some(suggestion) { follows_from(suggestion, before) }
-
-  var untried = promising_changes(before)
-  while not untried.is_empty() {
-    change = untried.remove(0)
-    plan = changed(before.plan, change) else continue
-    after = Climb.of(Crag(plan)) else continue
-    if not is_enough_gain(before, after) { continue }
-    if adds_no_contact(before, after) { return Suggestion { change, after } }
-
-    // A swap also shortens another sling, which may keep the rope clear where a spare doesn't.
-    if change.donor is none {
-      untried.append(swaps(before.plan, change.position, change.sling))
-    }
-  }
-
-  none
 }
 
 fn is_enough_gain(before: Climb, after: Climb) -> Bool {
@@ -222,70 +218,4 @@ pub fn changed(before: Plan, change: Change) -> Plan? {
   }
 
   plan
-}
-
-// What a change would do for the leader at the end of the worst stage.
-data Estimate { change: Change, grams: Int, sharp_count: Size }
-
-// The changes that help at the worst stage, with the best first.
-fn promising_changes(climb: Climb) -> List<Change> {
-  worst = climb.poses[climb.stages[climb.worst_stage()].pose]
-  var estimates = List<Estimate>()
-
-  // Even a slack sling is tried, since its carabiner may be holding back another that it has met.
-  for position in 0..worst.rope.clips.size {
-    for change in longer_slings(climb.plan, position) {
-      pose = Pose.at(Crag(changed(climb.plan, change) else continue), worst.station) else continue
-
-      // An estimate can differ from the whole climb's figure by a few grams, so it has a lower bar.
-      if pose.drag.grams + least_gain_grams / 2 <= worst.drag.grams {
-        estimates.push(Estimate {
-          change,
-          grams: pose.drag.grams,
-          sharp_count: pose.sharp_edges.size,
-        })
-      }
-    }
-  }
-
-  ranked(estimates)
-}
-
-// Among the changes that help about as much as the best, one that touches fewer sharp edges comes
-// first, and then one with a shorter sling, since a longer one also lengthens a fall.
-fn ranked(estimates: [Estimate]) -> List<Change> {
-  least = estimates.map(it => it.grams).min() else 0
-  estimates
-    .sorted_by(
-      it => (
-        (it.grams - least) / least_gain_grams,
-        it.sharp_count,
-        it.change.sling.centimeters,
-        it.grams,
-      )
-    )
-    .map(it => it.change)
-}
-
-fn longer_slings(plan: Plan, position: Size) -> List<Change> {
-  var changes = List<Change>()
-  for sling in Sling.all {
-    if sling.reach() <= plan.bolts[position].sling.reach() { continue }
-    if plan.spare(sling) > 0 {
-      changes.push(Change { position, sling })
-    } else {
-      changes.append(swaps(plan, position, sling))
-    }
-  }
-
-  changes
-}
-
-fn swaps(plan: Plan, position: Size, sling: Sling) -> List<Change> {
-  var changes = List<Change>()
-  for donor, bolt in plan.bolts {
-    if bolt.sling == sling { changes.push(Change { position, sling, donor }) }
-  }
-
-  changes
 }

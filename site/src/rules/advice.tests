@@ -1,11 +1,12 @@
 import ./fixtures { all_sharp, high_ledge, long_plan, plan_of, random_plan, roof, wall }
+import ./search { Search }
 
 pub fn climb_of(plan: Plan) -> Climb { Climb.of(Crag(plan)) else panic("a rope couldn't be laid") }
 
 pub fn advice_for(plan: Plan) -> Advice {
-  var advice = Advice(climb_of(plan))
-  while advice.add_suggestion() {}
-  advice
+  var search = Search(climb_of(plan))
+  while search.advance() {}
+  search.advice
 }
 
 fn changes_for(plan: Plan) -> List<Change> { advice_for(plan).suggestions.map(it => it.change) }

@@ -29,6 +29,8 @@ pub fn Folding.advance(edit self) -> Bool {
 
   changes = copy (@untried.first() else return false).changes
   while changes.get(@trial.suggestions.size) is some(change) {
+    invariant Climb.of never called
+
     if not @trial.add_change(change, known: @advice) { break }
     if not @advice.reaches(@trial.end().plan) { return true }
   }
