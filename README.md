@@ -20,6 +20,7 @@ It's written in Stet, whose pages are experimental, and it has only been tried i
 - **Zoom.** Two fingers on the picture zoom and pan, wherever they land and with either tool. A
   second finger takes back whatever the first had added or moved, and no finger edits again until
   all have lifted. So a touch that ever has two fingers on the picture never changes the route.
+  A finger on one of the zoom buttons counts as a second one, but may not pinch.
 - **Type it in.** **Measurements** shows the route as text, to edit, copy or paste over.
 - **Read the rope.** It turns from green to red as the pull builds, and its bends are labeled with
   what they add. **Climb**, or the slider, takes the leader up the route. If they're shown at the
@@ -32,6 +33,14 @@ asks before it replaces a route of your own. If the saved route can't be read, t
 example and says so, until you dismiss that, or change or open a route. The unreadable text stays
 where it is, so the next visit says so too, until a save moves it to the key "plan.unread".
 **How it works** has the keys.
+
+## Limits
+
+- The drag between clips can exceed the headline figure, which is the worst at a clip. Ledges leads
+  with 14.6 kg, and the slider shows 19.5 kg on the way to the anchor.
+- Undo keeps 200 steps, and each repeat of a held arrow key is one. It's lost when another tab
+  changes the route.
+- A swipe on the picture doesn't scroll the page.
 
 ## Choices where the brief is silent
 
