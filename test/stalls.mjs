@@ -42,7 +42,7 @@ const server = http.createServer((request, response) => {
   const type = file.endsWith(".js") ? "text/javascript" : "text/html"
   response.writeHead(200, { "content-type": type }).end(fs.readFileSync(file))
 })
-server.listen(process.env.PORT, "127.0.0.1")
+await new Promise(resolve => server.listen(0, "127.0.0.1", resolve))
 
 const profile = fs.mkdtempSync(path.join(os.tmpdir(), "stalls-"))
 const chromium = spawn(
@@ -50,12 +50,20 @@ const chromium = spawn(
   ["--headless", "--no-sandbox", "--remote-debugging-pipe", `--user-data-dir=${profile}`],
   { stdio: ["ignore", "ignore", "ignore", "pipe", "pipe"] },
 )
-chromium.on("exit", () => {
+
+// The pipes break as Chromium ends, and its helpers write to the profile for a moment after that.
+for (const pipe of chromium.stdio.slice(3)) pipe.on("error", () => {})
+chromium.on("exit", async () => {
+  await sleep(500)
   fs.rmSync(profile, { recursive: true, force: true, maxRetries: 10 })
   process.exit()
 })
+
 process.exitCode = 1
-setTimeout(() => chromium.kill(), 300_000)
+setTimeout(() => {
+  console.error("the page didn't finish in five minutes")
+  chromium.kill()
+}, 300_000)
 
 // Chromium's messages are JSON, and each ends in a zero byte.
 const waiting = []
@@ -124,7 +132,7 @@ try {
       new PerformanceObserver(tasks => stalls.push(...tasks.getEntries().map(it => it.duration)))
         .observe({ type: "longtask" })`,
   })
-  await send("Page.navigate", { url: `http://127.0.0.1:${process.env.PORT}/` })
+  await send("Page.navigate", { url: `http://127.0.0.1:${server.address().port}/` })
   await until(hasAdvice)
 
   await expectNoStall("route A", () => useMeasurements(routeA))
