@@ -41,6 +41,9 @@ where it is, so the next visit says so too, until a save moves it to the key "pl
 - Undo keeps 200 steps, and each repeat of a held arrow key is one. It's lost when another tab
   changes the route.
 - A swipe on the picture doesn't scroll the page.
+- With no spare sling, a pinch whose first finger lands on the rock's face says "There's no spare
+  sling for that." It still zooms, and changes nothing.
+- Backspace removes the selected bolt even while the Start from menu is open.
 
 ## Choices where the brief is silent
 
