@@ -1,8 +1,7 @@
 // Helpers for the page tests.
 import json
 import test_tabs { BrowserTab, css, open_blank_tab }
-import ./rules/fixtures { plan_of, roof }
-import ./rules/kit { Sling }
+import ./rules/fixtures { plan_of, roof, sharpened, with_kit }
 import ./rules/plan { Plan }
 
 pub fn open_with(plan: Plan) -> BrowserTab {
@@ -51,13 +50,8 @@ pub fn slings(tab: BrowserTab) -> List<Text> {
 // A flat roof with a sharp lip. One bolt is on the wall under it, 3 m up, and the other is 2 m
 // above the lip. Both have 18 cm slings, and the only spare is 120 cm.
 pub fn sharp_roof() -> Plan {
-  var plan = plan_of(roof, [(750, :cm18), (2500, :cm18)], belay_x: 2500)
-  plan.set_sharp(2, true) catch _ { panic("refused") }
-  for i, count in [2, 0, 0, 1, 0] {
-    plan.set_kit_count(Sling.all[i], count) catch _ { panic("refused") }
-  }
-
-  plan
+  plan = plan_of(roof, [(750, :cm18), (2500, :cm18)], belay_x: 2500)
+  with_kit(sharpened(plan, 2), [2, 0, 0, 1, 0])
 }
 
 // The picture's coordinates are in centimeters, and its y runs down from the ground.

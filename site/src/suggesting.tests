@@ -1,8 +1,9 @@
 import test_tabs { BrowserTab, css, open_tab, wait }
 import ./examples { Example }
 import ./pages { open_with, saved_plan, sharp_roof, slings, use_lines }
-import ./rules/fixtures { high_ledge, plan_of, random_plan, with_one_long_sling }
-import ./rules/kit { Sling }
+import ./rules/fixtures {
+  high_ledge, plan_of, random_plan, sharpened, with_kit, with_one_long_sling, with_sling,
+}
 import ./rules/plan { Plan }
 
 with test_tabs
@@ -103,9 +104,8 @@ test "of two stages that rise alike, the warning names the earlier" {
 // The anchor starts at 3.2 kg, so the second suggestion only adds 0.4 kg to that.
 test "a later suggestion's warning starts from what the earlier ones leave" {
   corners = [(6752, 0), (8886, 3789), (692, 7994), (6616, 9947), (3645, 10_606), (6449, 15_500)]
-  var plan = plan_of(corners, [(1543, :cm30), (3567, :cm180)], belay_x: 2936)
-  for i, count in [0, 3, 1, 1, 1] { plan.set_kit_count(Sling.all[i], count) }
-  tab = open_with(plan)
+  plan = plan_of(corners, [(1543, :cm30), (3567, :cm180)], belay_x: 2936)
+  tab = open_with(with_kit(plan, [0, 3, 1, 1, 1]))
   expect changes(tab).size == 2 and stage_drag(tab, "Anchor") == "3.2 kg"
   expect tab.texts(css("li:nth-child(2) .heavier")) == ["Heavier at the anchor: 2.6 kg → 3.6 kg"]
   tab.click("Apply")
@@ -183,9 +183,7 @@ fn end_of(tab: BrowserTab, line: Str) -> Text {
 // With the shorter sling, the rope only brushes the sharp edge, and it takes extra steps to find
 // that.
 test "a suggestion's rope ends at the leader, though its climb has other steps" {
-  var plan = plan_of(high_ledge, [(3557, :cm120)], belay_x: 12_158)
-  plan.set_sharp(4, true)
-  tab = open_with(plan)
+  tab = open_with(sharpened(plan_of(high_ledge, [(3557, :cm120)], belay_x: 12_158), 4))
   expect changes(tab) == ["Bolt 1: 120 → 180 cm"]
   for place in ["Bolt 1", "Anchor", "Show the contact at 12.5 m"] {
     tab.click(place)
@@ -289,8 +287,7 @@ test "Ledges has six lines" {
 }
 
 test "a bolt that would get the long sling and lose it again has no line" {
-  var plan = Example.ledges.plan()
-  for i, count in [12, 0, 0, 1, 0] { plan.set_kit_count(Sling.all[i], count) }
+  plan = with_kit(Example.ledges.plan(), [12, 0, 0, 1, 0])
   expect lines(open_with(plan)) == ["1: 18 → 120 (10.5)"]
 }
 
@@ -304,8 +301,7 @@ test "Stalactite cave names no bolt twice, and keeps its lines" {
 
 test "a swap stays if neither of its bolts has another line" {
   set_time_limit(120s)
-  var plan = Example.long_tufa_line.plan()
-  plan.set_sling(0, :cm120)
+  plan = with_sling(Example.long_tufa_line.plan(), 1, :cm120)
   expect lines(open_with(plan)) == [
     "5: 18 → 120 (11.0)", "9: 18 → 60 (9.1)", "4: 18 → 120, swapped with bolt 1 (7.8)",
     "3: 18 → 180 (6.6)", "6: 18 → 30 (6.1)", "8: 18 → 60 (5.6)", "7: 18 → 60 (4.9)",
@@ -331,9 +327,7 @@ test "a warning goes by the folded list" {
 // Taking 180 cm off bolt 6 before bolt 4 has it wouldn't lower the drag.
 test "in a list that's only partly folded, each line gives the drag that it promised" {
   set_time_limit(180s)
-  var plan = Example.long_tufa_line.plan()
-  plan.set_sling(5, :cm180)
-  tab = open_with(plan)
+  tab = open_with(with_sling(Example.long_tufa_line.plan(), 6, :cm180))
   expect changes(tab)[1..3] == ["Then bolt 9: 18 → 60 cm", "Then bolt 3: 18 → 120 cm"]
   expect changes(tab)[5..7]
     == ["Then bolt 4: 18 → 180 cm, swapped with bolt 6", "Then bolt 6: 18 → 30 cm"]

@@ -1,7 +1,7 @@
-import ./fixtures { all_sharp, high_ledge, long_plan, plan_of, random_plan, roof, wall }
+import ./fixtures {
+  all_sharp, climb_of, high_ledge, long_plan, plan_of, random_plan, roof, wall, with_spares,
+}
 import ./search { Search }
-
-pub fn climb_of(plan: Plan) -> Climb { Climb.of(Crag(plan)) else panic("a rope couldn't be laid") }
 
 pub fn advice_for(plan: Plan) -> Advice {
   var search = Search(climb_of(plan))
@@ -10,15 +10,6 @@ pub fn advice_for(plan: Plan) -> Advice {
 }
 
 fn changes_for(plan: Plan) -> List<Change> { advice_for(plan).suggestions.map(it => it.change) }
-
-// The kit has what's on the bolts, and these besides.
-fn with_spares(take plan: Plan, spares: [Sling]) -> Plan {
-  for sling in Sling.all {
-    plan.set_kit_count(sling, plan.in_use(sling) + spares.count(it => it == sling))
-  }
-
-  plan
-}
 
 // The second bolt is tucked into the back of the roof.
 fn tucked() -> Plan {

@@ -1,15 +1,8 @@
 import ./fixtures {
-  all_sharp, blind_crack, clearance, comb, curtain, high_ledge, long_plan, plan_of, random_cave,
-  random_plan, roof, wall,
+  all_sharp, blind_crack, clearance, climb_of, comb, curtain, fresh_pose, high_ledge, long_plan,
+  plan_of, random_cave, random_plan, roof, sharpened, wall,
 }
 import ./kit { Sling }
-
-fn climb_of(plan: Plan) -> Climb { Climb.of(Crag(plan)) else panic("a rope couldn't be laid") }
-
-fn sharpened(take plan: Plan, corner: Size) -> Plan {
-  plan.set_sharp(corner, true)
-  plan
-}
 
 // The leader is at 3, 6 and 10 m, so they lift 1.9, 4.9 and 8.9 m of rope.
 test "with slack slings, each stage drags by the weight of the rope" {
@@ -58,7 +51,7 @@ test "an edge is reported even if the rope has come off it by the end of the sta
 test "a sling that lies on a sharp edge is reported, though the rope is clear of it" {
   ledge = [(4000, 0), (4000, 3000), (3000, 3000), (3000, 4000), (9000, 5000)]
   (plan, anchor) = (sharpened(plan_of(ledge, [(1020, :cm120)], belay_x: 7000), 1), 4000)
-  pose = Pose.at(Crag(plan), anchor) else panic("no rope")
+  pose = fresh_pose(Crag(plan), anchor)
   expect pose.rope.points.all(point => point.x > 5000) and pose.sharp_edges == [1]
 }
 
@@ -99,7 +92,7 @@ fn expect_all_reported(plan: Plan, from: Station, to: Station) {
   var contacts = 0
   for station in from..=to {
     stage = climb.stages[plan.bolts.count(bolt => bolt.station < station)]
-    for edge in (Pose.at(crag, station) else panic("no rope")).sharp_edges {
+    for edge in fresh_pose(crag, station).sharp_edges {
       expect stage.sharp_edges.has(edge) and climb.sharp_edges.has(edge)
       contacts += 1
     }
@@ -154,7 +147,7 @@ fn expect_reported_along_side(plan: Plan, side: u8) {
   first = Int(side) % (plan.cliff.corners.size - 1) * 1000
   for station in first..=first + 1000 {
     stage = climb.stages[plan.bolts.count(bolt => bolt.station < station)]
-    pose = Pose.at(crag, station) else panic("no rope")
+    pose = fresh_pose(crag, station)
     for edge, corner in plan.cliff.corners {
       gap = clearance(pose.rope, corner.at)
       if gap <= 33.0 { expect stage.sharp_edges.has(edge) }
@@ -178,7 +171,7 @@ fn with_fresh_drags(plan: Plan) -> List<(Drag, Drag)> {
   (crag, climb) = (Crag(plan), climb_of(plan))
   climb.stages.map(stage => {
     pose = climb.poses[stage.pose]
-    (pose.drag, (Pose.at(crag, pose.station) else panic("no rope")).drag)
+    (pose.drag, fresh_pose(crag, pose.station).drag)
   })
 }
 

@@ -1,6 +1,8 @@
-// Small routes for the tests, which are simple enough to work out by hand.
+// Routes for the tests, and the helpers that the tests of the rules share.
 import random
-import ./cliff { Cliff, Corner }
+import ./cliff { Cliff, Corner, Station }
+import ./climb { Climb, Pose }
+import ./crag { Crag }
 import ./geometry { Point, segments }
 import ./kit { Kit, Sling }
 import ./plan { Plan, max_belay_x }
@@ -21,6 +23,41 @@ pub fn plan_of(points: [(Int, Int)], bolts: [(Int, Sling)], belay_x: Int = 3000)
   }
 
   plan
+}
+
+// The counts are for each length of sling, with the shortest first.
+pub fn with_kit(take plan: Plan, counts: [Int]) -> Plan {
+  for i, count in counts {
+    plan.set_kit_count(Sling.all[i], count) catch _ { panic("the kit was refused") }
+  }
+
+  plan
+}
+
+// The kit has what's on the bolts, and these besides.
+pub fn with_spares(plan: Plan, spares: [Sling]) -> Plan {
+  with_kit(plan, Sling.all.map(sling => plan.in_use(sling) + spares.count(it => it == sling)))
+}
+
+pub fn with_sling(take plan: Plan, bolt_number: Size, sling: Sling) -> Plan {
+  plan.set_sling(bolt_number - 1, sling) catch _ { panic("the sling was refused") }
+  plan
+}
+
+pub fn sharpened(take plan: Plan, corner: Size) -> Plan {
+  plan.set_sharp(corner, true) catch _ { panic("the edge was refused") }
+  plan
+}
+
+pub fn all_sharp(take plan: Plan) -> Plan {
+  for index in 0..plan.cliff.corners.size { plan = sharpened(plan, index) }
+  plan
+}
+
+pub fn climb_of(plan: Plan) -> Climb { Climb.of(Crag(plan)) else panic("a rope couldn't be laid") }
+
+pub fn fresh_pose(crag: Crag, station: Station) -> Pose {
+  Pose.at(crag, station) else panic("a rope couldn't be laid")
 }
 
 // A vertical wall that's 10 m high.
@@ -52,9 +89,7 @@ pub fn blind_crack() -> Plan {
     (4863, 7164), (4454, 8927), (4259, 9797), (4925, 8909),
   ]
   bolts = [2440, 3830, 6320, 7780, 9860].map(station => (station, Sling.cm18))
-  var plan = plan_of(corners, bolts, belay_x: 5492)
-  plan.set_sharp(8, true) catch _ { panic("the edge was refused") }
-  plan
+  sharpened(plan_of(corners, bolts, belay_x: 5492), 8)
 }
 
 // The kit is twelve slings of 18 cm and one of 120 cm, which is on the bolt at `long_at` if any is.
@@ -65,24 +100,8 @@ pub fn with_one_long_sling(
   long_at: Int? = none,
 ) -> Plan {
   bolts = stations.map(it => (it, if it == long_at { Sling.cm120 } else { Sling.cm18 }))
-  var plan = plan_of(points, bolts, belay_x: 5500)
-  for i, count in [12, 0, 0, 1, 0] {
-    plan.set_kit_count(Sling.all[i], count) catch _ { panic("the kit was refused") }
-  }
-
-  if sharp is some(index) {
-    plan.set_sharp(index, true) catch _ { panic("the edge was refused") }
-  }
-
-  plan
-}
-
-pub fn all_sharp(take plan: Plan) -> Plan {
-  for index in 0..plan.cliff.corners.size {
-    plan.set_sharp(index, true) catch _ { panic("the edge was refused") }
-  }
-
-  plan
+  plan = with_kit(plan_of(points, bolts, belay_x: 5500), [12, 0, 0, 1, 0])
+  if sharp is some(index) { sharpened(plan, index) } else { plan }
 }
 
 // How near the rope or any of its slings comes to a point, in millimeters.
@@ -117,8 +136,7 @@ pub fn random_plan(seed: Int, most_bolts: Int = 10, most_corners: Int = 16) -> P
 
   for _ in 0..rng.below(most_bolts + 1) { _ = plan.add_bolt(rng.below(plan.cliff.anchor())) }
   for position in 0..plan.bolts.size { plan.set_sling(position, Sling.all[rng.below(8) % 5]) }
-  for sling in Sling.all { plan.set_kit_count(sling, plan.in_use(sling) + rng.below(3)) }
-  plan
+  with_kit(plan, Sling.all.map(sling => plan.in_use(sling) + rng.below(3)))
 }
 
 // A route of any size up to the limits. Its corners stray by a meter, or across the whole sketch,
@@ -138,15 +156,14 @@ pub fn long_plan(seed: Int, most_bolts: Int = 24, most_corners: Int = 60) -> Pla
     plan.set_sharp(index, rng.below(3) == 0)
   }
 
-  for sling in Sling.all { plan.set_kit_count(sling, 30) }
+  plan = with_kit(plan, [30; 5])
   spacing = [1, 1, 250][rng.below(3)]
   for _ in 0..min(rng.below(most_bolts * 4 / 3 + 1), most_bolts) {
     _ = plan.add_bolt(spacing * rng.below(plan.cliff.anchor() / spacing + 1))
   }
 
   for position in 0..plan.bolts.size { plan.set_sling(position, Sling.all[rng.below(8) % 5]) }
-  for sling in Sling.all { plan.set_kit_count(sling, plan.in_use(sling) + rng.below(3)) }
-  plan
+  with_kit(plan, Sling.all.map(sling => plan.in_use(sling) + rng.below(3)))
 }
 
 // Fourteen fins stand side by side, each nearly 40 m high. The face is over a kilometer long, so

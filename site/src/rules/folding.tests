@@ -1,6 +1,5 @@
-import ./advice { Change, advice_for, climb_of, is_better }
-import ./fixtures { all_sharp, random_plan }
-import ./kit { Sling }
+import ./advice { Change, advice_for, is_better }
+import ./fixtures { all_sharp, climb_of, random_plan, with_kit, with_sling }
 import ./plan { Plan }
 import ../examples { Example }
 
@@ -17,8 +16,7 @@ fn unracked(seed: Int) -> Plan {
   var plan = random_plan(seed)
   plan.set_kit_count(:cm18, 12)
   for position in 0..plan.bolts.size { plan.set_sling(position, :cm18) }
-  for i, count in [12, 2, 3, 2, 1] { plan.set_kit_count(Sling.all[i], count) }
-  plan
+  with_kit(plan, [12, 2, 3, 2, 1])
 }
 
 fn names(change: Change, bolt: Size) -> Bool { change.position == bolt or change.donor == bolt }
@@ -119,22 +117,16 @@ fn expect_folds(plan: Plan, from: Str, to: Str) {
 
 fn expect_stays(plan: Plan, lines: Str) { expect_folds(plan, from: lines, to: lines) }
 
-fn with_sling(example: Example, bolt: Size, sling: Sling) -> Plan {
-  var plan = example.plan()
-  plan.set_sling(bolt - 1, sling)
-  plan
-}
-
 test "a bolt keeps its lines if its last sling is still on another bolt at the first of them" {
   expect_stays(
-    with_sling(:cave, 5, :cm180),
+    with_sling(Example.cave.plan(), 5, :cm180),
     "4: 18 → 120, 3: 18 → 120, 7: 18 → 60, 2: 18 → 60, 3: 120 → 180 from 5",
   )
 }
 
 test "a bolt keeps its lines if folding them would leave a line that saves under 0.1 kg" {
   expect_stays(
-    with_sling(:tufa_roof, 3, :cm120),
+    with_sling(Example.tufa_roof.plan(), 3, :cm120),
     "1: 18 → 120, 5: 18 → 60, 6: 18 → 60, 4: 18 → 30, 2: 18 → 60, 3: 120 → 180, 2: 60 → 120",
   )
 }
@@ -153,7 +145,7 @@ test "a bolt keeps its lines if folding them would put a stage on a sharp edge, 
 
 test "the two bolts of a swap fold together, where neither could alone" {
   expect_folds(
-    with_sling(:long_tufa_line, 6, :cm180),
+    with_sling(Example.long_tufa_line.plan(), 6, :cm180),
     from: "5: 18 → 120, 9: 18 → 120, 3: 18 → 60, 8: 18 → 60, 7: 18 → 60, 4: 18 → 180 from 6, 6: 18 → 30, 11: 18 → 30, 3: 60 → 120 from 9",
     to: "5: 18 → 120, 9: 18 → 60, 3: 18 → 120, 8: 18 → 60, 7: 18 → 60, 4: 18 → 180 from 6, 6: 18 → 30, 11: 18 → 30",
   )
@@ -168,8 +160,7 @@ test "three bolts that a chain of swaps ties together fold as one" {
 }
 
 test "a sling that's passed on through a bolt goes straight to the last one, in one swap" {
-  var plan = with_sling(:ledges, 3, :cm120)
-  for i, count in [12, 0, 0, 1, 0] { plan.set_kit_count(Sling.all[i], count) }
+  plan = with_kit(with_sling(Example.ledges.plan(), 3, :cm120), [12, 0, 0, 1, 0])
   expect_folds(plan, from: "6: 18 → 120 from 3, 1: 18 → 120 from 6", to: "1: 18 → 120 from 3")
 }
 

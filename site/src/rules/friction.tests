@@ -1,7 +1,6 @@
 import math { tau }
-import ./climb { Climb, Pose }
-import ./crag { Crag }
-import ./fixtures { plan_of, random_plan, roof }
+import ./climb { Pose }
+import ./fixtures { climb_of, plan_of, random_plan, roof }
 import ./geometry { Segment }
 import ./rope { Clip, Hanger, Rigging }
 
@@ -156,6 +155,5 @@ fn expect_plain_drag(pose: Pose) {
 }
 
 test "every rope of a climb has the model's drag, and its bends have the right names" (seed: u16) {
-  climb = Climb.of(Crag(random_plan(seed, most_bolts: 16))) else panic("a rope couldn't be laid")
-  for pose in climb.poses { expect_plain_drag(pose) }
+  for pose in climb_of(random_plan(seed, most_bolts: 16)).poses { expect_plain_drag(pose) }
 }

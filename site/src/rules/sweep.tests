@@ -1,6 +1,6 @@
-import ./climb { Climb, Pose }
+import ./climb { Pose }
 import ./crag { Crag }
-import ./fixtures { clearance, long_plan, plan_of, random_plan, wall }
+import ./fixtures { clearance, climb_of, fresh_pose, long_plan, plan_of, random_plan, wall }
 import ./plan { Plan }
 import ./rope { Hanger, Rigging }
 
@@ -54,7 +54,7 @@ test "a step of 6 m sweeps all of that far" {
 fn expect_within_swaths(crag: Crag, low: Pose, high: Pose) {
   swept = swaths(low.rope, high.rope)
   for station in low.station + 1..high.station by 9 {
-    rope = (Pose.at(crag, station) else panic("no rope")).rope
+    rope = fresh_pose(crag, station).rope
     for corner in crag.plan.cliff.corners {
       gap = clearance(rope, corner.at)
       at_steps = min(clearance(low.rope, corner.at), clearance(high.rope, corner.at))
@@ -68,8 +68,7 @@ fn expect_within_swaths(crag: Crag, low: Pose, high: Pose) {
 }
 
 fn expect_climb_within_swaths(plan: Plan) {
-  crag = Crag(plan)
-  poses = (Climb.of(crag) else panic("a rope couldn't be laid")).poses
+  (crag, poses) = (Crag(plan), climb_of(plan).poses)
   for i in 1..poses.size {
     if poses[i].station > poses[i - 1].station + 1 {
       expect_within_swaths(crag, poses[i - 1], poses[i])

@@ -1,9 +1,7 @@
 import math { tau }
 import random
-import ./climb { Climb }
-import ./crag { Crag }
 import ./face { Face }
-import ./fixtures { is_at, long_plan, plan_of, random_plan, roof, tight_plan, wall }
+import ./fixtures { climb_of, is_at, long_plan, plan_of, random_plan, roof, tight_plan, wall }
 import ./kit { Sling }
 import ./plan { Plan }
 import ./rope { Hanger }
@@ -105,7 +103,7 @@ fn is_taut(rope: Rope) -> Bool {
 fn is_shortest(plan: Plan) -> Bool { is_taut(pulled(rigging_at_anchor(plan))) }
 
 fn is_taut_at_every_stage(plan: Plan) -> Bool {
-  climb = Climb.of(Crag(plan)) else return false
+  climb = climb_of(plan)
   climb.stages.all(stage => is_taut(climb.poses[stage.pose].rope))
 }
 
