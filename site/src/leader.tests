@@ -52,7 +52,7 @@ test "one press of Climb starts a leader whom a shorter route has left at its an
   if each(true, false) {
     start_from(tab, "Blank wall")
   } else {
-    use_lines(tab, "corner 0 0 / bolt 4 / corner 12 0")
+    use_lines(tab, "corner 0 0; bolt 4; corner 12 0")
   }
 
   expect place(tab) == ["At the anchor"]
@@ -61,7 +61,7 @@ test "one press of Climb starts a leader whom a shorter route has left at its an
 
 // A wall with a corner every 3 m. The leader's place is kept by the side that they're on.
 fn wall_of(sides: Int) -> Text {
-  List.filled_by(sides + 1, i => "corner {3 * i} 0").join(" / ")
+  List.filled_by(sides + 1, i => "corner {3 * i} 0").join("; ")
 }
 
 fn move_leader_or_route(tab: BrowserTab, edit rng: random.Rng) {

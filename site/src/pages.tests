@@ -1,7 +1,7 @@
 // Helpers for the page tests.
 import json
 import test_tabs { BrowserTab, css, open_blank_tab }
-import ./rules/fixtures { plan_of, roof, sharpened, with_kit }
+import ./rules/fixtures { plan_of, roof, sharpened, with_kit, with_line_breaks }
 import ./rules/plan { Plan }
 
 pub fn open_with(plan: Plan) -> BrowserTab {
@@ -30,10 +30,10 @@ pub fn start_from(tab: BrowserTab, example: Str) {
 
 pub const field = "The route, as text"
 
-// Replaces the text in Measurements. A slash stands for a new line.
+// Replaces the text in Measurements.
 pub fn enter(tab: BrowserTab, lines: Str) {
   tab.press_in(field, "ctrl+a")
-  if lines.is_empty() { tab.press("delete") } else { tab.paste(field, lines.replace(" / ", "\n")) }
+  if lines.is_empty() { tab.press("delete") } else { tab.paste(field, with_line_breaks(lines)) }
 }
 
 pub fn use_lines(tab: BrowserTab, lines: Str) {

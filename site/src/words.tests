@@ -35,9 +35,9 @@ test "an edge has its corner's number just when it's sharp and reads like anothe
 // A tufa with a flat bottom. Its outer corner is sharp and 5 m up, and this is its inner one.
 fn open_tufa(inner_corner: Str) -> BrowserTab {
   tab = open_tab("/")
-  below = "corner 0 0 / bolt 5.5 / corner 6 0 / corner 6 1"
-  above = "corner 5 1.5 sharp / bolt 1 / corner 10 1.5 / belayer 1.5 / kit 2 0 0 1 0"
-  use_lines(tab, "{below} / {inner_corner} / {above}")
+  below = "corner 0 0; bolt 5.5; corner 6 0; corner 6 1"
+  above = "corner 5 1.5 sharp; bolt 1; corner 10 1.5; belayer 1.5; kit 2 0 0 1 0"
+  use_lines(tab, "{below}; {inner_corner}; {above}")
   tab.click("Bends in the rope")
   wait(1s)
   tab

@@ -1,17 +1,16 @@
-// In these texts, a slash stands for a new line.
 import json
 import random
 import test_tabs { BrowserTab, css, open_tab, role, wait }
 import ../examples { Example }
 import ../pages { enter, field, open_with, saved_plan, sharp_roof, slings, use_lines }
-import ../rules/fixtures { plan_of, stalactite }
+import ../rules/fixtures { plan_of, stalactite, with_semicolons }
 
 with test_tabs
 
-const tall_wall = "corner 0 0 / bolt 4 / bolt 22 60 / corner 40 0"
-const slab = "corner 0 0 / bolt 5 / corner 30 -16"
+const tall_wall = "corner 0 0; bolt 4; bolt 22 60; corner 40 0"
+const slab = "corner 0 0; bolt 5; corner 30 -16"
 
-fn in_field(tab: BrowserTab) -> Text { tab.value(field).replace("\n", " / ") }
+fn in_field(tab: BrowserTab) -> Text { with_semicolons(tab.value(field)) }
 
 fn written(tab: BrowserTab) -> Text {
   tab.click("Measurements")
@@ -37,10 +36,7 @@ test "a 40 m wall replaces the route, and one Undo brings that back" {
 
 test "a typed roof has its sharp edge and its advice, after a reload and through a link too" {
   tab = open_tab("/")
-  use_lines(
-    tab,
-    "corner 0 0 / bolt 3 / bolt 20 / corner 24 0 / corner 24 3 sharp / bolt 2 / corner 32 3",
-  )
+  use_lines(tab, "corner 0 0; bolt 3; bolt 20; corner 24 0; corner 24 3 sharp; bolt 2; corner 32 3")
   tab.click("Copy link")
   (_, fragment) = (tab.copied() else "").cut('#')
   tab.reload()
@@ -49,7 +45,7 @@ test "a typed roof has its sharp edge and its advice, after a reload and through
     expect drags(shown) == ["0.6 kg", "1.7 kg", "2.9 kg", "3.4 kg"]
     expect shown.texts(css(".sharp-report li span")) == ["At 24.0 m, first on the way to bolt 3"]
     expect shown.texts(css(".change")) == ["Bolt 2: 18 → 180 cm"]
-    expect shown.texts(css(".result")) == ["2.8 kg"] and written(shown).contains("/ bolt 20 18 /")
+    expect shown.texts(css(".result")) == ["2.8 kg"] and written(shown).contains("; bolt 20 18;")
   }
 }
 
@@ -57,7 +53,7 @@ test "a slab slides to fit, and Tufa roof's text can be pasted over it" {
   tab = open_tab("/")
   tufa = written(tab)
   use_lines(tab, slab)
-  expect drags(tab) == ["0.7 kg", "2.3 kg"] and written(tab).contains("/ corner 30 -16 /")
+  expect drags(tab) == ["0.7 kg", "2.3 kg"] and written(tab).contains("; corner 30 -16;")
   use_lines(tab, tufa)
   expect worst(tab) == ["9.0 kg"] and tab.count(css(".sharp-report li")) == 2
 }
@@ -66,7 +62,7 @@ test "a kit line changes the kit, and with none the kit stays" {
   tab = open_with(sharp_roof())
   use_lines(tab, slab)
   expect tab.texts(css(".kit .count")) == ["2", "0", "0", "1", "0"]
-  use_lines(tab, "{slab} / kit 30 1 2 3 4")
+  use_lines(tab, "{slab}; kit 30 1 2 3 4")
   expect tab.texts(css(".kit .count")) == ["30", "1", "2", "3", "4"]
   expect tab.is_disabled("One more 18 cm sling")
 }
@@ -77,7 +73,7 @@ test "text that wasn't edited, or only has more space, leaves nothing to undo" {
   tab = open_with(plan)
   tab.click("Measurements")
   tab.click("Use these")
-  use_lines(tab, "{written(tab)} /  ")
+  use_lines(tab, "{written(tab)};  ")
   expect tab.count(css("dialog")) == 0 and saved_plan(tab) == plan and tab.is_disabled("Undo")
 }
 
@@ -143,7 +139,7 @@ test "nothing but its two buttons closes the dialog on edited text, or changes t
   var rng = random.new(each(1, 2, 3))
 
   // None of these is a route.
-  for lines in ["", "{in_field(tab)} / x", "corner 0 0 / bolt 4"] {
+  for lines in ["", "{in_field(tab)}; x", "corner 0 0; bolt 4"] {
     enter(tab, lines)
     for _ in 0..8 {
       match Stray.all[rng.below(Stray.all.size)] {
@@ -187,7 +183,7 @@ test "the keyboard alone gets from the text to Use these" {
 test "leaving the text by Tab changes none of it, wherever the caret is" {
   tab = open_tab("/")
   tab.click("Measurements")
-  lines = "corner 0 0 /   bolt 4 / corner 40 15"
+  lines = "corner 0 0;   bolt 4; corner 40 15"
   for keys in ["end", "left", "shift+left", "up", "ctrl+home", "ctrl+a"] {
     for (key, button) in [("tab", "Close"), ("shift+tab", "Use these")] {
       enter(tab, lines)
@@ -203,24 +199,24 @@ test "a mistake is explained, the text stays to be corrected, and the route is u
   tab = open_tab("/")
   tab.click("Measurements")
   for (lines, start) in [
-    ("corner 0 0 /  / corner 40.001 0", "Line 3: This corner is too high. A cliff can be 40 m"),
+    ("corner 0 0; ; corner 40.001 0", "Line 3: This corner is too high. A cliff can be 40 m"),
     (
-      "corner 0 0 / corner 10 -5 / corner 30 15.001",
+      "corner 0 0; corner 10 -5; corner 30 15.001",
       "Line 3: The cliff is too deep here. It can be 20 m",
     ),
     (
-      "corner 0 0 / bolt 2 / bolt 10.5 / corner 10 0",
+      "corner 0 0; bolt 2; bolt 10.5; corner 10 0",
       "Line 3: This bolt is past the next corner, which is 10 m",
     ),
-    ("corner 0 0 / bolt 2 / bolt 5 45 / corner 10 0", "Line 3: There's no such sling."),
-    ("corner 0 0 / bolt 2 / corner ten 0", "Line 3: This can't be read. A corner has"),
+    ("corner 0 0; bolt 2; bolt 5 45; corner 10 0", "Line 3: There's no such sling."),
+    ("corner 0 0; bolt 2; corner ten 0", "Line 3: This can't be read. A corner has"),
     (
-      "corner 0 0 / corner 5 0 / corner 5 2 / corner 5.1 2 / corner 5.1 0 / corner 10 0",
+      "corner 0 0; corner 5 0; corner 5 2; corner 5.1 2; corner 5.1 0; corner 10 0",
       "Line 4: The rock, or a gap in it, is too thin",
     ),
     ("", "There's no cliff."),
     (
-      "corner 0 0 / bolt 2 180 / bolt 5 180 / corner 10 0",
+      "corner 0 0; bolt 2 180; bolt 5 180; corner 10 0",
       "Line 3: This bolt needs one more 180 cm sling",
     ),
   ] {
@@ -232,7 +228,7 @@ test "a mistake is explained, the text stays to be corrected, and the route is u
       and tab.stored(:local, "plan") is none
   }
 
-  enter(tab, "{in_field(tab)} / kit 0 0 0 0 2")
+  enter(tab, "{in_field(tab)}; kit 0 0 0 0 2")
   tab.click("Use these")
   expect tab.count(role(:dialog)) == 0 and slings(tab) == ["180", "180"]
 }
@@ -241,7 +237,7 @@ test "on a phone, the button, the text, a mistake and Use these are all on the s
   tab = open_tab("/")
   tab.resize(320, 600)
   expect not tab.overflows_horizontally(css("html"))
-  use_lines(tab, "corner 0 0 / corner 9 0 / corner 9 3 / corner 5 5")
+  use_lines(tab, "corner 0 0; corner 9 0; corner 9 3; corner 5 5")
   for part in [css("dialog .entry"), css("dialog .alert"), role(:button, "Use these")] {
     box = tab.bounding_box(part)
     expect box.x >= 0.0

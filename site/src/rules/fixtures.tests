@@ -9,6 +9,10 @@ import ./plan { Plan, max_belay_x }
 import ./rope { Rope }
 import ./vector { Vector, distance, distance_to_line }
 
+// Wherever a test has a route as text, "; " stands for a line break.
+pub fn with_line_breaks(lines: Str) -> Text { lines.replace("; ", "\n") }
+pub fn with_semicolons(text: Str) -> Text { text.replace("\n", "; ") }
+
 pub fn cliff_through(points: [(Int, Int)]) -> Cliff? {
   Cliff.of(points.map(((x, y)) => Corner { at: Point { x, y } }))
 }

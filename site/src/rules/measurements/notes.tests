@@ -1,7 +1,8 @@
 import ./mistake { Fault }
+import ../fixtures { with_line_breaks }
 
 fn mistake_in(lines: Str) -> Mistake? {
-  _ = Notes.read(lines.replace("/", "\n")) catch mistake { return mistake }
+  _ = Notes.read(with_line_breaks(lines)) catch mistake { return mistake }
   none
 }
 
@@ -40,18 +41,18 @@ test "a line with a word too few, too many or wrong is refused" {
     ("kit 1 2 3 4 -1", Fault.unreadable(:kit)),
     ("kit 1 2 3 4 31", Fault.too_many_in_kit),
   )
-  expect mistake_in("corner 0 0//{line}/corner 20 0") == Mistake { line: 3, fault }
+  expect mistake_in("corner 0 0; ; {line}; corner 20 0") == Mistake { line: 3, fault }
 }
 
 test "the belayer and the kit come at most once, and a bolt comes after a corner" {
-  expect mistake_in("belayer 2/corner 0 0/belayer 2")
+  expect mistake_in("belayer 2; corner 0 0; belayer 2")
     == Mistake { line: 3, fault: :repeated(:belayer) }
-  expect mistake_in("kit 1 1 1 1 1/kit 1 1 1 1 1") == Mistake { line: 2, fault: :repeated(:kit) }
-  expect mistake_in("bolt 2/corner 0 0") == Mistake { line: 1, fault: :bolt_before_foot }
+  expect mistake_in("kit 1 1 1 1 1; kit 1 1 1 1 1") == Mistake { line: 2, fault: :repeated(:kit) }
+  expect mistake_in("bolt 2; corner 0 0") == Mistake { line: 1, fault: :bolt_before_foot }
 }
 
 test "the 61st corner and the 25th bolt are one too many" {
-  most = "corner 0 0/".repeat(60) + "bolt 0/".repeat(24)
+  most = "corner 0 0; ".repeat(60) + "bolt 0; ".repeat(24)
   expect mistake_in(most) is none
   expect mistake_in("{most}corner 0 0") == Mistake { line: 85, fault: :too_many_corners }
   expect mistake_in("{most}bolt 0") == Mistake { line: 85, fault: :too_many_bolts }
