@@ -1,14 +1,10 @@
 // The figures here were worked out apart from the page, by trying every angle of each sling and
 // then applying the capstan equation.
-import test_tabs { BrowserTab, css, open_tab, wait }
-import ./pages { hold_and_move, open_phone, open_with, sharp_roof }
+import test_tabs { css, open_tab, wait }
+import ./pages { column, hold_and_move, open_phone, open_with, report, sharp_roof }
 import ./rules/fixtures { blind_crack, plan_of, stalactite, wall }
 
 with test_tabs
-
-fn column(tab: BrowserTab, table: Str, number: Int) -> List<Text> {
-  tab.texts(css("{table} tbody td:nth-child({number})"))
-}
 
 test "the first screen has a rope through six slings" {
   tab = open_tab("/")
@@ -74,7 +70,7 @@ test "the rope is drawn through its clips and round the lip" {
 test "a sharp edge is still reported while the leader is shown below it" {
   tab = open_with(sharp_roof())
   tab.click("Bolt 1")
-  expect tab.texts(css(".sharp-report li span")) == ["At 4.0 m, first on the way to bolt 2"]
+  expect report(tab) == ["At 4.0 m, first on the way to bolt 2"]
   expect tab.count(css(".stages .sharp")) == 2
   expect tab.count(css(".ring.sharp")) == 1 and tab.count(css(".ring.touching")) == 0
 
@@ -85,7 +81,7 @@ test "a sharp edge is still reported while the leader is shown below it" {
 
 test "a brief contact in a crack is reported, and can be shown" {
   tab = open_with(blind_crack())
-  expect tab.texts(css(".sharp-report li span")) == ["At 8.9 m, first on the way to bolt 5"]
+  expect report(tab) == ["At 8.9 m, first on the way to bolt 5"]
   expect tab.count(css(".stages .sharp")) == 1
   tab.click("Show the contact at 8.9 m")
   expect tab.count(css(".ring.touching")) == 1

@@ -1,9 +1,8 @@
-import json
-import test_tabs { BrowserTab, css, open_blank_tab, wait }
+import test_tabs { BrowserTab, css, wait }
 import ./pages {
-  drag, hold_and_move, on_paper, open_with, point_at, saved_plan, sharp_roof, shows_handle, slings,
+  drag, hold_and_move, on_paper, open_phone, open_with, point_at, saved_plan, sharp_roof,
+  shows_handle, slings, store_plan,
 }
-
 import ./rules/fixtures
 
 with test_tabs
@@ -77,17 +76,15 @@ test "a drag is dropped if another tab changes the plan meanwhile" {
   hold_and_move(tab, [(2020, 3000), (2020, 2000)])
   var other = sharp_roof()
   other.remove_bolt(0)
-  tab.store(:local, "plan", json.encode(other))
+  store_plan(tab, other)
   point_at(tab, 2020, 1500)
   tab.pointer_up()
   expect saved_plan(tab) == other
 }
 
 test "a finger drags a bolt, a second one takes that back, and a canceled touch changes nothing" {
-  tab = open_blank_tab()
-  tab.add_touch_screen()
-  tab.visit("/")
-  tab.store(:local, "plan", json.encode(sharp_roof()))
+  tab = open_phone()
+  store_plan(tab, sharp_roof())
   (x, y) = on_paper(2020, 3000)
   (_, lower) = on_paper(2020, 2000)
   (other_x, other_y) = on_paper(5020, 6000)

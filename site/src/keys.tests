@@ -2,7 +2,6 @@ import test_tabs { css }
 import ./pages {
   drag, hold_and_move, open_with, point_at, saved_plan, sharp_roof, shows_handle, slings,
 }
-
 import ./rules/fixtures { curtain, plan_of, stalactite }
 import ./rules/geometry { Point }
 

@@ -1,13 +1,13 @@
 // Helpers for the page tests.
 import json
-import test_tabs { BrowserTab, css, open_blank_tab }
+import test_tabs { BrowserTab, css, open_blank_tab, wait }
 import ./rules/fixtures { plan_of, roof, sharpened, with_kit, with_line_breaks }
 import ./rules/plan { Plan }
 
 pub fn open_with(plan: Plan) -> BrowserTab {
   tab = open_blank_tab()
   tab.visit("/")
-  tab.store(:local, "plan", json.encode(plan))
+  store_plan(tab, plan)
   tab
 }
 
@@ -18,6 +18,9 @@ pub fn open_phone(width: Int = 390) -> BrowserTab {
   tab.visit("/")
   tab
 }
+
+// The page hears this as another tab's change.
+pub fn store_plan(tab: BrowserTab, plan: Plan) { tab.store(:local, "plan", json.encode(plan)) }
 
 pub fn saved_plan(tab: BrowserTab) -> Plan {
   json.try_decode<Plan>(tab.stored(:local, "plan") else "") else panic("no plan is saved")
@@ -41,6 +44,38 @@ pub fn use_lines(tab: BrowserTab, lines: Str) {
   enter(tab, lines)
   tab.click("Use these")
 }
+
+// Returns the link's path and what follows it.
+pub fn copy_link(tab: BrowserTab) -> Text {
+  tab.click("Copy link")
+  link = tab.copied() else panic("nothing was copied")
+  expect link.starts_with("http")
+  (_, fragment) = link.cut('#')
+  "/#{fragment else ""}"
+}
+
+// The figure that the page leads with.
+pub fn worst(tab: BrowserTab) -> Text { tab.texts(css(".figure strong")).join(" ") }
+
+// Each stage's drag, from the ground up.
+pub fn drags(tab: BrowserTab) -> List<Text> { tab.texts(css(".stages .drag b")).reversed() }
+
+// The report of sharp edges that are touched.
+pub fn report(tab: BrowserTab) -> List<Text> { tab.texts(css(".sharp-report li span")) }
+
+// One column of ".stages" or ".bends", from the top down.
+pub fn column(tab: BrowserTab, table: Str, number: Int) -> List<Text> {
+  tab.texts(css("{table} tbody td:nth-child({number})"))
+}
+
+// Waits for the advice, and returns the change that each line names.
+pub fn changes(tab: BrowserTab) -> List<Text> {
+  wait(1s)
+  tab.texts(css(".suggestions .change"))
+}
+
+// The drag that each line of the advice promises.
+pub fn results(tab: BrowserTab) -> List<Text> { tab.texts(css(".result")) }
 
 // The slings that the list shows, from the ground up.
 pub fn slings(tab: BrowserTab) -> List<Text> {

@@ -1,6 +1,6 @@
 import json
 import test_tabs { BrowserTab, css, open_tab, role, wait }
-import ./pages { open_with, saved_plan, sharp_roof, slings }
+import ./pages { drags, open_with, saved_plan, sharp_roof, slings, start_from }
 
 with test_tabs
 
@@ -39,8 +39,7 @@ test "changes can be undone and redone, and choosing the same sling again isn't 
   tab = open_with(sharp_roof())
   tab.click("120 cm on bolt 1")
   tab.click("120 cm on bolt 1")
-  tab.click("Start from")
-  tab.click("Blank wall")
+  start_from(tab, "Blank wall")
   tab.click("Open it")
   expect slings(tab).is_empty() and tab.is_visible("There are no bolts yet.")
 
@@ -54,28 +53,22 @@ test "changes can be undone and redone, and choosing the same sling again isn't 
 
 test "an example doesn't replace someone's own route unless they agree" {
   tab = open_with(sharp_roof())
-  tab.click("Start from")
-  tab.click("Blank wall")
+  start_from(tab, "Blank wall")
   tab.reload()
   expect slings(tab) == ["18", "18"]
 }
 
 test "one example gives way to another without a question" {
   tab = open_tab("/")
-  for title in ["Ledges", "Blank wall"] {
-    tab.click("Start from")
-    tab.click(title)
-  }
-
+  for title in ["Ledges", "Blank wall"] { start_from(tab, title) }
   expect saved_plan(tab) == Example.blank_wall.plan() and tab.count(role(:dialog)) == 0
 }
 
 test "whatever is picked in the top bar, a route is only replaced by a yes" {
   set_time_limit(120s)
   tab = open_with(sharp_roof())
-  for item in 1..=Example.all.size {
-    tab.click("Start from")
-    tab.click(css("[role=menuitem]:nth-child({item})"))
+  for example in Example.all {
+    start_from(tab, example.title)
     expect saved_plan(tab) == sharp_roof()
     tab.press("escape")
     expect saved_plan(tab) == sharp_roof() and tab.count(role(:dialog)) == 0
@@ -120,7 +113,7 @@ test "a route that was saved under the old limits opens with the same figures" {
     \{"at":\{"x":5000,"y":8000},"is_sharp":false}]},"bolts":[\{"id":0,"station":750,"sling":"cm18"},
     \{"id":1,"station":2500,"sling":"cm18"}],"kit":\{"counts":[2,0,0,1,0]},"belay_x":2500}
     """)
-  expect tab.texts(css(".stages .drag b")) == ["1.8 kg", "1.6 kg", "0.6 kg"]
+  expect drags(tab) == ["0.6 kg", "1.6 kg", "1.8 kg"]
 }
 
 test "a saved plan that's damaged gives way to the first example, with a notice until a change" {
@@ -154,8 +147,7 @@ test "the notice outlasts time, a reload and whatever changes nothing" {
 test "the notice goes once it's dismissed or any route is opened, and the text is kept" {
   tab = open_with_text(`{"cliff": 3}`)
   button = each("Dismiss", "Tufa roof", "Ledges")
-  if button != "Dismiss" { tab.click("Start from") }
-  tab.click(button)
+  if button == "Dismiss" { tab.click(button) } else { start_from(tab, button) }
   expect not tab.is_visible(notice)
   expect tab.stored(:local, if button == "Ledges" { "plan.unread" } else { "plan" })
     == `{"cliff": 3}`

@@ -1,17 +1,9 @@
 import test_tabs { css, open_tab, role }
-import ./pages { open_with, saved_plan, sharp_roof, slings }
+import ./pages { copy_link, open_with, saved_plan, sharp_roof, slings }
 
 with test_tabs
 
-// This is the link's path and what follows it.
-fn link_to_roof() -> Text {
-  tab = open_with(sharp_roof())
-  tab.click("Copy link")
-  link = tab.copied() else panic("nothing was copied")
-  expect link.starts_with("http")
-  (_, fragment) = link.cut('#')
-  "/#{fragment else ""}"
-}
+fn link_to_roof() -> Text { copy_link(open_with(sharp_roof())) }
 
 test "a link opens the same route for a friend, and a reload keeps their changes" {
   friend = open_tab(link_to_roof(), browser: "friend")

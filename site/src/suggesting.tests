@@ -1,6 +1,8 @@
 import test_tabs { BrowserTab, css, open_tab, wait }
 import ./examples { Example }
-import ./pages { open_with, saved_plan, sharp_roof, slings, use_lines }
+import ./pages {
+  changes, open_with, report, results, saved_plan, sharp_roof, slings, start_from, use_lines, worst,
+}
 import ./rules/fixtures {
   high_ledge, plan_of, random_plan, sharpened, with_kit, with_one_long_sling, with_sling,
 }
@@ -8,16 +10,11 @@ import ./rules/plan { Plan }
 
 with test_tabs
 
-fn changes(tab: BrowserTab) -> List<Text> {
-  wait(1s)
-  tab.texts(css(".suggestions .change"))
-}
-
 test "the spare sling is suggested, with the drag that it then gives" {
   tab = open_with(sharp_roof())
-  expect changes(tab) == ["Bolt 1: 18 → 120 cm"] and tab.texts(css(".result")) == ["1.4 kg"]
+  expect changes(tab) == ["Bolt 1: 18 → 120 cm"] and results(tab) == ["1.4 kg"]
   tab.click("Apply")
-  expect slings(tab) == ["120", "18"] and tab.texts(css(".figure strong")) == ["1.4 kg"]
+  expect slings(tab) == ["120", "18"] and worst(tab) == "1.4 kg"
   expect changes(tab).is_empty() and tab.has_text(css(".suggestions"), "There's no bolt where")
 }
 
@@ -47,8 +44,8 @@ test "a sling that brings a listed sharp edge into another stage gives way to th
     (4000, 0), (5800, 2200), (4500, 3400), (5600, 5400), (6200, 7100), (6500, 5700), (7500, 8900),
   ]
   tab = open_with(with_one_long_sling(corners, [1000, 2200, 3200, 4500, 5600], sharp: 3))
-  expect tab.texts(css(".figure strong")) == ["7.2 kg"] and sharp_stages(tab) == ["Bolt 4"]
-  expect changes(tab) == ["Bolt 2: 18 → 120 cm"] and tab.texts(css(".result")) == ["5.4 kg"]
+  expect worst(tab) == "7.2 kg" and sharp_stages(tab) == ["Bolt 4"]
+  expect changes(tab) == ["Bolt 2: 18 → 120 cm"] and results(tab) == ["5.4 kg"]
   expect tab.texts(css(".clears")) == ["Clears the sharp edge at 5.4 m"]
 
   tab.click("120 cm on bolt 4")
@@ -84,7 +81,7 @@ fn costly_swap() -> Plan {
 test "a suggestion names the stage that it makes heavier, with the figures that the stage shows" {
   tab = open_with(costly_swap())
   expect changes(tab) == ["Bolt 2: 18 → 120 cm, swapped with bolt 4"]
-  expect tab.texts(css(".result")) == ["7.7 kg"]
+  expect results(tab) == ["7.7 kg"]
   expect tab.texts(css(".heavier")) == ["Heavier at bolt 5: 4.5 kg → 7.4 kg"]
   expect stage_drag(tab, "Bolt 5") == "4.5 kg"
   tab.click("Apply")
@@ -127,32 +124,31 @@ test "a rise of about 350 g gets no warning" {
   corners = [(4000, 0), (4200, 1700), (6300, 5100), (4700, 6500), (7000, 9300)]
   tab = open_with(with_one_long_sling(corners, [1300, 1900, 3200], long_at: 1300))
   expect changes(tab) == ["Bolt 3: 18 → 120 cm, swapped with bolt 1"]
-  expect tab.texts(css(".result")) == ["1.5 kg"] and tab.count(css(".heavier")) == 0
+  expect results(tab) == ["1.5 kg"] and tab.count(css(".heavier")) == 0
 }
 
 test "the examples have their usual drag and advice, with no warning" {
   set_time_limit(120s)
-  (example, worst, results) = each(
+  (example, start, promised) = each(
     (Example.tufa_roof, "9.0 kg", "5.8 3.8 2.9 2.5 2.3 2.0"),
     (Example.ledges, "14.6 kg", "11.4 8.0 4.3 3.2 2.6 2.1"),
     (Example.cave, "36.5 kg", "14.2 6.5 3.5 2.9 2.8"),
   )
   tab = open_with(example.plan())
   wait(1s)
-  expect tab.texts(css(".figure strong")) == [worst] and tab.count(css(".heavier")) == 0
-  expect tab.texts(css(".result")).join(" ").replace(" kg", "") == results
+  expect worst(tab) == start and tab.count(css(".heavier")) == 0
+  expect results(tab).join(" ").replace(" kg", "") == promised
 }
 
 test "Long tufa line has its drag, its sharp edges and its advice" {
   set_time_limit(120s)
   tab = open_tab("/")
-  tab.click("Start from")
-  tab.click("Long tufa line")
-  expect slings(tab).size == 12 and tab.texts(css(".figure strong")) == ["17.6 kg"]
+  start_from(tab, "Long tufa line")
+  expect slings(tab).size == 12 and worst(tab) == "17.6 kg"
   expect tab.has_text(css(".figure"), "at the anchor")
-  expect tab.texts(css(".sharp-report li span"))
+  expect report(tab)
     == ["At 27.5 m, first on the way to bolt 12", "At 12.6 m, first on the way to bolt 6"]
-  expect changes(tab)[0] == "Bolt 5: 18 → 120 cm" and tab.texts(css(".result"))[0] == "11.3 kg"
+  expect changes(tab)[0] == "Bolt 5: 18 → 120 cm" and results(tab)[0] == "11.3 kg"
   expect tab.texts(css(".kit .count")) == ["14", "2", "3", "2", "1"]
 }
 
@@ -195,18 +191,18 @@ test "a suggestion's rope ends at the leader, though its climb has other steps" 
 test "each step on the first route gives the drag that it promised, and Apply all is one step" {
   set_time_limit(120s)
   tab = open_tab("/")
-  (count, start) = (changes(tab).size, tab.texts(css(".figure strong")))
-  promised = tab.texts(css(".result"))
+  (count, start) = (changes(tab).size, worst(tab))
+  promised = results(tab)
   expect count > 2
 
   tab.click("Apply first 2")
-  expect tab.texts(css(".figure strong")) == [promised[1]] and changes(tab).size == count - 2
+  expect worst(tab) == promised[1] and changes(tab).size == count - 2
   tab.click("Undo")
   wait(1s)
   tab.click("Apply all")
-  expect tab.texts(css(".figure strong")) == [promised[count - 1]] and changes(tab).is_empty()
+  expect worst(tab) == promised[count - 1] and changes(tab).is_empty()
   tab.click("Undo")
-  expect tab.texts(css(".figure strong")) == start
+  expect worst(tab) == start
 }
 
 test "a step that's said to clear a sharp edge does so" {
@@ -215,19 +211,19 @@ test "a step that's said to clear a sharp edge does so" {
   wait(1s)
   expect tab.texts(css(".clears"))
     == ["Clears the sharp edge at 13.9 m", "Clears the sharp edge at 7.7 m"]
-  expect tab.count(css(".sharp-report li")) == 2
+  expect report(tab).size == 2
   tab.click("Apply all")
   expect tab.is_visible("Nothing touches an edge that's marked sharp.")
 }
 
 // Each line as "3: 18 → 180 (5.8)", followed by its notes.
 fn lines(tab: BrowserTab) -> List<Text> {
-  (texts, results) = (changes(tab), tab.texts(css(".result")))
+  (texts, promised) = (changes(tab), results(tab))
   List.filled_by(texts.size, i => {
     change =
       texts[i].strip_prefix(if i == 0 { "Bolt " } else { "Then bolt " }) else panic("reworded")
     notes = tab.texts(css(".suggestions li:nth-child({i + 1}) :is(.clears, .heavier)"))
-    line = "{change.replace(" cm", "")} ({results[i].replace(" kg", "")})"
+    line = "{change.replace(" cm", "")} ({promised[i].replace(" kg", "")})"
     ([line] + notes).join(" ")
   })
 }
@@ -247,7 +243,7 @@ test "Tufa roof has one line for each bolt, and Apply all leaves the slings that
   expect lines(tab) == tufa_roof_lines
   tab.click("Apply all")
   expect slings(tab) == ["120", "120", "180", "30", "60", "60"]
-  expect tab.texts(css(".figure strong")) == ["2.0 kg"] and lines(tab).is_empty()
+  expect worst(tab) == "2.0 kg" and lines(tab).is_empty()
 }
 
 test "a folded line's rope and button go by the folded list" {
@@ -265,9 +261,9 @@ test "a folded line's rope and button go by the folded list" {
 
   tab.click("Apply first 2")
   expect slings(tab) == ["120", "18", "180", "18", "18", "18"]
-  expect tab.texts(css(".figure strong")) == ["3.8 kg"]
+  expect worst(tab) == "3.8 kg"
   tab.click("Undo")
-  expect tab.texts(css(".figure strong")) == ["9.0 kg"] and lines(tab) == tufa_roof_lines
+  expect worst(tab) == "9.0 kg" and lines(tab) == tufa_roof_lines
 }
 
 test "Long tufa line no longer hangs a sling on bolt 9 and takes it away" {
@@ -331,9 +327,9 @@ test "in a list that's only partly folded, each line gives the drag that it prom
   expect changes(tab)[1..3] == ["Then bolt 9: 18 → 60 cm", "Then bolt 3: 18 → 120 cm"]
   expect changes(tab)[5..7]
     == ["Then bolt 4: 18 → 180 cm, swapped with bolt 6", "Then bolt 6: 18 → 30 cm"]
-  for i, promised in tab.texts(css(".result")) {
+  for i, promised in results(tab) {
     tab.click(if i == 0 { "Apply" } else { "Apply first {i + 1}" })
-    expect tab.texts(css(".figure strong")) == [promised]
+    expect worst(tab) == promised
     tab.click("Undo")
     wait(1s)
   }
@@ -351,14 +347,14 @@ fn start_long_search() -> BrowserTab {
   tab = open_tab("/")
   use_lines(tab, route_a)
   wait(110ms)
-  expect is_searching(tab) and tab.texts(css(".figure strong")) == ["3.8 kg"]
+  expect is_searching(tab) and worst(tab) == "3.8 kg"
   tab
 }
 
 test "a long search pauses, and goes on to find that no sling helps" {
   set_time_limit(300s)
   tab = start_long_search()
-  expect tab.count(css(".sharp-report li")) == 10
+  expect report(tab).size == 10
   expect changes(tab).is_empty() and not is_searching(tab)
   expect tab.has_text(css(".suggestions"), "There's no bolt where a longer sling")
 }
@@ -367,6 +363,6 @@ test "Undo during a long search brings back the last route, with its own advice"
   set_time_limit(120s)
   tab = start_long_search()
   tab.click("Undo")
-  expect tab.texts(css(".figure strong")) == ["9.0 kg"] and lines(tab) == tufa_roof_lines
+  expect worst(tab) == "9.0 kg" and lines(tab) == tufa_roof_lines
   expect not is_searching(tab)
 }

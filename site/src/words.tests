@@ -1,5 +1,5 @@
 import test_tabs { BrowserTab, css, open_tab, wait }
-import ./pages { use_lines }
+import ./pages { changes, column, report, results, use_lines }
 import ./rules/fixtures { cliff_through }
 
 // A staircase of flat ledges. Each ledge's back is up to 12 cm above or below its lip.
@@ -43,8 +43,7 @@ fn open_tufa(inner_corner: Str) -> BrowserTab {
   tab
 }
 
-fn report(tab: BrowserTab) -> List<Text> { tab.texts(css(".sharp-report li span")) }
-fn bends(tab: BrowserTab) -> List<Text> { tab.texts(css(".bends tbody td:nth-child(1)")) }
+fn bends(tab: BrowserTab) -> List<Text> { column(tab, ".bends", 1) }
 
 test "two sharp edges whose heights read the same are told apart by their corners" with test_tabs {
   tab = open_tufa(each("corner 5 1 sharp", "corner 5.04 1 sharp"))
@@ -61,9 +60,9 @@ test "an edge keeps its corner's number in the bends, and once the other is clea
   tab = open_tufa("corner 5 1 sharp")
   expect bends(tab)
     == ["Sharp edge at 5.0 m (corner 5)", "Sharp edge at 5.0 m (corner 4)", "Clip 1"]
-  expect tab.texts(css(".bends tbody td:nth-child(2)"))[..2] == ["86°", "24°"]
-  expect tab.texts(css(".change")) == ["Bolt 1: 18 → 120 cm"]
-  expect tab.texts(css(".result")) == ["2.2 kg"]
+  expect column(tab, ".bends", 2)[..2] == ["86°", "24°"]
+  expect changes(tab) == ["Bolt 1: 18 → 120 cm"]
+  expect results(tab) == ["2.2 kg"]
   tab.click("Apply")
   expect report(tab) == ["At 5.0 m (corner 5), first on the way to bolt 2"]
 }

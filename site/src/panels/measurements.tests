@@ -1,8 +1,10 @@
-import json
 import random
 import test_tabs { BrowserTab, css, open_tab, role, wait }
 import ../examples { Example }
-import ../pages { enter, field, open_with, saved_plan, sharp_roof, slings, use_lines }
+import ../pages {
+  changes, copy_link, drags, enter, field, open_with, report, results, saved_plan, sharp_roof,
+  slings, store_plan, use_lines, worst,
+}
 import ../rules/fixtures { plan_of, stalactite, with_semicolons }
 
 with test_tabs
@@ -19,10 +21,6 @@ fn written(tab: BrowserTab) -> Text {
   lines
 }
 
-// These are from the ground up.
-fn drags(tab: BrowserTab) -> List<Text> { tab.texts(css(".stages .drag b")).reversed() }
-
-fn worst(tab: BrowserTab) -> List<Text> { tab.texts(css(".figure strong")) }
 fn mistake_shown(tab: BrowserTab) -> Text { tab.texts(css("dialog .alert")).join(" ") }
 
 test "a 40 m wall replaces the route, and one Undo brings that back" {
@@ -31,21 +29,20 @@ test "a 40 m wall replaces the route, and one Undo brings that back" {
   expect tab.count(css("dialog")) == 0 and drags(tab) == ["0.7 kg", "1.8 kg", "2.9 kg"]
   expect tab.texts(css(".height")).has("40 m")
   tab.click("Undo")
-  expect worst(tab) == ["9.0 kg"] and tab.is_disabled("Undo")
+  expect worst(tab) == "9.0 kg" and tab.is_disabled("Undo")
 }
 
 test "a typed roof has its sharp edge and its advice, after a reload and through a link too" {
   tab = open_tab("/")
   use_lines(tab, "corner 0 0; bolt 3; bolt 20; corner 24 0; corner 24 3 sharp; bolt 2; corner 32 3")
-  tab.click("Copy link")
-  (_, fragment) = (tab.copied() else "").cut('#')
+  link = copy_link(tab)
   tab.reload()
-  for shown in [tab, open_tab("/#{fragment else ""}", browser: "friend")] {
+  for shown in [tab, open_tab(link, browser: "friend")] {
     wait(1s)
     expect drags(shown) == ["0.6 kg", "1.7 kg", "2.9 kg", "3.4 kg"]
-    expect shown.texts(css(".sharp-report li span")) == ["At 24.0 m, first on the way to bolt 3"]
-    expect shown.texts(css(".change")) == ["Bolt 2: 18 → 180 cm"]
-    expect shown.texts(css(".result")) == ["2.8 kg"] and written(shown).contains("; bolt 20 18;")
+    expect report(shown) == ["At 24.0 m, first on the way to bolt 3"]
+    expect changes(shown) == ["Bolt 2: 18 → 180 cm"]
+    expect results(shown) == ["2.8 kg"] and written(shown).contains("; bolt 20 18;")
   }
 }
 
@@ -55,7 +52,7 @@ test "a slab slides to fit, and Tufa roof's text can be pasted over it" {
   use_lines(tab, slab)
   expect drags(tab) == ["0.7 kg", "2.3 kg"] and written(tab).contains("; corner 30 -16;")
   use_lines(tab, tufa)
-  expect worst(tab) == ["9.0 kg"] and tab.count(css(".sharp-report li")) == 2
+  expect worst(tab) == "9.0 kg" and report(tab).size == 2
 }
 
 test "a kit line changes the kit, and with none the kit stays" {
@@ -80,7 +77,7 @@ test "text that wasn't edited, or only has more space, leaves nothing to undo" {
 test "text that wasn't edited doesn't undo what another tab has done meanwhile" {
   tab = open_tab("/")
   tab.click("Measurements")
-  tab.store(:local, "plan", json.encode(sharp_roof()))
+  store_plan(tab, sharp_roof())
   tab.click("Use these")
   expect saved_plan(tab) == sharp_roof() and tab.is_disabled("Undo")
 }
@@ -106,14 +103,14 @@ test "Escape leaves edited text whole, to be used or dropped" {
   expect not tab.is_visible(reminder)
   for _ in 0..3 { tab.press("escape") }
   expect tab.is_visible(reminder) and in_field(tab) == tall_wall and tab.is_focused(field)
-  expect worst(tab) == ["9.0 kg"] and tab.stored(:local, "plan") is none
+  expect worst(tab) == "9.0 kg" and tab.stored(:local, "plan") is none
 
   if each(true, false) {
     tab.click("Use these")
     expect drags(tab) == ["0.7 kg", "1.8 kg", "2.9 kg"]
   } else {
     tab.click("Close")
-    expect worst(tab) == ["9.0 kg"] and written(tab) == tufa
+    expect worst(tab) == "9.0 kg" and written(tab) == tufa
   }
 }
 
@@ -177,7 +174,7 @@ test "the keyboard alone gets from the text to Use these" {
   for key in ["ctrl+a", "tab", "tab"] { tab.press(key) }
   expect in_field(tab) == tall_wall
   tab.press("enter")
-  expect worst(tab) == ["2.9 kg"]
+  expect worst(tab) == "2.9 kg"
 }
 
 test "leaving the text by Tab changes none of it, wherever the caret is" {
@@ -223,9 +220,7 @@ test "a mistake is explained, the text stays to be corrected, and the route is u
     enter(tab, lines)
     tab.click("Use these")
     expect mistake_shown(tab).starts_with(start) and in_field(tab) == lines
-    expect worst(tab) == ["9.0 kg"]
-      and tab.is_disabled("Undo")
-      and tab.stored(:local, "plan") is none
+    expect worst(tab) == "9.0 kg" and tab.is_disabled("Undo") and tab.stored(:local, "plan") is none
   }
 
   enter(tab, "{in_field(tab)}; kit 0 0 0 0 2")

@@ -1,12 +1,12 @@
-import json
-import test_tabs { BoundingBox, BrowserTab, css, open_blank_tab, open_tab, wait }
+import test_tabs { BoundingBox, BrowserTab, css, open_tab, wait }
 import ../examples { Example }
 import ../pages {
-  drag, hold_and_move, on_paper, open_with, point_at, saved_plan, sharp_roof, shows_handle,
+  drag, hold_and_move, on_paper, open_phone, open_with, point_at, saved_plan, sharp_roof,
+  shows_handle, store_plan,
 }
 import ../rules/fixtures { plan_of }
 import ../rules/plan { Plan }
-import ../rules/vector { Vector, distance }
+import ../rules/vector { distance }
 
 with test_tabs
 
@@ -88,11 +88,8 @@ test "a bolt follows the pointer on a tall route" {
 }
 
 test "on a phone, a finger on a tall route's belayer drags them, and adds no bolt" {
-  tab = open_blank_tab()
-  tab.add_touch_screen()
-  tab.resize(360, 800)
-  tab.visit("/")
-  tab.store(:local, "plan", json.encode(tall_wall()))
+  tab = open_phone(360)
+  store_plan(tab, tall_wall())
   (x, y) = on_paper(each(4700, 6000), 1000)
   tab.finger_down(css(".sketch"), x, y)
   tab.finger_move(css(".sketch"), x + 1000.0, y)
@@ -125,10 +122,10 @@ test "a tall route zooms as close as a short one, and a short one no closer afte
   tab = open_with(sharp_roof())
   zoom_right_in(tab)
   closest = belayer_height(tab)
-  tab.store(:local, "plan", json.encode(tall_wall()))
+  store_plan(tab, tall_wall())
   zoom_right_in(tab)
   expect belayer_height(tab).is_near(closest, 1.0)
-  tab.store(:local, "plan", json.encode(sharp_roof()))
+  store_plan(tab, sharp_roof())
   wait(1s)
   expect belayer_height(tab).is_near(closest, 1.0)
 }

@@ -1,7 +1,7 @@
 import random
 import test_tabs { BrowserTab, css, wait }
 import ../examples { Example }
-import ../pages { open_phone, saved_plan, shows_handle }
+import ../pages { open_phone, saved_plan, shows_handle, worst }
 import ../rules/crag { Crag }
 import ../rules/vector { Vector, distance }
 import ../targets { Piece, Tool }
@@ -37,7 +37,7 @@ fn move(tab: BrowserTab, finger: Int, to: Vector) {
 fn right(pixels: F64) -> Vector { Vector { x: pixels } }
 
 fn expect_untouched(tab: BrowserTab) {
-  expect tab.count(css(".disc")) == 6 and tab.texts(css(".figure strong")) == ["9.0 kg"]
+  expect tab.count(css(".disc")) == 6 and worst(tab) == "9.0 kg"
   expect tab.is_disabled("Undo") and tab.stored(:local, "plan") is none
 }
 
@@ -117,7 +117,7 @@ fn touch_with_several(tab: BrowserTab, edit rng: random.Rng) {
       down.retain(it => it != finger)
     }
 
-    if has_had_two { expect tab.texts(css(".figure strong")) == ["9.0 kg"] }
+    if has_had_two { expect worst(tab) == "9.0 kg" }
   }
 }
 
