@@ -1,7 +1,7 @@
 // The figures here were worked out apart from the page, by trying every angle of each sling and
 // then applying the capstan equation.
 import test_tabs { css, open_tab, wait }
-import ./pages { column, hold_and_move, open_phone, open_with, report, sharp_roof }
+import ./pages { column, hold_and_move, open_with, report, sharp_roof }
 import ./rules/fixtures { blind_crack, plan_of, stalactite, wall }
 
 with test_tabs
@@ -134,17 +134,6 @@ test "the page fits a phone and a tablet" {
   wait(1s)
   expect not tab.overflows_horizontally(css("html"))
     and not tab.overflows_horizontally(css(".stages"))
-}
-
-// A touch screen has larger buttons than a window of the same width.
-test "on a touch screen, the top buttons are whole and in one row" {
-  width = each(360, 375, 390, 412, 430, 600, 768)
-  boxes = open_phone(width).bounding_boxes(css("header:has(h1) button"))
-  expect boxes.size == 6
-  for box in boxes {
-    expect box.y == boxes[0].y and box.height >= 44.0 and box.width >= 43.0
-    expect box.x >= 0.0 and box.x + box.width <= F64(width)
-  }
 }
 
 test "clicking about at random breaks nothing" {

@@ -1,7 +1,7 @@
 import test_tabs { BrowserTab, css, wait }
 import ./pages {
-  drag, hold_and_move, on_paper, open_phone, open_with, point_at, saved_plan, sharp_roof,
-  shows_handle, slings, store_plan,
+  drag, hold_and_move, open_with, point_at, saved_plan, sharp_roof, shows_handle, slings,
+  store_plan,
 }
 import ./rules/fixtures
 
@@ -80,33 +80,6 @@ test "a drag is dropped if another tab changes the plan meanwhile" {
   point_at(tab, 2020, 1500)
   tab.pointer_up()
   expect saved_plan(tab) == other
-}
-
-test "a finger drags a bolt, a second one takes that back, and a canceled touch changes nothing" {
-  tab = open_phone()
-  store_plan(tab, sharp_roof())
-  (x, y) = on_paper(2020, 3000)
-  (_, lower) = on_paper(2020, 2000)
-  (other_x, other_y) = on_paper(5020, 6000)
-
-  tab.finger_down(css(".sketch"), x, y)
-  tab.finger_move(css(".sketch"), x, lower)
-  expect shows_handle(tab, "Bolt 1, 2.0 m up")
-  tab.cancel_touch()
-  expect shows_handle(tab, "Bolt 1, 3.0 m up") and tab.is_disabled("Undo")
-
-  tab.finger_down(css(".sketch"), x, y)
-  tab.finger_down(css(".sketch"), other_x, other_y, finger: 2)
-  tab.finger_move(css(".sketch"), other_x, other_y - 30.0, finger: 2)
-  tab.finger_up(finger: 2)
-  tab.finger_move(css(".sketch"), x, lower)
-  tab.finger_up()
-  expect saved_plan(tab) == sharp_roof() and tab.is_disabled("Undo")
-
-  tab.finger_down(css(".sketch"), x, y)
-  tab.finger_move(css(".sketch"), x, lower)
-  tab.finger_up()
-  expect shows_handle(tab, "Bolt 1, 2.0 m up") and shows_handle(tab, "Bolt 2, 6.0 m up")
 }
 
 test "a bolt follows the pointer when the picture is zoomed" {

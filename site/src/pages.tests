@@ -89,6 +89,11 @@ pub fn sharp_roof() -> Plan {
   with_kit(sharpened(plan, 2), [2, 0, 0, 1, 0])
 }
 
+// A vertical wall that's 40 m high, with bolts at 4 m and 22 m.
+pub fn tall_wall() -> Plan {
+  plan_of([(3000, 0), (3000, 40_000)], [(100, :cm18), (550, :cm60)], belay_x: 4500)
+}
+
 // The picture's coordinates are in centimeters, and its y runs down from the ground.
 pub fn on_paper(x: Int, y: Int) -> (F64, F64) { (F64(x) / 10.0, F64(-y) / 10.0) }
 

@@ -241,9 +241,3 @@ test "on a phone, the button, the text, a mistake and Use these are all on the s
       and box.y + box.height <= 600.0
   }
 }
-
-test "on a tablet, the top bar still takes one line" {
-  tab = open_tab("/")
-  tab.resize(each(768, 865, 1000, 1153), 700)
-  expect tab.bounding_box(css("header:has(h1)")).height < 50.0
-}

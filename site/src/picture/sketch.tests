@@ -1,18 +1,14 @@
 import test_tabs { BoundingBox, BrowserTab, css, open_tab, wait }
 import ../examples { Example }
 import ../pages {
-  drag, hold_and_move, on_paper, open_phone, open_with, point_at, saved_plan, sharp_roof,
-  shows_handle, store_plan,
+  drag, hold_and_move, open_with, point_at, saved_plan, sharp_roof, shows_handle, store_plan,
+  tall_wall,
 }
 import ../rules/fixtures { plan_of }
 import ../rules/plan { Plan }
 import ../rules/vector { distance }
 
 with test_tabs
-
-fn tall_wall() -> Plan {
-  plan_of([(3000, 0), (3000, 40_000)], [(100, :cm18), (550, :cm60)], belay_x: 4500)
-}
 
 fn widest_roof() -> Plan { plan_of([(600, 0), (20_600, 40_000)], [], belay_x: 22_600) }
 
@@ -85,17 +81,6 @@ test "a bolt follows the pointer on a tall route" {
   tab = open_with(tall_wall())
   drag(tab, [(3030, 22_000), (3030, 35_000)])
   expect (saved_plan(tab).bolts[1].station - 875).abs() <= 2
-}
-
-test "on a phone, a finger on a tall route's belayer drags them, and adds no bolt" {
-  tab = open_phone(360)
-  store_plan(tab, tall_wall())
-  (x, y) = on_paper(each(4700, 6000), 1000)
-  tab.finger_down(css(".sketch"), x, y)
-  tab.finger_move(css(".sketch"), x + 1000.0, y)
-  tab.finger_up()
-  expect saved_plan(tab).bolts == tall_wall().bolts
-  expect (saved_plan(tab).belay_x - 14_500).abs() < 200
 }
 
 test "of two bolts in one place, each is dragged by its own number" {

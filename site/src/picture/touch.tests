@@ -1,7 +1,9 @@
 import random
 import test_tabs { BrowserTab, css, wait }
 import ../examples { Example }
-import ../pages { open_phone, saved_plan, shows_handle, worst }
+import ../pages {
+  on_paper, open_phone, saved_plan, sharp_roof, shows_handle, store_plan, tall_wall, worst,
+}
 import ../rules/crag { Crag }
 import ../rules/vector { Vector, distance }
 import ../targets { Piece, Tool }
@@ -39,6 +41,44 @@ fn right(pixels: F64) -> Vector { Vector { x: pixels } }
 fn expect_untouched(tab: BrowserTab) {
   expect tab.count(css(".disc")) == 6 and worst(tab) == "9.0 kg"
   expect tab.is_disabled("Undo") and tab.stored(:local, "plan") is none
+}
+
+test "a finger drags a bolt, a second one takes that back, and a canceled touch changes nothing" {
+  tab = open_phone()
+  store_plan(tab, sharp_roof())
+  (x, y) = on_paper(2020, 3000)
+  (_, lower) = on_paper(2020, 2000)
+  (other_x, other_y) = on_paper(5020, 6000)
+
+  tab.finger_down(css(".sketch"), x, y)
+  tab.finger_move(css(".sketch"), x, lower)
+  expect shows_handle(tab, "Bolt 1, 2.0 m up")
+  tab.cancel_touch()
+  expect shows_handle(tab, "Bolt 1, 3.0 m up") and tab.is_disabled("Undo")
+
+  tab.finger_down(css(".sketch"), x, y)
+  tab.finger_down(css(".sketch"), other_x, other_y, finger: 2)
+  tab.finger_move(css(".sketch"), other_x, other_y - 30.0, finger: 2)
+  tab.finger_up(finger: 2)
+  tab.finger_move(css(".sketch"), x, lower)
+  tab.finger_up()
+  expect saved_plan(tab) == sharp_roof() and tab.is_disabled("Undo")
+
+  tab.finger_down(css(".sketch"), x, y)
+  tab.finger_move(css(".sketch"), x, lower)
+  tab.finger_up()
+  expect shows_handle(tab, "Bolt 1, 2.0 m up") and shows_handle(tab, "Bolt 2, 6.0 m up")
+}
+
+test "on a phone, a finger on a tall route's belayer drags them, and adds no bolt" {
+  tab = open_phone(360)
+  store_plan(tab, tall_wall())
+  (x, y) = on_paper(each(4700, 6000), 1000)
+  tab.finger_down(css(".sketch"), x, y)
+  tab.finger_move(css(".sketch"), x + 1000.0, y)
+  tab.finger_up()
+  expect saved_plan(tab).bolts == tall_wall().bolts
+  expect (saved_plan(tab).belay_x - 14_500).abs() < 200
 }
 
 test "a pinch zooms and changes nothing, wherever it lands, in either order and with either tool" {
