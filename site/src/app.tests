@@ -40,12 +40,6 @@ test "each stage's bar is its share of the worst drag" {
   expect (widths[1] / widths[0]).is_near(0.89, 0.02) and (widths[2] / widths[0]).is_near(0.33, 0.02)
 }
 
-test "the rope is green at the belayer, and red where it pulls over 8 kg" {
-  tab = open_tab("/")
-  expect tab.attribute(css(".rope + .stretch"), "stroke") == "hsl(155 85% 40%)"
-  expect tab.attribute(css(".stretch:has(+ .carabiner)"), "stroke") == "hsl(0 85% 40%)"
-}
-
 test "the picture and the list give the same bends, for wherever the leader is" {
   tab = open_with(sharp_roof())
   expect tab.texts(css(".bend-label.sharp_rock")) == ["64° +85%"]

@@ -60,6 +60,10 @@ pub fn worst(tab: BrowserTab) -> Text { tab.texts(css(".figure strong")).join(" 
 // Each stage's drag, from the ground up.
 pub fn drags(tab: BrowserTab) -> List<Text> { tab.texts(css(".stages .drag b")).reversed() }
 
+pub fn stage_drag(tab: BrowserTab, name: Str) -> Text? {
+  tab.texts(css(".stages .drag b")).get(try tab.texts(css(".stages .row-link")).find(name))
+}
+
 // The report of sharp edges that are touched.
 pub fn report(tab: BrowserTab) -> List<Text> { tab.texts(css(".sharp-report li span")) }
 
@@ -76,6 +80,18 @@ pub fn changes(tab: BrowserTab) -> List<Text> {
 
 // The drag that each line of the advice promises.
 pub fn results(tab: BrowserTab) -> List<Text> { tab.texts(css(".result")) }
+
+// Each line of the advice, as in "3: 18 → 180 (5.8)", followed by its notes.
+pub fn advice_lines(tab: BrowserTab) -> List<Text> {
+  (texts, promised) = (changes(tab), results(tab))
+  List.filled_by(texts.size, i => {
+    change =
+      texts[i].strip_prefix(if i == 0 { "Bolt " } else { "Then bolt " }) else panic("reworded")
+    notes = tab.texts(css(".suggestions li:nth-child({i + 1}) :is(.clears, .heavier)"))
+    line = "{change.replace(" cm", "")} ({promised[i].replace(" kg", "")})"
+    ([line] + notes).join(" ")
+  })
+}
 
 // The slings that the list shows, from the ground up.
 pub fn slings(tab: BrowserTab) -> List<Text> {
