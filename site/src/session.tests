@@ -104,9 +104,9 @@ fn open_with_text(text: Str) -> BrowserTab {
   tab
 }
 
-// This is how the page saved `sharp_roof` while the sketch was 15.5 m high, but for the line
-// breaks.
-test "a route that was saved under the old limits opens with the same figures" {
+// This is `sharp_roof` as people's browsers hold it, but for the line breaks. It's written out so
+// that a change of format fails here.
+test "a route in the saved format opens with its figures" {
   tab = open_with_text("""
     \{"cliff":\{"corners":[\{"at":\{"x":2000,"y":0},"is_sharp":false},
     \{"at":\{"x":2000,"y":4000},"is_sharp":false},\{"at":\{"x":5000,"y":4000},"is_sharp":true},

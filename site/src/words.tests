@@ -75,7 +75,7 @@ test "sharp edges whose heights read differently have no number" with test_tabs 
   expect tab.texts(css(".clears")) == ["Clears the sharp edge at 5.1 m"]
 }
 
-test "nor do two edges at one height, if only one is sharp" with test_tabs {
+test "two edges at one height have no number if only one is sharp" with test_tabs {
   tab = open_tufa("corner 5 1")
   expect report(tab) == ["At 5.0 m, first on the way to bolt 2"]
   expect bends(tab)[..2] == ["Sharp edge at 5.0 m", "Edge at 5.0 m"]

@@ -23,7 +23,7 @@ test "on a phone, no number covers another or a warning sign, or is cut off" (se
   expect_readable(all_sharp(long_plan(seed)))
 }
 
-test "not even with all 24 bolts in one place, at the innermost corner" {
+test "the numbers of 24 bolts in one place, at the innermost corner, can all be read" {
   bolts = List.filled_by(24, i => (0, Sling.all[i % 2]))
   expect_readable(plan_of([(600, 0), (12_500, 15_500)], bolts))
   expect_readable(all_sharp(plan_of([(600, 0), (12_500, 15_500)], bolts)))

@@ -59,7 +59,7 @@ test "on Long tufa line, both warning signs and all twelve numbers are whole" {
   expect tab.count(css(".stems ~ .sharp-sign")) == 2
 }
 
-test "the first example has the picture that it always had" {
+test "Tufa roof is drawn on the smallest sheet, with a ruler up to 16 m" {
   tab = open_tab("/")
   expect view_box(tab) == "0 -1780 1480 1880" and tab.texts(css(".height")).last() == "16 m"
 }

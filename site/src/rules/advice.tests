@@ -95,7 +95,7 @@ test "once the advice is followed, no spare longer sling helps" (seed: u16) {
   expect_nothing_left(random_plan(seed, most_bolts: 3))
 }
 
-test "nor does one on a long route" (seed: u16) {
+test "no spare longer sling helps after the advice on a long route" (seed: u16) {
   set_time_limit(180s)
   expect_nothing_left(long_plan(seed, most_bolts: 3, most_corners: 10))
 }

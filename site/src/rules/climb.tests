@@ -129,7 +129,7 @@ test "at every station, a sharp edge that's within 33 mm is reported for its sta
   expect_reported_along_side(all_sharp(random_plan(seed, most_bolts: 4)), side)
 }
 
-test "so is one on a long route, where the steps and the stations are further apart" (
+test "an edge within 33 mm is reported on a long route, whose steps are further apart" (
   seed: u16,
   side: u8,
 ) {
@@ -137,7 +137,7 @@ test "so is one on a long route, where the steps and the stations are further ap
   expect_reported_along_side(all_sharp(long_plan(seed, most_bolts: 4)), side)
 }
 
-test "and on a face that's over a kilometer long" {
+test "an edge within 33 mm is reported on a face that's over a kilometer long" {
   set_time_limit(120s)
   expect_reported_along_side(all_sharp(comb()), each(0, 2, 4, 56))
 }

@@ -104,7 +104,7 @@ test "striding over open rock skips no swing" (seed: u16) {
   expect Face(cliff).swings() == swings_at_every_station(cliff)
 }
 
-test "nor does it on a long route" (seed: u16) {
+test "striding skips no swing on a long route" (seed: u16) {
   set_time_limit(120s)
   cliff = long_plan(seed, most_corners: 20).cliff
   expect Face(cliff).swings() == swings_at_every_station(cliff)

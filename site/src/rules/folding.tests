@@ -23,11 +23,11 @@ fn names(change: Change, bolt: Size) -> Bool { change.position == bolt or change
 
 // A plain model of the list with the chosen bolts folded, whatever that does to the drag.
 fn model(found: Advice, is_chosen: fn(Size) -> Bool) -> List<Change> {
-  (today, start, end) = (changes_of(found), found.start.plan.bolts, found.end().plan.bolts)
+  (given, start, end) = (changes_of(found), found.start.plan.bolts, found.end().plan.bolts)
   var lines = List<Change>()
-  for i, change in today {
+  for i, change in given {
     bolts = [some(change.position), change.donor].filter_map(it => it)
-    if bolts.all(bolt => not is_chosen(bolt) or today.count(it => names(it, bolt)) == 1) {
+    if bolts.all(bolt => not is_chosen(bolt) or given.count(it => names(it, bolt)) == 1) {
       lines.push(change)
       continue
     }
@@ -38,7 +38,7 @@ fn model(found: Advice, is_chosen: fn(Size) -> Bool) -> List<Change> {
           position: bolt,
           sling: found.climb_after(i + 1).plan.bolts[bolt].sling,
         })
-      } else if not today[..i].any(it => names(it, bolt)) and start[bolt].sling != end[bolt].sling {
+      } else if not given[..i].any(it => names(it, bolt)) and start[bolt].sling != end[bolt].sling {
         lines.push(Change { position: bolt, sling: end[bolt].sling })
       }
     }
@@ -92,7 +92,9 @@ test "the advice is folded as a plain model says, wherever that keeps the rules"
   expect_well_folded(unracked(seed))
 }
 
-test "so it is with slings already on the bolts, and few to spare" (seed: u16) {
+test "the advice is folded as the model says, with slings on the bolts and few to spare" (
+  seed: u16,
+) {
   set_time_limit(300s)
   expect_well_folded(random_plan(seed))
 }

@@ -81,12 +81,12 @@ test "between two steps, a rope stays in its swaths" (seed: u16) {
   expect_climb_within_swaths(random_plan(seed, most_bolts: 4))
 }
 
-test "so does a rope on a long route" (seed: u16) {
+test "a rope on a long route stays in its swaths" (seed: u16) {
   set_time_limit(180s)
   expect_climb_within_swaths(long_plan(seed, most_bolts: 4, most_corners: 20))
 }
 
-test "so does a carabiner that rides up with the leader and then slides back" {
+test "a carabiner that rides up with the leader and then slides back stays in its swaths" {
   (seed, most_bolts) = each((48, 16), (156, 16), (1058, 16), (2901, 6))
   var plan = random_plan(seed, most_bolts: most_bolts)
   for index in 0..plan.cliff.corners.size { plan.set_sharp(index, false) }
