@@ -1,7 +1,9 @@
-// The figures here were worked out apart from the page, by trying every angle of each sling and
-// then applying the capstan equation.
+// But for README.md's example, the figures here were worked out apart from the page, by trying
+// every angle of each sling and then applying the capstan equation.
 import test_tabs { css, open_tab, wait }
-import ./pages { column, hold_and_move, open_with, report, sharp_roof }
+import ./pages {
+  advice_lines, column, drags, hold_and_move, open_with, report, sharp_roof, use_lines, worst,
+}
 import ./rules/fixtures { blind_crack, plan_of, stalactite, wall }
 
 with test_tabs
@@ -135,4 +137,15 @@ test "clicking about at random breaks nothing" {
   tab = open_with(sharp_roof())
   tab.run_random_steps(60)
   expect tab.count(css(".rope")) == 1
+}
+
+test "README.md's worked example runs as it's shown" {
+  tab = open_tab("/")
+  route = "corner 0 0; bolt 3; corner 5 0; bolt 0.5; corner 5.5 2 sharp; bolt 2; corner 12 2"
+  use_lines(tab, "{route}; kit 3 0 1 1 0")
+  expect drags(tab) == ["0.6 kg", "0.8 kg", "2.0 kg", "2.4 kg"] and worst(tab) == "2.4 kg"
+  expect report(tab) == ["At 5.5 m, first on the way to bolt 3"]
+  expect advice_lines(tab) == ["2: 18 → 120 (1.7)", "1: 18 → 60 (1.5)"]
+  tab.click("Apply all")
+  expect worst(tab) == "1.5 kg" and report(tab) == ["At 5.5 m, first on the way to bolt 3"]
 }

@@ -1,10 +1,26 @@
-import test_tabs { css, open_tab }
-import ./pages { advice_lines, open_with, report, slings, start_from, worst }
+import test_tabs { css, open_tab, role }
+import ./pages {
+  advice_lines, open_with, open_with_text, report, saved_plan, slings, start_from, worst,
+}
 import ./rules/climb { Climb }
 import ./rules/crag { Crag }
 
 test "every example can be climbed" {
   for example in Example.all { expect Climb.of(Crag(example.plan())) is not none }
+}
+
+// The examples as people's browsers hold them, one on each line. Don't write this file again to
+// make a test pass, since those browsers would still have the text that it has now.
+const saved_examples: Str = embed "../../test/saved_examples.txt"
+
+test "a saved example counts as one, so starting from another asks no question" with test_tabs {
+  set_time_limit(120s)
+  index = each(0..5)
+  (example, other) = (Example.all[index], Example.all[(index + 1) % 5])
+  tab = open_with_text(saved_examples.lines()[index])
+  expect saved_plan(tab) == example.plan()
+  start_from(tab, other.title)
+  expect tab.count(role(:dialog)) == 0 and saved_plan(tab) == other.plan()
 }
 
 pub const tufa_roof_lines: List<Text> = [

@@ -1,6 +1,6 @@
-import test_tabs { css }
+import test_tabs { css, open_tab }
 import ./pages {
-  drag, hold_and_move, open_with, point_at, saved_plan, sharp_roof, shows_handle, slings,
+  drag, hold_and_move, open_with, point_at, saved_plan, sharp_roof, shows_handle, slings, worst,
 }
 import ./rules/fixtures { curtain, plan_of, stalactite }
 import ./rules/geometry { Point }
@@ -135,4 +135,40 @@ test "a bolt that has been clicked hears the keys" {
   drag(tab, [(2020, 3000)])
   tab.press("up")
   expect shows_handle(tab, "Bolt 1, 3.1 m up")
+}
+
+test "Backspace removes a bolt, and Ctrl+Z and Ctrl+Y undo and redo that" {
+  tab = open_tab("/")
+  tab.press_in("Bolt 3, 7.8 m up", "backspace")
+  expect slings(tab).size == 5 and worst(tab) == "5.8 kg"
+  for (keys, figure) in [("ctrl+z", "9.0 kg"), ("ctrl+y", "5.8 kg"), ("ctrl+z", "9.0 kg")] {
+    tab.press(keys)
+    expect worst(tab) == figure
+  }
+}
+
+test "Backspace removes the selected bolt even while the Start from menu is open" {
+  tab = open_tab("/")
+  tab.focus("Bolt 3, 7.8 m up")
+  tab.click("Start from")
+  expect tab.is_visible("Blank wall")
+  tab.press("backspace")
+  expect slings(tab).size == 5
+}
+
+test "Escape lets go of a bolt, so Delete then removes nothing" {
+  tab = open_tab("/")
+  tab.focus("Bolt 3, 7.8 m up")
+  expect tab.count(css(".handle.selected")) == 1
+  tab.press("escape")
+  tab.press("delete")
+  expect slings(tab).size == 6 and tab.is_disabled("Undo")
+}
+
+test "R chooses Shape the rock, and B goes back to Place bolts" {
+  tab = open_tab("/")
+  for (key, tool) in [("r", "Shape the rock"), ("b", "Place bolts")] {
+    tab.press(key)
+    expect tab.texts(css(".tools [aria-selected=true]")) == [tool]
+  }
 }

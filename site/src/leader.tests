@@ -1,10 +1,15 @@
 import random
 import test_tabs { BrowserTab, css, open_tab, wait }
-import ./pages { start_from, use_lines }
+import ./examples { Example }
+import ./pages { open_with, start_from, use_lines, worst }
 
 with test_tabs
 
 fn place(tab: BrowserTab) -> List<Text> { tab.texts(css(".now span")) }
+
+fn last_step(tab: BrowserTab) -> Int {
+  tab.attribute("Leader's progress", "max")?.to_int() else panic("the slider has no end")
+}
 
 test "the slider takes the leader down, and the rope is then only in the slings below them" {
   tab = open_tab("/")
@@ -65,9 +70,8 @@ fn wall_of(sides: Int) -> Text {
 }
 
 fn move_leader_or_route(tab: BrowserTab, edit rng: random.Rng) {
-  last = tab.attribute("Leader's progress", "max")?.to_int() else panic("the slider has no end")
   match rng.below(6) {
-    0 | 1 => tab.type("Leader's progress", "{last * rng.below(5) / 4}")
+    0 | 1 => tab.type("Leader's progress", "{last_step(tab) * rng.below(5) / 4}")
     2 => if tab.is_enabled("Undo") { tab.click("Undo") }
     3 => {
       tab.click("Climb")
@@ -94,4 +98,17 @@ test "Climb goes by where the leader is shown, however they came there" {
 
     tab.click("Pause")
   }
+}
+
+test "on Ledges, the slider shows more drag on the way to the anchor than any clip has" {
+  set_time_limit(120s)
+  tab = open_with(Example.ledges.plan())
+  var readings = List<List<Text>>()
+  for step in 0..=last_step(tab) {
+    tab.type("Leader's progress", "{step}")
+    readings.push(tab.texts(css(".now > *")))
+  }
+
+  most = readings.max_by(it => it[1].trim_suffix(" kg").to_float() else panic("that's no drag"))
+  expect most == ["Climbing to the anchor", "19.5 kg"] and worst(tab) == "14.6 kg"
 }

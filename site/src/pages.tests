@@ -1,6 +1,6 @@
 // Helpers for the page tests.
 import json
-import test_tabs { BrowserTab, css, open_blank_tab, wait }
+import test_tabs { BrowserTab, css, open_blank_tab, open_tab, wait }
 import ./rules/fixtures { plan_of, roof, sharpened, with_kit, with_line_breaks }
 import ./rules/plan { Plan }
 
@@ -8,6 +8,13 @@ pub fn open_with(plan: Plan) -> BrowserTab {
   tab = open_blank_tab()
   tab.visit("/")
   store_plan(tab, plan)
+  tab
+}
+
+pub fn open_with_text(text: Str) -> BrowserTab {
+  tab = open_tab("/")
+  tab.store(:local, "plan", text)
+  tab.reload()
   tab
 }
 

@@ -1,6 +1,6 @@
 import json
-import test_tabs { BrowserTab, css, open_tab, role, wait }
-import ./pages { drags, open_with, saved_plan, sharp_roof, slings, start_from }
+import test_tabs { css, open_tab, role, wait }
+import ./pages { drags, open_with, open_with_text, saved_plan, sharp_roof, slings, start_from }
 
 with test_tabs
 
@@ -96,13 +96,6 @@ test "two tabs share the plan, and neither can undo the other's work" {
 }
 
 const notice = "The route saved in this browser couldn't be read, so this is an example."
-
-fn open_with_text(text: Str) -> BrowserTab {
-  tab = open_tab("/")
-  tab.store(:local, "plan", text)
-  tab.reload()
-  tab
-}
 
 // This is `sharp_roof` as people's browsers hold it, but for the line breaks. It's written out so
 // that a change of format fails here.

@@ -228,6 +228,30 @@ test "a mistake is explained, the text stays to be corrected, and the route is u
   expect tab.count(role(:dialog)) == 0 and slings(tab) == ["180", "180"]
 }
 
+test "a low anchor, a bolt past it, and a far or second belayer are refused in these words" {
+  tab = open_tab("/")
+  tab.click("Measurements")
+  for (lines, message) in [
+    (
+      "corner 0 0; corner 2.9 0",
+      "Line 2: The last corner is the anchor, which has to be at least 3 m high.",
+    ),
+    (
+      "corner 0 0; corner 9 0; belayer 22.1",
+      "Line 3: The belayer is too far out. They can be 22 m at most from the innermost corner.",
+    ),
+    (
+      "corner 0 0; corner 9 0; bolt 1",
+      "Line 3: This bolt is past the anchor. After the last corner, a bolt can only be at 0.",
+    ),
+    ("corner 0 0; belayer 2; corner 9 0; belayer 3", "Line 4: There can be only one belayer line."),
+  ] {
+    enter(tab, lines)
+    tab.click("Use these")
+    expect mistake_shown(tab) == message and tab.is_disabled("Undo")
+  }
+}
+
 test "on a phone, the button, the text, a mistake and Use these are all on the screen" {
   tab = open_tab("/")
   tab.resize(320, 600)

@@ -1,5 +1,5 @@
 import test_tabs { BrowserTab, css, open_tab, wait }
-import ../pages { changes, open_with, saved_plan, sharp_roof }
+import ../pages { changes, open_with, saved_plan, sharp_roof, worst }
 import ../rules/fixtures { high_ledge, plan_of, sharpened }
 
 with test_tabs
@@ -34,4 +34,17 @@ test "a suggestion's rope ends at the leader, though its climb has other steps" 
     tab.hover("Apply")
     expect end_of(tab, ".proposed") == end_of(tab, ".rope")
   }
+}
+
+test "a button of the advice shows its slings while it has the keyboard's focus" {
+  tab = open_tab("/")
+  wait(1s)
+  tab.focus("Apply first 2")
+  expect tab.count(css(".proposed")) == 1 and tab.count(css(".new-sling")) == 2
+  expect tab.count(css(".new-sling.cm120")) == 1 and tab.count(css(".new-sling.cm180")) == 1
+  expect worst(tab) == "9.0 kg"
+  tab.focus("Apply all")
+  expect tab.count(css(".new-sling")) == 6
+  tab.focus("How it works")
+  expect tab.count(css(".new-sling")) == 0
 }

@@ -5,6 +5,7 @@ import ../pages {
   on_paper, open_phone, saved_plan, sharp_roof, shows_handle, store_plan, tall_wall, worst,
 }
 import ../rules/crag { Crag }
+import ../rules/fixtures { with_kit }
 import ../rules/vector { Vector, distance }
 import ../targets { Piece, Tool }
 
@@ -100,6 +101,25 @@ test "a pinch zooms and changes nothing, wherever it lands, in either order and 
       wait(1s)
     }
   }
+}
+
+test "with no spare sling, a pinch that starts on the rock says so, zooms and changes nothing" {
+  plan = with_kit(Example.tufa_roof.plan(), [6, 0, 0, 0, 0])
+  tab = open_phone()
+  store_plan(tab, plan)
+  start = on_screen(tab, ledge())
+  put_down(tab, 1, start)
+  put_down(tab, 2, start + right(80.0))
+  move(tab, 1, start - right(40.0))
+  move(tab, 2, start + right(120.0))
+  for finger in [1, 2] { tab.finger_up(finger: finger) }
+  wait(1s)
+  expect tab.has_text(
+    css(".toast"),
+    "There's no spare sling for that. Add one to the kit, or free one from a bolt.",
+  )
+  expect magnification(tab).is_near(2.0, 0.01)
+  expect saved_plan(tab) == plan and tab.is_disabled("Undo")
 }
 
 test "a second finger takes a drag back, and the first doesn't take it up again" {
