@@ -137,37 +137,27 @@ pub proof fn no_heavier_stage_is_a_surprise(advice: Advice, index: Size, shown: 
   }
 }
 
-pub type Verdict = added | no_help | adds_contact
+// `cost_a_climb` is false if the climb with the change was already known.
+pub type Verdict = added(cost_a_climb: Bool) | no_help | adds_contact
 
-// Works out the whole climb with this change, and adds it as the next suggestion if it keeps the
-// rules.
-pub fn Advice.try_change(edit self, change: Change) -> Verdict {
+// This is the only way that a line joins the advice. The kit has to have its sling, and the whole
+// climb with the change has to drag less and touch no new sharp edge. Working that climb out is
+// slow, so it's taken from the `known` advice if that has it.
+pub fn Advice.try_change(edit self, change: Change, known: read Advice? = none) -> Verdict {
   claim identical(@start, old @start)
-  claim @suggestions.size == old @suggestions.size + if result == :added { 1 } else { 0 }
-  claim Climb.of.calls.size <= 1
+  claim @suggestions.size == old @suggestions.size + if result is :added(_) { 1 } else { 0 }
+  claim Climb.of.calls.size <= if result == :added(cost_a_climb: false) { 0 } else { 1 }
+  claim if result is :added(cost_a_climb) { cost_a_climb == not is_known(@end().plan, known) }
 
   before = @end()
   plan = changed(before.plan, change) else return :no_help
-  after = Climb.of(Crag(plan)) else return :no_help
+  reused = known?.climb_for(plan)
+  cost_a_climb = reused is none
+  after = reused else Climb.of(Crag(plan)) else return :no_help
   if not is_enough_gain(before, after) { return :no_help }
   if not adds_no_contact(before, after) { return :adds_contact }
   @add(Suggestion { change, after })
-  :added
-}
-
-// Adds this change as the next suggestion, or returns false if it would break a rule. A climb that
-// `known` has isn't worked out again.
-pub fn Advice.add_change(edit self, change: Change, known: Advice) -> Bool {
-  claim identical(@start, old @start)
-  claim @suggestions.size == old @suggestions.size + if result { 1 } else { 0 }
-  claim Climb.of.calls.size <= if result and known.reaches(@end().plan) { 0 } else { 1 }
-
-  before = @end()
-  plan = changed(before.plan, change) else return false
-  after = known.climb_for(plan) else return false
-  if not (is_enough_gain(before, after) and adds_no_contact(before, after)) { return false }
-  @add(Suggestion { change, after })
-  true
+  :added(cost_a_climb)
 }
 
 fn Advice.add(edit self, take suggestion: Suggestion) {
@@ -178,15 +168,17 @@ fn Advice.add(edit self, take suggestion: Suggestion) {
   @suggestions.push(suggestion)
 }
 
-// Whether one of the suggestions leaves just this plan.
-pub fn Advice.reaches(self, plan: Plan) -> Bool { @suggestions.any(it => it.after.plan == plan) }
+spec fn is_known(plan: Plan, known: Advice?) -> Bool {
+  known is some(advice) and any suggestion in advice.suggestions { suggestion.after.plan == plan }
+}
 
+// The climb of a suggestion that leaves just this plan, if there's one.
 fn Advice.climb_for(self, plan: Plan) -> Climb? {
-  claim identical(result, Climb.of(Crag(plan)))
-  claim Climb.of.calls.size <= if @reaches(plan) { 0 } else { 1 }
+  claim (result is not none) == is_known(plan, self)
+  claim result is none or identical(result, Climb.of(Crag(plan)))
+  claim Climb.of never called
 
-  if @suggestions.first_where(it => it.after.plan == plan) is some(found) { return found.after }
-  Climb.of(Crag(plan))
+  @suggestions.first_where(it => it.after.plan == plan)?.after
 }
 
 fn is_enough_gain(before: Climb, after: Climb) -> Bool {

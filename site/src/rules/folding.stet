@@ -28,11 +28,13 @@ pub fn Folding.advance(edit self) -> Bool {
   claim Climb.of.calls.size <= 1
 
   changes = copy (@untried.first() else return false).changes
+
+  // A line whose climb the advice already has is quick, so the step goes on to the next.
   while changes.get(@trial.suggestions.size) is some(change) {
     invariant Climb.of never called
 
-    if not @trial.add_change(change, known: @advice) { break }
-    if not @advice.reaches(@trial.end().plan) { return true }
+    :added(cost_a_climb) = @trial.try_change(change, known: @advice) else break
+    if cost_a_climb { return true }
   }
 
   if @trial.suggestions.size == changes.size and @trial.end().plan == @found.end().plan {

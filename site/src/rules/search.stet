@@ -56,7 +56,7 @@ fn Search.estimate_some(edit self) {
 fn Search.try_next(edit self) {
   change = @untried.remove(0)
   match @advice.try_change(change) {
-    :added => (@unestimated, @untried) = (possible_changes(@advice.end()), [])
+    :added(_) => (@unestimated, @untried) = (possible_changes(@advice.end()), [])
 
     // A swap also shortens another sling, which may keep the rope clear where a spare doesn't.
     :adds_contact if change.donor is none =>
