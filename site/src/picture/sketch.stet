@@ -1,9 +1,6 @@
 // The picture of the route, in a frame where it can be zoomed.
-import browser
 import page
-import extra/gestures { Motion }
 import extra/zoomable { Zoom, Zoomable }
-import extra/zoomable/zoom { Extent }
 import ./handles { Anchor, BelayerHandle, Bolts, Corners, Ghost, Stems }
 import ./lead_rope { LeadRope, Preview }
 import ./marks { BendLabels, EdgeRings, SharpSigns }
@@ -12,7 +9,7 @@ import ./paper
 import ./people { Belayer, Leader }
 import ./rock { Rock }
 import ./scenery { Ground, Ruler, Valley }
-import ./touch
+import ./touch { TouchFrame }
 import ../editing
 import ../leader
 import ../rules/sheet { Sheet }
@@ -41,24 +38,11 @@ pub view Sketch() {
     })
   }
 
-  fn watch_fingers(element: HTMLElement) {
-    element.on_pointerdown(event => touch.land(event), capture: true)
-    window.on_pointermove(event => if touch.follow(event) is some(it) { pinch(it, element) })
-    window.on_pointerup(event => touch.lift(event), capture: true)
-    window.on_pointercancel(event => touch.lift(event), capture: true)
-  }
-
-  fn pinch(motion: Motion, element: HTMLElement) {
-    box = element.get_bounding_client_rect()
-    in_frame = Motion { ..motion, x: motion.x - box.x, y: motion.y - box.y }
-    @zoom.follow(in_frame, Extent(box.width, box.width), Extent(box.height, box.height), @most_zoom)
-  }
-
-  <div id="frame" class="frame" on.mount={watch_fingers(element)}>
+  <TouchFrame id="frame" class="frame" zoom={edit @zoom} most_zoom={@most_zoom}>
     <Zoomable label="Zoom and pan" zoom={edit @zoom} most={@most_zoom} fills>
       <Canvas sheet={session.sheet} pixel={@pixel}/>
     </Zoomable>
-  </div>
+  </TouchFrame>
 }
 
 // `pixel` is how many millimeters of cliff one pixel covers.
@@ -76,23 +60,9 @@ view Canvas(sheet: Sheet, pixel: F64) {
     targets.target_at(session.crag, @bolt_numbers, editing.tool, place, pixel, reach)
   }
 
-  // A press that picks nothing up goes on to the frame, which pans.
   fn press(event: PointerEvent) {
-    if event.button != 0 { return }
     place = paper.place_of(sheet, event)
-    if event.touch and touch.has_several {
-      if touch.is_pinching { event.stop_propagation() }
-    } else if editing.is_dragging {
-      keep_from_frame(event)
-    } else if target_at(place, event.touch) is some(target) {
-      keep_from_frame(event)
-      editing.start_drag(target, event.id, place)
-    }
-  }
-
-  fn keep_from_frame(event: PointerEvent) {
-    event.stop_propagation()
-    if event.touch { touch.hold() }
+    touch.press(event, place, target_at(place, event.touch))
   }
 
   fn follow(event: PointerEvent) {

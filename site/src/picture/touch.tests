@@ -122,6 +122,20 @@ test "with no spare sling, a pinch that starts on the rock says so, zooms and ch
   expect saved_plan(tab) == plan and tab.is_disabled("Undo")
 }
 
+// Tufa roof, which the page opens on, stops at five times.
+test "a pinch that starts on a bolt zooms as close as the present route allows" {
+  tab = open_phone()
+  store_plan(tab, tall_wall())
+  (frame, disc) = (tab.bounding_box(css("#frame")), tab.bounding_box(css("#bolt-1 .disc")))
+  start = Vector { x: disc.x - frame.x + disc.width / 2.0, y: disc.y - frame.y + disc.height / 2.0 }
+  put_down(tab, 1, start)
+  put_down(tab, 2, start + right(20.0))
+  move(tab, 2, start + right(160.0))
+  for finger in [1, 2] { tab.finger_up(finger: finger) }
+  wait(1s)
+  expect magnification(tab).is_near(8.0, 0.05) and saved_plan(tab) == tall_wall()
+}
+
 test "a second finger takes a drag back, and the first doesn't take it up again" {
   tab = open_phone()
   (start, end) = (on_screen(tab, bolt_3()), on_screen(tab, Vector { x: 3300.0, y: 7000.0 }))
