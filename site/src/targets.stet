@@ -1,4 +1,5 @@
 // What can be picked up in the picture, and what dragging it does to the plan.
+import ./rules/belayer
 import ./rules/cliff { Station, stations_per_side }
 import ./rules/crag { Crag }
 import ./rules/plan { BoltId, Plan, Refusal }
@@ -48,7 +49,7 @@ pub fn target_at(
 ) -> Target? {
   // On a long route, all of the belayer may be within reach of the rock, so the nearer one wins.
   from_hands = place - position(crag, :belayer)
-  to_belayer = distance(from_hands, Vector { x: 225.0, y: -150.0 })
+  to_belayer = distance(from_hands, belayer.middle)
   limit = min(reach * pixel, to_belayer)
 
   nearest = handles(crag, numbers, tool, pixel).min_by(((_, at)) => distance(at, place))
@@ -58,8 +59,8 @@ pub fn target_at(
   is_on_face = distance(crag.face.point_at(station), place) <= limit
   if tool == :bolts and is_on_face { return :new_bolt(station) }
 
-  is_on_belayer = -200.0 < from_hands.x < 650.0 and -1100.0 < from_hands.y < 800.0
-  if is_on_belayer or to_belayer <= reach * pixel { :piece(:belayer) } else { none }
+  is_on_belayer = belayer.is_in_box(from_hands) or to_belayer <= reach * pixel
+  if is_on_belayer { :piece(:belayer) } else { none }
 }
 
 fn handles(crag: Crag, numbers: [Vector], tool: Tool, pixel: F64) -> List<(Target, Vector)> {

@@ -3,8 +3,13 @@
 import json { Json }
 
 // These leave a margin round the sketch, and keep every product below within an Int.
-pub type Coordinate = Int where -5_000 <= it <= 25_000
-pub type Height = Int where -5_000 <= it <= 45_000
+pub const least_coordinate = -5_000
+pub const most_coordinate = 25_000
+pub const least_height = -5_000
+pub const most_height = 45_000
+
+pub type Coordinate = Int where least_coordinate <= it <= most_coordinate
+pub type Height = Int where least_height <= it <= most_height
 pub type Distance = Int where 0 <= it <= 15_000
 
 // `x` runs out from the cliff, and `y` up from the ground.

@@ -9,12 +9,40 @@ pub data Sheet { left: Int, size: Int }
 
 const least_size = 10
 
-pub fn Sheet.width(self) -> Int { 1_480 * @size }
-pub fn Sheet.height(self) -> Int { 1_880 * @size }
+// These are in millimeters for each tenth, so the smallest sheet is 14.8 m by 18.8 m.
+const width_per_size = 1_480
+const height_per_size = 1_880
+
+// This much of the width is kept behind the innermost corner, and beyond the outermost, so that
+// either can be dragged further.
+const inner_room_per_size = 60
+const outer_room_per_size = 230
+
+// The route may have this much of the height. The rest is for the ground and the top of the cliff.
+const route_height_per_size = 1_550
+
+// How far the rock and the belayer can be from the innermost corner on the smallest sheet. The
+// belayer only has to have room for their figure there.
+const belayer_room = 800
+const deepest_rock = (width_per_size - inner_room_per_size - outer_room_per_size) * least_size
+const furthest_belayer = (width_per_size - inner_room_per_size) * least_size - belayer_room
+
+// A wider route gets another tenth for each of these. That's under half of the width that a tenth
+// adds, so a sheet that has had to grow leaves room to drag the route wider still.
+const excess_per_size = 600
+
+// How much ground shows on the smallest sheet, and how much more for each further tenth.
+const least_ground = 1_000
+const ground_per_size = 220
+
+pub fn Sheet.width(self) -> Int { width_per_size * @size }
+pub fn Sheet.height(self) -> Int { height_per_size * @size }
 pub fn Sheet.right(self) -> Int { @left + @width() }
 
 // A larger sheet shows more ground, so that the zoom buttons don't hide its smaller belayer.
-pub fn Sheet.top(self) -> Int { @height() - 1_000 - 220 * (@size - least_size) }
+pub fn Sheet.top(self) -> Int {
+  @height() - least_ground - ground_per_size * (@size - least_size)
+}
 
 // How many times as large it is as the smallest.
 pub fn Sheet.scale(self) -> F64 { F64(@size) / F64(least_size) }
@@ -34,18 +62,19 @@ pub fn Sheet.around(cliff: Cliff, belayer: Point) -> Sheet {
 
   claim belayer.x + (if result.size == 10 { 800 } else { 1_500 }) <= result.right()
 
-  // A route that the 15.5 m sketch could hold is shown just as large as it was there.
+  // Short routes all get the smallest sheet, so they're drawn to one scale.
   claim if belayer.x <= 14_000
       and every corner in cliff.corners { corner.at.x <= 12_500 and corner.at.y <= 15_500 } {
     result.width() == 14_800 and result.height() == 18_800
   }
 
   (inner, outer, highest) = cliff.bounds()
-  too_wide = max(max(outer - inner - 11_900, belayer.x - inner - 13_400), 0)
-  size = max(least_size + too_wide.ceil_div(600), highest.ceil_div(1_550))
+  excess = max(max(outer - inner - deepest_rock, belayer.x - inner - furthest_belayer), 0)
+  size = max(least_size + excess.ceil_div(excess_per_size), highest.ceil_div(route_height_per_size))
 
   // It grows to both sides alike, and then slides if the route needs more room on one of them.
-  centered = 740 * (least_size - size)
-  with_room_outside = max(outer, belayer.x) + 230 * size - 1_480 * size
-  Sheet { left: min(max(centered, with_room_outside), inner - 60 * size), size }
+  centered = width_per_size / 2 * (least_size - size)
+  with_outer_room = max(outer, belayer.x) + (outer_room_per_size - width_per_size) * size
+  with_inner_room = inner - inner_room_per_size * size
+  Sheet { left: min(max(centered, with_outer_room), with_inner_room), size }
 }

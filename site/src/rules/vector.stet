@@ -1,15 +1,16 @@
 // Positions and directions in millimeters, for the work that doesn't have to be exact.
-import ./geometry { Point }
+import ./geometry { Point, least_coordinate, least_height, most_coordinate, most_height }
 
 pub data Vector { x: F64 = 0.0, y: F64 = 0.0 }
 pub Vector is vector
 
 pub fn Vector.of(point: Point) -> Vector { Vector { x: F64(point.x), y: F64(point.y) } }
 
+// The nearest Point, even for a place beyond their bounds, such as a pointer far off the picture.
 pub fn Vector.rounded(self) -> Point {
   Point {
-    x: @x.round().to_int_clamped(-5_000, 25_000),
-    y: @y.round().to_int_clamped(-5_000, 45_000),
+    x: @x.round().to_int_clamped(least_coordinate, most_coordinate),
+    y: @y.round().to_int_clamped(least_height, most_height),
   }
 }
 
