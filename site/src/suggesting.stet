@@ -32,7 +32,7 @@ task advise {
 fn preview_pose() -> Pose? {
   if @previewed == 0 or not @is_current { return none }
   after = (try @advice?.suggestions.get(@previewed - 1)).after
-  after.pose_for(try leader.pose?.station)
+  after.pose_exactly_at(try leader.pose?.station)
 }
 
 pub fn show_preview(count: Size) { @previewed = count }

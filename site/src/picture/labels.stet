@@ -14,8 +14,10 @@ const least_degrees = 5.0
 
 pub data Label { bend: Bend, center: Vector }
 
-// A label is on the sheet, and is clear of the others, the bolts' numbers, the corners and the
-// rope. The costliest bends choose first, and one that finds no room is left to the list of bends.
+// A label is on the sheet, and is clear of the others, the bolts' numbers, the corners and some
+// places along the rope from its first bend to its last. The stretches from the belayer and to the
+// leader aren't looked at, so a label may cover those. The costliest bends choose first, and one
+// that finds no room is left to the list of bends.
 pub fn place_labels(
   crag: Crag,
   bends: [Bend],

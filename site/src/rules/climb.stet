@@ -18,16 +18,17 @@ pub type Pose {
   claim identical(@drag, Drag.of(@rope))
   claim every index in 0..max_corners { @sharp_edges.has(index) == is_on_sharp_edge(@rope, index) }
 
-pub fn Pose.at(crag: Crag, station: Station) -> Pose? {
+pub fn Pose.laid_afresh(crag: Crag, station: Station) -> Pose? {
   claim if result is some(pose) {
     pose.station == station and is_rigged_for(pose.rope.rigging, crag.plan, station)
   }
 
   var memory = Memory()
-  pose_at(crag, station, edit memory)
+  Pose.laid_from_memory(crag, station, edit memory)
 }
 
-pub fn pose_at(crag: Crag, station: Station, edit memory: Memory) -> Pose? {
+// The search starts from the last rope that `memory` has, which is quicker if that was nearby.
+pub fn Pose.laid_from_memory(crag: Crag, station: Station, edit memory: Memory) -> Pose? {
   claim if result is some(pose) {
     pose.station == station and is_rigged_for(pose.rope.rigging, crag.plan, station)
   }
@@ -143,8 +144,8 @@ pub fn Climb.worst_stage(self) -> Size {
   worst
 }
 
-// The first pose that's at this station or above it, or else the last.
-pub fn Climb.pose_from(self, station: Station) -> Size {
+// The position of the first pose that's at this station or above it, or else the last.
+pub fn Climb.pose_index_at_or_above(self, station: Station) -> Size {
   claim result < @poses.size and @poses[result].station >= min(station, @plan.cliff.anchor())
   claim every i in 0..result { @poses[i].station < station }
 
@@ -153,13 +154,13 @@ pub fn Climb.pose_from(self, station: Station) -> Size {
 
 // How the rope lies with the leader at just this station. It's laid afresh if there's no step here,
 // since two climbs of one route can have different steps near a sharp edge.
-pub fn Climb.pose_for(self, station: Station) -> Pose? {
+pub fn Climb.pose_exactly_at(self, station: Station) -> Pose? {
   claim if result is some(pose) {
     pose.station == station and is_rigged_for(pose.rope.rigging, @plan, station)
   }
 
   if @poses.first_where(pose => pose.station == station) is some(pose) { return pose }
-  Pose.at(Crag(@plan), station)
+  Pose.laid_afresh(Crag(@plan), station)
 }
 
 // The stage that this pose is part of.

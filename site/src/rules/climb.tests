@@ -1,6 +1,6 @@
 import ./fixtures {
   all_sharp, blind_crack, clearance, climb_of, comb, curtain, fresh_pose, high_ledge, long_plan,
-  plan_of, random_cave, random_plan, roof, sharpened, wall,
+  plan_of, random_cave, random_plan, roof, rope_meters, sharpened, wall,
 }
 import ./kit { Sling }
 
@@ -58,7 +58,7 @@ test "a sling that lies on a sharp edge is reported, though the rope is clear of
 fn misses_no_edge(plan: Plan, stride: Int) -> Bool {
   (crag, reported) = (Crag(plan), climb_of(plan).sharp_edges)
   for station in 0..plan.cliff.anchor() by stride {
-    pose = Pose.at(crag, station) else return false
+    pose = Pose.laid_afresh(crag, station) else return false
     is_missed = pose.drag.bends.any(bend => {
       bend.cause is :edge(index) and plan.cliff.corners[index].is_sharp and not reported.has(index)
     })
@@ -102,7 +102,7 @@ fn expect_all_reported(plan: Plan, from: Station, to: Station) {
 }
 
 test "an edge that's only touched while the leader swings out in a crack is reported" {
-  expect Pose.at(Crag(blind_crack()), 8890)?.sharp_edges == [8]
+  expect Pose.laid_afresh(Crag(blind_crack()), 8890)?.sharp_edges == [8]
   expect climb_of(blind_crack()).sharp_edges == [8]
   expect_all_reported(blind_crack(), 8000, 9000)
 }
@@ -177,7 +177,7 @@ fn with_fresh_drags(plan: Plan) -> List<(Drag, Drag)> {
 
 test "a rope that has followed the leader is as taut as one that's laid afresh" (seed: u16) {
   for (followed, fresh) in with_fresh_drags(random_plan(seed)) {
-    expect followed.rope_meters().is_near(fresh.rope_meters(), 0.05)
+    expect rope_meters(followed).is_near(rope_meters(fresh), 0.05)
   }
 }
 
@@ -207,7 +207,8 @@ test "a rope is found wherever the belayer is put among hanging rock" (seed: u16
     for offset in -45..=45 by 15 {
       plan.move_belayer(corner.at.x + offset)
       crag = Crag(plan)
-      expect Pose.at(crag, 0) is not none and Pose.at(crag, plan.cliff.anchor()) is not none
+      expect Pose.laid_afresh(crag, 0) is not none
+        and Pose.laid_afresh(crag, plan.cliff.anchor()) is not none
     }
   }
 }
@@ -229,7 +230,7 @@ test "two carabiners on like slings in one place don't hold each other back" {
   bolts: List<(Int, Sling)> = [
     (394, :cm120), (1794, :cm18), (1794, :cm18), (1894, :cm30), (1994, :cm120),
   ]
-  grams = climb_of(plan_of(corners, bolts, belay_x: 9300)).pose_for(1994)?.drag.grams
+  grams = climb_of(plan_of(corners, bolts, belay_x: 9300)).pose_exactly_at(1994)?.drag.grams
   expect grams is some(900..=930)
 }
 
@@ -237,6 +238,6 @@ test "two slings that would pass each other on a straight rope leave it straight
   corners = [(3870, 0), (5176, 1430), (5000, 800), (6136, 295), (5051, 3439)]
   climb = climb_of(plan_of(corners, [(0, :cm180), (1500, :cm60), (2000, :cm60)], belay_x: 7556))
   drag = climb.poses[climb.stages[2].pose].drag
-  expect drag.grams is 706..=710 and drag.rope_meters().is_near(3.164, 0.002)
+  expect drag.grams is 706..=710 and rope_meters(drag).is_near(3.164, 0.002)
   expect drag.bends.map(bend => (bend.cause, bend.degrees.round())) == [(:edge(3), 44.0)]
 }

@@ -3,6 +3,7 @@ import random
 import ./cliff { Cliff, Corner, Station }
 import ./climb { Climb, Pose }
 import ./crag { Crag }
+import ./friction { Drag }
 import ./geometry { Point, segments }
 import ./kit { Kit, Sling }
 import ./plan { Plan, max_belay_x }
@@ -61,7 +62,7 @@ pub fn all_sharp(take plan: Plan) -> Plan {
 pub fn climb_of(plan: Plan) -> Climb { Climb.of(Crag(plan)) else panic("a rope couldn't be laid") }
 
 pub fn fresh_pose(crag: Crag, station: Station) -> Pose {
-  Pose.at(crag, station) else panic("a rope couldn't be laid")
+  Pose.laid_afresh(crag, station) else panic("a rope couldn't be laid")
 }
 
 // A vertical wall that's 10 m high.
@@ -113,6 +114,10 @@ pub fn clearance(rope: Rope, point: Point) -> F64 {
   pieces = segments(rope.points) + rope.clips.flat_map(clip => segments(clip.sling))
   pieces.map(it => distance_to_line(Vector.of(it.from), Vector.of(it.to), Vector.of(point))).min()
     else F64.infinity()
+}
+
+pub fn rope_meters(drag: Drag) -> F64 {
+  drag.stretches.sum(stretch => distance(Vector.of(stretch.from), Vector.of(stretch.to))) / 1000.0
 }
 
 pub fn is_at(found: Vector, x: Int, y: Int, within: F64 = 1.5) -> Bool {

@@ -1,5 +1,5 @@
 // Lays the rope at each step of a climb, with more steps wherever it could brush a sharp edge.
-import ./climb { Pose, pose_at }
+import ./climb { Pose }
 import ./crag { Crag, is_rigged_for }
 import ./geometry { Point }
 import ./plan { Plan }
@@ -56,7 +56,7 @@ fn usual_poses(crag: Crag) -> List<Pose>? {
       pose.station == stations[i] and is_rigged_for(pose.rope.rigging, crag.plan, pose.station)
     }
 
-    poses.push(try pose_at(crag, station, edit memory))
+    poses.push(try Pose.laid_from_memory(crag, station, edit memory))
   }
 
   poses
@@ -77,7 +77,7 @@ fn with_doubtful_steps_halved(crag: Crag, take poses: List<Pose>) -> List<Pose>?
 
     if may_hide_contact(poses, poses[step - 1], poses[step]) {
       middle = (poses[step - 1].station + poses[step].station) / 2
-      split_step(crag.plan, edit poses, step, try pose_at(crag, middle, edit memory))
+      split_step(crag.plan, edit poses, step, try Pose.laid_from_memory(crag, middle, edit memory))
       prove hides_nothing_before(step, poses)
     } else {
       proof one_more_step(poses, step)

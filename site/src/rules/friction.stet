@@ -2,7 +2,7 @@
 // stretch that's lifted, and is multiplied at each bend by the capstan equation.
 import ./geometry { Point, squared_distance }
 import ./rope { Rope }
-import ./vector { Vector, distance }
+import ./vector { Vector }
 
 // These are round figures for a single rope on aluminum and on rough limestone.
 pub const carabiner_friction = 0.2
@@ -141,7 +141,3 @@ fn cause_at(rope: Rope, point: Size) -> Cause? {
 }
 
 pub fn Drag.total_degrees(self) -> F64 { @bends.sum(bend => bend.degrees) }
-
-pub fn Drag.rope_meters(self) -> F64 {
-  @stretches.sum(stretch => distance(Vector.of(stretch.from), Vector.of(stretch.to))) / 1000.0
-}

@@ -1,6 +1,6 @@
 import math { tau }
 import ./climb { Pose }
-import ./fixtures { climb_of, plan_of, random_plan, roof }
+import ./fixtures { climb_of, plan_of, random_plan, roof, rope_meters }
 import ./geometry { Segment }
 import ./rope { Clip, Hanger, Rigging }
 
@@ -21,7 +21,7 @@ fn drag_along(points: [Point], clipped: [(Size, Bool)]) -> Drag {
 
 test "a straight rope drags only by its weight and the belay" {
   drag = drag_along([at(6000, 1000), at(6000, 4000), at(6000, 11_000)], [(1, false)])
-  expect drag.bends.is_empty() and drag.grams == 500 + 600 and drag.rope_meters() == 10.0
+  expect drag.bends.is_empty() and drag.grams == 500 + 600 and rope_meters(drag) == 10.0
 }
 
 // (500 + 60 × 2.98) × e^(0.2 × π/2) × e^(0.55 × π/2) + 60 × 4 is 2445.

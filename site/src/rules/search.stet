@@ -30,7 +30,7 @@ pub fn Search.new(take start: Climb) -> Search {
 // Does a little more, so that the page can pause between calls. Returns false once no change helps.
 pub fn Search.advance(edit self) -> Bool {
   claim identical(@advice.start, old @advice.start)
-  claim Climb.of.calls.size <= 1 and Pose.at.calls.size <= 24
+  claim Climb.of.calls.size <= 1 and Pose.laid_afresh.calls.size <= 24
 
   if not @unestimated.is_empty() {
     @estimate_some()
@@ -80,7 +80,7 @@ fn possible_changes(climb: Climb) -> List<Change> {
 // This is none unless the change helps at the worst stage.
 fn estimate(climb: Climb, change: Change) -> Estimate? {
   worst = worst_pose(climb)
-  pose = try Pose.at(Crag(try changed(climb.plan, change)), worst.station)
+  pose = try Pose.laid_afresh(Crag(try changed(climb.plan, change)), worst.station)
 
   // An estimate can differ from the whole climb's figure by a few grams, so it has a lower bar.
   if pose.drag.grams + least_gain_grams / 2 > worst.drag.grams { return none }
