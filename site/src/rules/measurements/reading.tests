@@ -58,6 +58,17 @@ test "Tufa roof's text gives the very same plan, whatever the kit was" {
   expect read(write(tufa), Kit { counts: [0; 5] }) == tufa
 }
 
+test "Long tufa line is the route that its measurements give" {
+  lines = [
+    "corner 0 0; bolt 3; corner 4 -0.5; bolt 1.5; corner 7 0.4; corner 7.6 -0.3; bolt 1",
+    "bolt 3.5; corner 12 0.5; bolt 1.5; corner 13.5 2.5; corner 12.6 3 sharp; corner 14 3.4",
+    "bolt 1; corner 15 5; bolt 2; corner 18.5 4.6; bolt 1; corner 21 5.8; corner 21.5 5",
+    "bolt 1; bolt 3.5; corner 26 6.2; bolt 1.2; corner 27.5 8 sharp; bolt 2; corner 32 8.4",
+    "kit 14 2 3 2 1",
+  ]
+  expect route(lines.join("; ")) == Example.long_tufa_line.plan()
+}
+
 test "what's over a limit is refused at its line" {
   (lines, fault) = each(
     ("corner 0 0; ; corner 40.001 0", Fault.too_high),
