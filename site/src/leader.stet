@@ -6,7 +6,9 @@ import ./session
 // the route has become too short for it.
 var wanted: Station? = none
 
-pub live pose_index = session.climb?.pose_index_at_or_above(@wanted else session.plan.cliff.anchor()) else 0
+pub live pose_index =
+  session.climb?.pose_index_at_or_above(@wanted else session.plan.cliff.anchor()) else 0
+
 pub live pose = session.climb?.poses.get(@pose_index)
 live is_at_top = session.climb?.poses.get(@pose_index + 1) is none
 

@@ -1,7 +1,7 @@
 // The figure that matters most, and the warning about sharp edges.
 import icons { Icon }
 import ../leader
-import ../picture/lead_rope { hue }
+import ../picture/lead_rope { drag_color }
 import ../rules/climb { Climb }
 import ../words
 
@@ -12,7 +12,7 @@ pub view Summary(climb: Climb) {
   <section class="summary" aria-labelledby="summary-title">
     <h2 id="summary-title">"Worst drag at a clip"</h2>
     <p class="figure">
-      <strong style.border-color="hsl({hue(F64(drag.grams))} 85% 40%)">
+      <strong style.border-color="{drag_color(F64(drag.grams))}">
         {words.kilograms(drag.grams)}
       </strong>
       <span>

@@ -5,7 +5,7 @@ import icons { Icon }
 import extra/data_table { column }
 import widgets/tabs
 import ../leader
-import ../picture/lead_rope { hue }
+import ../picture/lead_rope { drag_color }
 import ../rules/climb { Climb, Pose, Surface }
 import ../rules/face { Face }
 import ../session
@@ -106,7 +106,7 @@ view DragBar(grams: Int, most: Int) {
       <span
         class="bar"
         style.width="{100 * grams / max(most, 1)}%"
-        style.background-color="hsl({hue(F64(grams))} 85% 40%)"
+        style.background-color="{drag_color(F64(grams))}"
       ></span>
     </span>
     <b>{words.kilograms(grams)}</b>

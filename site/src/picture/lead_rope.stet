@@ -1,4 +1,5 @@
 // The rope and its slings.
+import colors { Color }
 import ./paper
 import ../rules/friction { Drag }
 import ../rules/rope { Clip, Rope }
@@ -12,7 +13,17 @@ fn strain(grams: F64) -> F64 {
   ((grams - easy_pull) / (hard_pull - easy_pull)).clamp(0.0, 1.0)
 }
 
-pub fn hue(grams: F64) -> Int { (155.0 * (1.0 - strain(grams)).powi(2)).to_int_clamped() }
+// There's a color for each hue from red to green. legend.css shows the same range.
+const green_hue = 155
+
+const colors_by_hue = List.filled_by(green_hue + 1, hue => {
+  colors.parse("hsl({hue} 85% 40%)") else panic("that's no color")
+})
+
+// The color of a pull, on the rope and beside the figures.
+pub fn drag_color(grams: F64) -> Color {
+  colors_by_hue[(F64(green_hue) * (1.0 - strain(grams)).powi(2)).to_int_clamped()]
+}
 
 pub view LeadRope(rope: Rope, drag: Drag) {
   for i, clip in rope.clips key i {
@@ -27,7 +38,7 @@ pub view LeadRope(rope: Rope, drag: Drag) {
     <polyline
       class="stretch"
       points={paper.exact_line([stretch.from, stretch.to])}
-      stroke="hsl({hue(stretch.grams)} 85% 40%)"
+      stroke="{drag_color(stretch.grams)}"
       stroke-width={(2.8 + 1.6 * strain(stretch.grams)).round_to(1)}
     />
   }

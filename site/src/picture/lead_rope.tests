@@ -6,8 +6,8 @@ with test_tabs
 
 test "the rope is green at the belayer, and red where it pulls over 8 kg" {
   tab = open_tab("/")
-  expect tab.attribute(css(".rope + .stretch"), "stroke") == "hsl(155 85% 40%)"
-  expect tab.attribute(css(".stretch:has(+ .carabiner)"), "stroke") == "hsl(0 85% 40%)"
+  expect tab.attribute(css(".rope + .stretch"), "stroke") == "#0fbd74ff"
+  expect tab.attribute(css(".stretch:has(+ .carabiner)"), "stroke") == "#bd0f0fff"
 }
 
 test "pointing at a suggestion shows its rope, and changes nothing" {
