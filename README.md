@@ -48,10 +48,12 @@ things of what it works out, for every route.
 - Every contact with a sharp edge at one of the steps is listed.
 - Measurements that are refused change nothing.
 
-The first two hold because every rope and every suggestion is checked before it's used. It's only
-tested that a rope can always be laid, that it takes the shortest way, that its drag is right, that
-a helpful sling is found, and that no contact is missed between steps. So is all that's then shown
-or saved. [The detail](#whats-proved-in-detail) comes after the rules and [the limits](#limits).
+The first two are checked on every call, and what's proved is that nothing gets round the checks.
+It's only tested that a rope can always be laid, that it takes the shortest way, that its drag is
+right, that a helpful spare sling is found, and that no contact is missed between steps. So is all
+that's then shown or saved, including the figures and notes on the screen, the Apply buttons,
+dragging, touch, keys, Undo, two tabs and links. [The detail](#whats-proved-in-detail) comes after
+the rules and [the limits](#limits).
 
 ## Using the page
 
@@ -176,12 +178,11 @@ difference. Numbers are read to six decimals, and a decimal comma reads as a poi
   19.5 kg on the way to the anchor.
 - Where a carabiner is right beside an edge, a millimeter can tip the rule about bends within 15 mm.
   At the worst that was seen, that took a stage from 6.3 to 12.9 kg.
-- Rounding to whole millimeters can make a rope about 5 mm longer than the shortest. None was longer
-  than that in 370,000 drawn routes, of which 300,000 had tight cracks or crowded bolts.
+- Rounding to whole millimeters can make a rope about 5 mm longer than the shortest, which was the
+  most on 370,000 drawn routes.
 - A near miss of a sharp edge isn't reported, and since a rope is placed to within a few
-  millimeters, an edge that's right at 35 mm may or may not be. None within 33 mm was missed on
-  7,000 short routes and 2,400 long ones, with every edge sharp and a rope at every third station.
-  On the longest side that the sketch holds, the stations are 45 mm apart.
+  millimeters, an edge that's right at 35 mm may or may not be. The tests ask for 33 mm. On the
+  longest side that the sketch holds, the stations are 45 mm apart.
 - The drag stops counting at a billion kilograms, which a saw blade of 60 corners can reach. Such a
   route gets no advice.
 - If a rope couldn't be laid, the page would say so and show no figures.
@@ -215,69 +216,62 @@ difference. Numbers are read to six decimals, and a decimal comma reads as a poi
 
 ## What's proved, in detail
 
-The proofs cover what's worked out, and not what's then shown or saved. So the figures and warnings
-on the screen, the "Clears" notes, the Apply buttons, dragging, touch, keys, Undo, two tabs and
-links are only tested.
+**The rope**
 
-**The rope.** A search proposes how the taut rope lies, and it's checked on every call. It's proved
-that a rope which passes runs from the belayer to the leader through each clip in order. It's
-clipped to just the bolts that the leader has passed, each with its own sling. Neither it nor a
-sling touches or crosses the rock's outline. No sling is stretched, with each straight piece
-measured in whole millimeters.
+- It's proved that each rope runs from the belayer to the leader through just the bolts that they've
+  passed, in order and each with its own sling. Neither it nor a sling touches the rock's outline,
+  and no sling is stretched, with each straight piece measured in whole millimeters.
+- Telling air from rock where the rope starts is only tested. So is where the bolts, the leader and
+  the belayer are put, and that the belayer's figure is clear of the rock.
 
-It's only tested that a rope can be laid, on drawn routes up to the largest size and in low caves,
-and that it takes the shortest way. So is telling air from rock where the rope starts, where on the
-cliff the bolts, the leader and the belayer are put, and that the belayer's figure is clear of rock.
+**The drag**
 
-**The drag.** It's proved that a stage's drag is the one that's computed for the rope at its own
-bolt. Each bend that's counted is on that rope, and none is measured from a stretch under 15 mm.
-That the computed drag is right, and that no bend is left out, is only tested, against a plain model
-and cases worked by hand.
+- It's proved that a stage's drag is the one that's computed for the rope at its own bolt. Each bend
+  that's counted is on that rope, and none is measured from a stretch under 15 mm.
+- That the drag is right and leaves out no bend is only tested, against a plain model and cases
+  worked by hand.
 
-**Sharp edges.** It's proved that a sharp edge is listed, for the whole climb and for each stage,
-just when there's contact at some step. The steps go from the foot to the anchor. There's one at
-every corner, and one just before and just after every clip and every *swing* that was found, which
-is where the leader pulls in or hangs out again in a crack. The stations between two steps span
-20 cm at most, or a 200th of a face that's over 40 m long. Steps are added until every sharp edge in
-the area that the rope is estimated to sweep is listed for the stage, or no station is skipped. It's
-also proved that no two sharp edges of a route get the same name.
+**Sharp edges**
 
-Finding the swings, and that the rope stays in the estimated area, are only tested, against a rope
-laid at every station. So is which names have a number, and that the report, its Show buttons, the
-"Clears" notes and the list of bends use them.
+- It's proved that an edge is listed, for the climb and for each stage, just when there's contact at
+  a step, and that no two sharp edges get the same name.
+- It's proved that the steps go from the foot to the anchor, with one at every corner. There's one
+  just before and just after every clip, and every *swing* that was found, where the leader pulls in
+  or hangs out in a crack. The stations between two steps span 20 cm at most, or a 200th of a face
+  that's over 40 m long. Steps are added until every sharp edge in the area that the rope is
+  estimated to sweep is listed for the stage, or no station is skipped.
+- Finding the swings, and that the rope stays in that area, are only tested, against a rope laid at
+  every station. Which names have a number is only tested too.
 
-**The advice.** Every line is checked on every call, against the whole climb with its change. It's
-proved that each line keeps the three rules, makes just the change that it names, and has the
-figures of the changed route. No stage gains a sharp edge, however many lines are followed, and the
-bolts never have more slings of a length than the kit has. A line has a warning just when it makes a
-stage 500 g heavier or more, with that stage's own figures. That a spare longer sling gets found if
-it would help is only tested.
+**The advice**
 
-**Folding.** Each fold is checked before it's used, and it's proved that nothing gets round that.
-The folded list ends with the same slings as the search's and is never longer, and its lines keep
-all that's proved of the advice. A list that names no bolt twice is unchanged. It's only tested that
-anything is folded at all, and where its line stands. On drawn routes, the list is a plain model's
-wherever that keeps the rules, and no bolt that's left could fold alone.
+- It's proved that each line keeps the three rules, makes just the change that it names, and has the
+  figures of the changed route and just the warning that's due. No stage gains a sharp edge however
+  many lines are followed, and the bolts never have more slings than the kit.
+- Each fold is checked too, so it's proved that the folded list ends with the search's slings and is
+  never longer. A list that names no bolt twice is unchanged.
+- It's proved that one turn of the search or of folding works out one whole climb at most, and that
+  a turn of the search makes 24 quick estimates at most.
+- That anything is folded at all, and where its line stands, are only tested, against a plain model.
+  That the page pauses between turns and starts over, and how long a turn takes, are only
+  tested too.
 
-**Answering meanwhile.** It's proved that between two pauses, the search or folding works out one
-whole climb at most, and the search makes 24 quick estimates at most. That the page does pause and
-start over, and how long the work between pauses takes, are only tested.
+**Measurements**
 
-**Measurements.** It's proved that refused text never replaces the route, and that accepted text
-replaces it only with the route that it gave. That route has just the corners, sharp edges and kit
-that were read, and the belayer where they were put, before they step back. It has as many bolts as
-there are bolt lines. For each line there's a bolt with its sling at the nearest station, and no
-distance passes the next corner. The distance that's worked out for a bolt leads back to the same
-station.
+- It's proved that accepted text replaces the route only with the one that it gave. That has just
+  the corners, sharp edges and kit that were read, and the belayer where they were put, before they
+  step back. It has as many bolts as there are bolt lines, and each line has a bolt with its sling
+  at the nearest station, never past the next corner. The distance that's worked out for a bolt
+  leads back to the same station.
+- Reading and writing the words and numbers, which uses no floats and no locale, is only tested. So
+  are the other rules of Measurements, including that good text is accepted and that the page's own
+  text gives back the whole route.
 
-Reading and writing the words and numbers, which uses no floats and no locale, is only tested. So is
-that good text is accepted, and that the page's own text gives back the whole route, on drawn routes
-up to the largest size. The fewest decimals, the order of two bolts in one place, and which mistake
-is given at which line are only tested too.
+**The picture**
 
-**The picture.** It's proved that the part of the sketch that's chosen for it holds every corner,
-with room round them and beyond the belayer. It's the same size for all routes up to 15.5 m high
-whose rock is within 12.5 m of the sketch's inner side, and whose belayer is within 14 m.
+- It's proved that the part of the sketch that's chosen for it holds every corner, with room round
+  them and beyond the belayer. It's the same size for all routes up to 15.5 m high whose rock is
+  within 12.5 m of the sketch's inner side, and whose belayer is within 14 m.
 
 ## Working on the code
 
@@ -301,24 +295,15 @@ finger picked something up. It leaves out uploads, since a plan travels in a lin
 ### Speed
 
 These times are from the built site in headless Chromium, on four shared cores with no GPU. A move
-is the main thread's time for one move of the pointer, with drawing. A bolt, the belayer and a
-corner were each dragged through 40 moves, and the range is of their medians. When the machine was
-busiest, moves took two or three times as long.
+is the main thread's time for one move of a drag, with drawing, and took two or three times as long
+when the machine was busiest. A stall is the longest that the page answered nothing while it worked
+out the advice.
 
-| Route | A move | The slowest move |
-|-|-|-|
-| Tufa roof | 12 to 14 ms | 25 ms |
-| Long tufa line | 13 to 18 ms | 32 ms |
-| A wavy overhang at every limit: 40 m by 20 m, 60 corners, 24 bolts, a full kit | 77 to 87 ms | 190 ms |
-| One of the two costliest of 1,000 drawn routes, with 60 corners and 24 bolts | 150 to 175 ms | 200 ms |
-
-The advice is timed from the change of route until it's shown, with folding. A stall is the longest
-that the page answered nothing meanwhile.
-
-| Route | All of the advice | The longest stall |
-|-|-|-|
-| Tufa roof | 0.3 s | under 0.05 s |
-| Long tufa line | 0.6 s | under 0.05 s |
-| test/route_a.txt, with 60 corners and 24 bolts, where no sling helps | 6 to 7 s | 0.2 to 0.3 s |
-| The same with short slings and a full kit, which has nine lines | 6 to 7 s | 0.1 to 0.2 s |
-| Six of the costliest of 1,100 drawn routes, with every edge sharp | 15 to 34 s | 0.2 to 0.5 s |
+| Route | A median move | The slowest | The advice | A stall |
+|-|-|-|-|-|
+| Tufa roof | 12-14 ms | 25 ms | 0.3 s | under 0.05 s |
+| Long tufa line | 13-18 ms | 32 ms | 0.6 s | under 0.05 s |
+| A wavy overhang at every limit | 77-87 ms | 190 ms | | |
+| One of the costliest of 1,000 drawn routes | 150-175 ms | 200 ms | | |
+| The two routes of test/stalls.mjs | | | 6-7 s | 0.1-0.3 s |
+| Six of the costliest of 1,100, with every edge sharp | | | 15-34 s | 0.2-0.5 s |
